@@ -1,0 +1,13 @@
+# Notes
+
+## Open questions
+- **What is a move?** The spec has the cave shift at "each move". Here that's a step or a rest. Walking into a wall isn't one, or holding a key down in the dark would tunnel through the cave.
+- **May a frozen player hold the others up?** Changes take turns under one lock, held for a moment. If a process is stopped just then (SIGSTOP, a debugger), the others are told so and can't move until it goes on or dies. Taking the lock from it would break rule 2.
+- **Are players trusted?** Yes. With no server, anyone who may play may also edit the file. A damaged cave is refused, but a cheat isn't noticed.
+
+## Rules that must always hold
+1. A lit cell never changes shape, whoever's light it is.
+2. No shift cuts me or any treasure off from the entrance, or buries us, even if several of us move at the same moment.
+3. If I'm killed, my light goes out, and my treasure drops where I stood, exactly once.
+4. Treasure is never lost or copied, and each piece is scored once.
+5. A player who is killed halfway through a move doesn't spoil the cave for the rest of us.
