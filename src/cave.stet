@@ -1,19 +1,46 @@
 // The rules of the game. There are no files or locks here.
+import random { Rng }
 import ./grid { Cell, Direction, entrance }
-import ./ledger { Explorer, Id, Ledger, Name, announce }
+import ./hoard
+import ./ledger { Explorer, Id, Ledger, Name, Place, Treasure, announce }
 import ./terrain { Terrain }
 
 pub type Cave { pub readonly terrain: Terrain, pub readonly ledger: Ledger }
-  // Everyone is on open ground, all of which is connected to the entrance.
+  // Everyone and everything is on open ground, all of which is connected to the entrance.
   claim every _, explorer in @ledger.explorers { @terrain.is_open(explorer.at) }
+  claim every treasure in @ledger.treasures {
+    if treasure.place is :lying(cell) { @terrain.is_open(cell) }
+  }
+  // No treasure vanishes with an explorer who's gone.
+  claim every treasure in @ledger.treasures {
+    if treasure.place is :carried(id) { @ledger.explorers.has(id) }
+  }
   claim every id, _ in @ledger.explorers { id < @ledger.next_id }
+  // Only a new hoard changes how much gold there is, so none is lost, copied or scored twice.
+  claim every method except [restock] { all_gold(@ledger) == all_gold((old self).ledger) }
 
-pub fn Cave.new(terrain: Terrain) -> Cave { Cave { terrain, ledger: Ledger {} } }
+// The gold that's been scored, and the gold that's still to be brought home.
+spec fn all_gold(ledger: Ledger) -> Int {
+  ledger.scores.values().sum()
+    + ledger.treasures.sum(treasure => if treasure.place is :home { 0 } else { treasure.kind.gold })
+}
+
+pub fn Cave.new(terrain: Terrain, edit rng: Rng) -> Cave {
+  Cave { terrain, ledger: Ledger { treasures: hoard.hide(terrain, edit rng) } }
+}
 
 // Returns none if the two don't fit together, as when the file was edited.
 pub fn Cave.of(terrain: Terrain, take ledger: Ledger) -> Cave? {
   for id, explorer in ledger.explorers {
     if id >= ledger.next_id or not terrain.is_open(explorer.at) { return none }
+  }
+
+  for treasure in ledger.treasures {
+    match treasure.place {
+      :lying(cell) => if not terrain.is_open(cell) { return none }
+      :carried(id) => if not ledger.explorers.has(id) { return none }
+      :home => {}
+    }
   }
 
   Cave { terrain, ledger }
@@ -50,6 +77,34 @@ pub fn Cave.step(edit self, id: Id, direction: Direction) -> Bool {
 
   next = @destination(id, direction) else return false
   @ledger.explorers[id].at = next
+  if next == entrance { @bring_home(id) }
+  true
+}
+
+fn Cave.bring_home(edit self, id: Id) {
+  require @has(id)
+
+  index = @ledger.load_of(id) else return
+  name = @explorer(id).name
+  kind = @ledger.treasures[index].kind
+  @ledger.treasures[index].place = :home
+  @ledger.scores[name] = (@ledger.scores.get(name) else 0) + kind.gold
+  announce(edit @ledger.news, :brought_home(name, kind))
+}
+
+// Puts down what the explorer is hauling, or else lifts a treasure that's at their feet. Returns
+// false if there's neither.
+pub fn Cave.lift_or_put_down(edit self, id: Id) -> Bool {
+  require @has(id)
+
+  here = @explorer(id).at
+  if @ledger.load_of(id) is some(index) {
+    @ledger.treasures[index].place = :lying(here)
+  } else {
+    index = @ledger.treasure_at(here) else return false
+    @ledger.treasures[index].place = :carried(id)
+  }
+
   true
 }
 
@@ -57,6 +112,39 @@ pub fn Cave.step(edit self, id: Id, direction: Direction) -> Bool {
 pub fn Cave.snuff_out(edit self, id: Id) {
   claim not @has(id)
 
-  explorer = @ledger.explorers.swap_remove(id) else return
+  // What they hauled now lies where they stood, and no other treasure has changed.
+  claim @ledger.treasures.size == (old self).ledger.treasures.size
+  claim every index, was in (old self).ledger.treasures {
+    if was.place == :carried(id) {
+      @ledger.treasures[index] == Treasure { ..was, place: :lying((old self).explorer(id).at) }
+    } else {
+      @ledger.treasures[index] == was
+    }
+  }
+
+  // So it makes no difference how many players notice the same death.
+  claim if not (old self).has(id) { identical(self, old self) }
+
+  explorer = @ledger.explorers.get(id) else return
   announce(edit @ledger.news, :went_out(explorer.name))
+  for index in 0..@ledger.treasures.size {
+    if @ledger.treasures[index].place == :carried(id) {
+      @ledger.treasures[index].place = :lying(explorer.at)
+      announce(edit @ledger.news, :dropped(explorer.name, @ledger.treasures[index].kind))
+    }
+  }
+
+  _ = @ledger.explorers.swap_remove(id)
+}
+
+// Hides a new hoard, if all of the last one is home.
+pub fn Cave.restock(edit self, edit rng: Rng) {
+  claim every treasure in (old self).ledger.treasures {
+    if treasure.place is not :home { identical(self, old self) }
+  }
+
+  if @ledger.treasures.any(treasure => treasure.place is not :home) { return }
+  @ledger.treasures = hoard.hide(@terrain, edit rng)
+  @ledger.hoards_cleared += 1
+  announce(edit @ledger.news, :new_hoard)
 }

@@ -1,7 +1,7 @@
-import ./sketches { at, sketch }
+import ./sketches { at, cave_with_cups, sketch }
 
 test "an explorer walks on open ground only" {
-  var cave = Cave.new(sketch(["..,.%"]))
+  var cave = cave_with_cups(["..,.%"], [])
   ann = cave.enter("ann")
   expect not cave.step(ann, :west) and not cave.step(ann, :north)
   for _ in 0..3 { expect cave.step(ann, :east) }
@@ -10,7 +10,7 @@ test "an explorer walks on open ground only" {
 }
 
 test "an id isn't used again" {
-  var cave = Cave.new(sketch([".."]))
+  var cave = cave_with_cups([".."], [])
   first = cave.enter("ann")
   cave.snuff_out(first)
   expect cave.enter("ann") != first
@@ -18,8 +18,55 @@ test "an id isn't used again" {
 }
 
 test "a ledger with someone inside the rock is refused" {
-  var cave = Cave.new(sketch([".."]))
+  var cave = cave_with_cups([".."], [])
   _ = cave.step(cave.enter("ann"), :east)
   expect Cave.of(cave.terrain, cave.ledger) is not none
   expect Cave.of(sketch(["."]), cave.ledger) is none
+}
+
+test "so is one with a treasure in the rock, or in the arms of nobody" {
+  place = each(Place.lying(at(1, 0)), Place.carried(0))
+  expect Cave.of(sketch(["."]), Ledger { treasures: [Treasure { kind: :cup, place }] }) is none
+}
+
+fn places(cave: Cave) -> List<Place> { cave.ledger.treasures.map(treasure => treasure.place) }
+
+test "a treasure is scored once, for whoever carries it in" {
+  var cave = cave_with_cups(["..."], [at(2, 0)])
+  (ann, bob) = (cave.enter("ann"), cave.enter("bob"))
+  expect not cave.lift_or_put_down(ann)
+  expect cave.step(ann, :east) and cave.step(ann, :east) and cave.lift_or_put_down(ann)
+  expect cave.step(ann, :west) and cave.step(bob, :east)
+  expect not cave.lift_or_put_down(bob)  // Ann still has it.
+  expect cave.lift_or_put_down(ann) and cave.lift_or_put_down(bob)
+  expect cave.step(bob, :west) and cave.step(bob, :east) and cave.step(bob, :west)
+  expect cave.ledger.scores.size == 1 and cave.ledger.scores["bob"] == 5
+  expect places(cave) == [:home]
+}
+
+test "a dead explorer's treasure drops once, even if someone else has lifted it since" {
+  var cave = cave_with_cups(["..."], [at(2, 0)])
+  (ann, bob) = (cave.enter("ann"), cave.enter("bob"))
+  expect cave.step(ann, :east) and cave.step(ann, :east) and cave.lift_or_put_down(ann)
+  expect cave.step(ann, :west)
+  cave.snuff_out(ann)
+  expect places(cave) == [:lying(at(1, 0))]
+  expect cave.step(bob, :east) and cave.lift_or_put_down(bob)
+  cave.snuff_out(ann)
+  expect places(cave) == [:carried(bob)]
+  expect cave.ledger.news.count(item => item is :dropped(_, _)) == 1
+}
+
+test "a new hoard is hidden once the last treasure is home, with the best of it deepest" {
+  var cave = cave_with_cups([".".repeat(32)], [at(1, 0)]), rng = random.new(each(0..5))
+  ann = cave.enter("ann")
+  expect cave.step(ann, :east) and cave.lift_or_put_down(ann)
+  cave.restock(edit rng)
+  expect cave.ledger.hoards_cleared == 0
+  expect cave.step(ann, :west)
+  cave.restock(edit rng)
+  expect cave.ledger.hoards_cleared == 1 and cave.ledger.treasures.size == 7
+  for index, place in places(cave) {
+    expect place is :lying(cell) and grid.column(cell) / 4 == index + 1
+  }
 }

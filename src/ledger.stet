@@ -15,15 +15,56 @@ fn is_name(text: Str) -> Bool {
 
 pub data Explorer { name: Name, at: Cell }
 
-pub type News = entered(Name) | went_out(Name)
+// A hoard has one of each, and the later ones lie deeper.
+pub table Kind | title: Str       | gold: Size {
+  cup          | "tin cup"        | 5
+  bell         | "bronze bell"    | 10
+  harp         | "silver harp"    | 15
+  mask         | "jade mask"      | 20
+  idol         | "amber idol"     | 30
+  orrery       | "crystal orrery" | 50
+  crown        | "moon crown"     | 70
+}
+
+// A treasure has one place, so it can't be both carried and dropped.
+pub type Place = lying(Cell) | carried(Id) | home
+
+pub data Treasure { kind: Kind, place: Place }
+
+pub type News =
+  | entered(Name)
+  | went_out(Name)
+  | dropped(Name, Kind)
+  | brought_home(Name, Kind)
+  | new_hoard
 
 pub data Ledger {
   explorers: Map<Id, Explorer> = Map(),
   next_id: Id = 0,
-  news: List<News> = [],  // the latest, oldest first
+  treasures: List<Treasure> = [],
+  hoards_cleared: Size = 0,
+  scores: Map<Name, Size> = Map(),  // the gold that each name has ever brought home
+  news: List<News> = [],            // the latest, oldest first
 }
 
 pub Ledger is Json { is_saved = true }
+
+// The position in `treasures` of what this explorer is hauling.
+pub fn Ledger.load_of(self, id: Id) -> Int? {
+  @treasures.find_where(treasure => treasure.place == :carried(id))
+}
+
+// The position in `treasures` of something that lies on this cell.
+pub fn Ledger.treasure_at(self, cell: Cell) -> Int? {
+  @treasures.find_where(treasure => treasure.place == :lying(cell))
+}
+
+pub fn Ledger.home_count(self) -> Int { @treasures.count(treasure => treasure.place is :home) }
+
+// Whether an explorer or a treasure is on this cell.
+pub fn Ledger.occupies(self, cell: Cell) -> Bool {
+  @explorers.any((_, explorer) => explorer.at == cell) or @treasure_at(cell) is not none
+}
 
 const news_kept = 5
 

@@ -1,5 +1,7 @@
 // Small caves for tests, drawn by hand.
+import ./cave { Cave }
 import ./grid { Cell }
+import ./ledger { Ledger, Treasure }
 import ./terrain { Terrain }
 
 // The cell that's `x` to the east of the entrance and `y` to the south.
@@ -18,3 +20,9 @@ pub fn try_sketch(rows: [Str]) -> Terrain? {
 }
 
 pub fn sketch(rows: [Str]) -> Terrain { try_sketch(rows) else panic("that isn't a cave") }
+
+// A cave with nobody in it, and a tin cup on each of these cells.
+pub fn cave_with_cups(rows: [Str], cups: [Cell]) -> Cave {
+  treasures = cups.map(cell => Treasure { kind: :cup, place: :lying(cell) })
+  Cave.of(sketch(rows), Ledger { treasures }) else panic("a cup is inside the rock")
+}
