@@ -3,7 +3,7 @@ import random { Rng }
 import ./grid { Cell, Direction, entrance }
 import ./hoard
 import ./ledger { Explorer, Id, Ledger, Name, Place, Treasure, announce }
-import ./terrain { Terrain }
+import ./terrain { Shift, Terrain }
 
 pub type Cave { pub readonly terrain: Terrain, pub readonly ledger: Ledger }
   // Everyone and everything is on open ground, all of which is connected to the entrance.
@@ -147,4 +147,30 @@ pub fn Cave.restock(edit self, edit rng: Rng) {
   @ledger.treasures = hoard.hide(@terrain, edit rng)
   @ledger.hoards_cleared += 1
   announce(edit @ledger.news, :new_hoard)
+}
+
+// Clears the first rubble among the `dark` cells, and blocks the first passage among them that
+// nobody needs. If either is lacking, nothing changes.
+pub fn Cave.shift(edit self, dark: [Cell]) -> Shift? {
+  claim every cell: Cell {
+    if not dark.has(cell) { @terrain.cells[cell] == (old self).terrain.cells[cell] }
+  }
+
+  claim if result is some(shift) {
+    dark.has(shift.opens) and dark.has(shift.closes) and (old self).terrain.after(shift) == @terrain
+  } else {
+    @terrain == (old self).terrain
+  }
+
+  claim identical(@ledger, (old self).ledger)
+
+  opens = try dark.first_where(cell => @terrain.cells[cell] is :rubble)
+  for closes in dark {
+    if @terrain.cells[closes] is not :passage or @ledger.occupies(closes) { continue }
+    shift = Shift { opens, closes }
+    @terrain = @terrain.after(shift) else continue
+    return shift
+  }
+
+  none
 }

@@ -97,3 +97,14 @@ pub fn Terrain.from_drawing(drawing: [u8]) -> Terrain? {
 
   Terrain.of(cells)
 }
+
+// One way opens as another closes, so the cave neither wears away nor fills up.
+pub data Shift { opens: Cell, closes: Cell }
+
+// Returns none if the shift would cut something off.
+pub fn Terrain.after(self, shift: Shift) -> Terrain? {
+  var cells = @cells
+  cells[shift.opens] = :passage
+  cells[shift.closes] = :rubble
+  Terrain.of(cells)
+}
