@@ -33,6 +33,18 @@ pub fn neighbor(cell: Cell, direction: Direction) -> Cell? {
   cell_at(column(cell) + direction.across, row(cell) + direction.down)
 }
 
+// The cell and the eight around it, or fewer at the edge.
+pub fn surrounding(cell: Cell) -> List<Cell> {
+  var cells = List<Cell>()
+  for y in row(cell) - 1..=row(cell) + 1 {
+    for x in column(cell) - 1..=column(cell) + 1 {
+      if cell_at(x, y) is some(near) { cells.push(near) }
+    }
+  }
+
+  cells
+}
+
 // The number of steps between two cells, if nothing were in the way.
 pub fn distance(a: Cell, b: Cell) -> Int { (column(a) - column(b)).abs() + (row(a) - row(b)).abs() }
 
@@ -40,3 +52,4 @@ expect neighbor(entrance, :west) is none
 expect neighbor(entrance, :east) == cell_at(1, 9)
 expect neighbor(width - 1, :east) is none
 expect distance(0, cell_count - 1) == 56
+expect surrounding(0) == [0, 1, width, width + 1]
