@@ -3,6 +3,8 @@ import cli
 import io
 import random
 import ./carving
+import ./cave { Cave }
+import ./cave_file
 
 // Explores a shifting cave with friends, through one shared file.
 data Options { command: Command }
@@ -21,7 +23,7 @@ fn fresh_seed() -> i128 { Random.bytes(8).load_le64(0) }
 
 fn create(path: Path, options: New) {
   var rng = random.new(if options.seed is some(seed) { seed } else { fresh_seed() })
-  io.save_new(path, carving.carve(edit rng).drawing())
+  cave_file.create(path, Cave.new(carving.carve(edit rng), edit rng))
 }
 
 fn main() -> u8 {

@@ -1,0 +1,67 @@
+// The cave file: a title line, a drawing with one byte for each cell, and a journal that holds the
+// ledger. The drawing is changed in place, so a lock on a cell is a lock on that very byte.
+import io
+import json
+import ./cave { Cave }
+import ./grid { Cell }
+import ./journal
+import ./ledger { Ledger }
+import ./terrain { Ground, Shift, Terrain }
+
+const title = "Lanterns in a Shifting Cave (version 1)\n"
+
+pub type BadCave = not_a_cave | damaged
+
+pub BadCave is Shown {
+  fn text(self) -> LogLine {
+    match self {
+      :not_a_cave => "that file isn't a cave"
+      :damaged => "the cave file is damaged"
+    }
+  }
+}
+
+// A cave as it was read from its file.
+pub type Stored { pub readonly cave: Cave, version: journal.Version }
+
+pub fn offset_of(cell: Cell) -> Size { title.size + terrain.drawn_at(cell) }
+
+pub fn create(path: Path, cave: Cave) {
+  var contents = concat([title, cave.terrain.drawing()])
+  contents.grow_to(journal.start, 0)
+  io.save_new(path, contents + journal.first_bytes(json.encode(cave.ledger)))
+}
+
+pub fn load(file: io.File) -> Stored {
+  first_line = file.read_exact(0, title.size) else fail BadCave.not_a_cave
+  if first_line != title.bytes { fail BadCave.not_a_cave }
+  contents = file.read_exact(0, file.size()) else fail BadCave.damaged
+  parse(contents) else fail BadCave.damaged
+}
+
+fn parse(contents: [u8]) -> Stored? {
+  drawing = try contents.slice(title.size, title.size + terrain.drawing_size)
+  version = try journal.latest(contents)
+  ledger = try json.try_decode<Ledger>(try version.body.utf8())
+  Stored { cave: try Cave.of(try Terrain.from_drawing(drawing), ledger), version }
+}
+
+// Saves a turn, which began with `shift` and left `ledger`. Wherever a kill or a power cut stops
+// it, the file holds a whole cave:
+// - The new way is open, and on the disk, before the old one closes or anybody is recorded in it.
+// - The same sync saves the last turn's ledger, before the journal gives up the one before that.
+pub fn save(file: io.File, before: Stored, shift: Shift?, ledger: Ledger) {
+  has_new_ledger = ledger != before.cave.ledger
+  if shift is none and not has_new_ledger { return }
+
+  if shift is some(made) { write_cell(file, made.opens, :passage) }
+  file.sync()
+  if shift is some(made) { write_cell(file, made.closes, :rubble) }
+  if has_new_ledger {
+    journal.write_next(file, before.version, json.encode(ledger))
+  }
+}
+
+fn write_cell(file: io.File, cell: Cell, ground: Ground) {
+  file.write_at(offset_of(cell), [ground.symbol])
+}

@@ -1,0 +1,44 @@
+import system { FakeDisk }
+import ./sketches { at, cave_with_cups }
+
+with Fs, Disk, FileInfo, FileControl = FakeDisk.new()
+
+fn create_ring() -> io.File {
+  create("cave", cave_with_cups(["..%.", "#.#.", "#.,."], [at(3, 1)]))
+  io.open_to_write("cave")
+}
+
+// Opens the north way and closes the south one, and has someone walk into the new way.
+fn take_a_turn(file: io.File) -> Cave {
+  before = load(file)
+  var cave = before.cave
+  shift = cave.shift([at(2, 0), at(2, 2)])
+  ann = cave.enter("ann")
+  expect shift is not none and cave.step(ann, :east) and cave.step(ann, :east)
+  save(file, before, shift, cave.ledger)
+  cave
+}
+
+test "a turn reads back, with each cell in its own byte" {
+  file = create_ring()
+  cave = take_a_turn(file)
+  expect load(file).cave == cave
+  expect io.read("cave")[offset_of(at(2, 0))] == ','
+}
+
+test "a power cut at any point of a turn leaves a whole cave" {
+  file = create_ring()
+  Disk.power_loss_after = each(0..7)
+  _ = take_a_turn(file) catch _ {}
+  Disk.restart(each(0..10))
+  expect load(io.open("cave")).cave.ledger.treasure_at(at(3, 1)) is not none
+}
+
+test "other files and damaged caves are refused" {
+  io.save("list", each("", "eggs\n".repeat(100)))
+  expect load(io.open("list")) fails BadCave.not_a_cave
+
+  file = create_ring()
+  if each(true, false) { file.resize(file.size() - 1) } else { write_cell(file, at(2, 2), :rubble) }
+  expect load(file) fails BadCave.damaged
+}
