@@ -1,0 +1,117 @@
+// What the locks on a cave file mean. The kernel ends them all when their process ends.
+//
+// - A shared lock on a cell's byte is light.
+// - An exclusive lock on a cell's byte lets its holder shift that cell.
+// - A lock on `turn_offset` is a turn: exclusive to change the cave, or shared to read it.
+// - A shared lock on an explorer's own byte, far past the file's end, says that they're alive.
+//
+// A lock belongs to an open file, and never conflicts with another lock of the same one. So a
+// player opens the cave twice, as Hands and as a Light, and their own light stops their own shifts.
+import io
+import system { Lock }
+import tasks
+import ./cave_file { offset_of }
+import ./grid { Cell, cell_count }
+import ./ledger { Id }
+
+const turn_offset = 0
+
+fn life_offset(id: Id) -> Int { (1 << 40) + id }
+
+// Somebody else has had the turn for too long. Their process has probably been stopped.
+pub type Stalled {}
+
+pub Stalled is Shown {
+  fn text(self) -> LogLine { "another process is holding the cave still" }
+}
+
+// Returns false if someone else has a lock that's in the way.
+fn try_lock(file: io.File, at: Int, count: Int, mode: Lock) -> Bool {
+  match Disk.lock(file.handle, at, count, mode) {
+    :done => true
+    :failed(:busy) => false
+    :failed(reason) => fail file.error(reason)
+  }
+}
+
+fn unlock(file: io.File, at: Int, count: Int) {
+  if Disk.lock(file.handle, at, count, :unlock) is :failed(reason) { fail file.error(reason) }
+}
+
+fn is_locked(file: io.File, at: Int, count: Int) -> Bool {
+  match Disk.is_locked(file.handle, at, count) {
+    :locked => true
+    :unlocked => false
+    :failed(reason) => fail file.error(reason)
+  }
+}
+
+pub type Hands { pub readonly file: io.File }
+
+pub fn Hands.new(take file: io.File) -> Hands { Hands { file } }
+
+// Runs `work` during a turn, and then lets go of the turn and of any cells that were seized.
+pub fn Hands.in_turn<T, E>(self, mode: Lock, patience: Duration, work: fn() -> T fails E) -> T {
+  @begin_turn(mode, patience)
+  outcome = work() catch e {
+    @end_turn()
+    fail e
+  }
+
+  @end_turn()
+  outcome
+}
+
+fn Hands.begin_turn(self, mode: Lock, patience: Duration) {
+  deadline = Clock.monotonic() + patience
+  while not try_lock(@file, turn_offset, 1, mode) {
+    if Clock.monotonic() >= deadline or tasks.sleep(2ms) is not :woke { fail Stalled {} }
+  }
+}
+
+fn Hands.end_turn(self) { unlock(@file, turn_offset, offset_of(cell_count - 1) + 1) }
+
+// Locks a cell so that it can be shifted. Returns false if it's lit.
+pub fn Hands.seize(self, cell: Cell) -> Bool { try_lock(@file, offset_of(cell), 1, :exclusive) }
+
+pub fn Hands.release_cells(self) {
+  unlock(@file, offset_of(0), offset_of(cell_count - 1) + 1 - offset_of(0))
+}
+
+pub fn Hands.is_alive(self, id: Id) -> Bool { is_locked(@file, life_offset(id), 1) }
+
+// The cells that anybody lights. Ask during a turn, when nobody else has any seized.
+pub fn Hands.lit_cells(self) -> Set<Cell> {
+  var lit = Set<Cell>()
+  for first in 0..cell_count by grid.width {
+    if not is_locked(@file, offset_of(first), grid.width) { continue }
+    for cell in first..first + grid.width {
+      if is_locked(@file, offset_of(cell), 1) { lit.add(cell) }
+    }
+  }
+
+  lit
+}
+
+// A player's light and life are on one open file, so they end at the same instant.
+pub type Light { file: io.File, pub readonly cells: Set<Cell> = Set() }
+
+pub fn Light.new(take file: io.File) -> Light { Light { file } }
+
+// The lock is shared because a process that died before it could save this id may still have it.
+pub fn Light.show_alive(self, id: Id) {
+  if not try_lock(@file, life_offset(id), 1, :shared) { fail @file.error(:busy) }
+}
+
+// Moves the light. A cell that stays lit is never unlocked, and one that can't be locked stays
+// dark.
+pub fn Light.shine_on(edit self, wanted: Set<Cell>) {
+  for cell in wanted.difference(@cells) {
+    if try_lock(@file, offset_of(cell), 1, :shared) { _ = @cells.add(cell) }
+  }
+
+  for cell in @cells.difference(wanted) {
+    unlock(@file, offset_of(cell), 1)
+    _ = @cells.swap_remove(cell)
+  }
+}
