@@ -31,6 +31,10 @@ pub fn Lantern.set(edit self, flame: Flame) -> Bool {
   true
 }
 
+pub fn Lantern.lower_to(edit self, limit: Flame) {
+  if @flame.reach > limit.reach { @flame = limit }
+}
+
 pub table dimmer(flame: Flame) -> Flame {
   :beacon        => :bright
   :bright        => :low

@@ -1,0 +1,149 @@
+// One process's visit to the cave. Everything that it does there is a turn: read the file, shift
+// what's dark, act, save, and move the light.
+import io
+import random { Rng }
+import ./cave { Cave }
+import ./cave_file
+import ./grid { Cell, Direction, entrance }
+import ./lantern { Flame, Lantern }
+import ./ledger { Id, Name, Treasure }
+import ./locks { Hands, Light }
+import ./terrain { Shift }
+import ./tremor
+
+pub type Action = watch | rest | step(Direction) | lift_or_put_down | set_flame(Flame)
+
+pub type Refusal = blocked | nothing_to_lift | no_oil | hands_full
+
+// What came of a turn.
+pub data Outcome { refusal: Refusal?, shift: Shift? }
+
+// The file now holds some other cave, as when a backup is copied over it.
+pub type Replaced {}
+
+pub Replaced is Shown {
+  fn text(self) -> LogLine { "the cave file was replaced" }
+}
+
+// What one player knew at the end of their last turn.
+pub data Sight { id: Id, cave: Cave, lantern: Lantern, own_light: Set<Cell>, all_light: Set<Cell> }
+  where cave.has(id)
+
+pub fn Sight.at(self) -> Cell { @cave.explorer(@id).at }
+
+pub fn Sight.load(self) -> Treasure? { @cave.ledger.treasures[try @cave.ledger.load_of(@id)] }
+
+pub type Player {
+  hands: Hands,
+  light: Light,
+  rng: Rng,
+  last_turn: MonotonicTime,
+  pub readonly sight: Sight,
+}
+
+const patience_to_enter = 5s
+
+// There's no way to leave but to drop the Player, so quitting is the same as being killed.
+pub fn enter(path: Path, name: Name, take rng: Rng) -> Player {
+  file = io.open_to_write(path, create: false)
+  second_file = io.open_to_write(path, create: false)
+  if not file.stat().is_same_file(second_file.stat()) { fail Replaced {} }
+
+  hands = Hands.new(file)
+  var light = Light.new(second_file)
+  sight = hands.in_turn(:exclusive, patience_to_enter, () => {
+    before = cave_file.load(hands.file)
+    var cave = copy before.cave
+    snuff_out_the_dead(hands, edit cave)
+    id = cave.enter(name)
+    light.show_alive(id)
+    cave_file.save(hands.file, before, none, cave.ledger)
+    look_around(hands, edit light, id, cave, Lantern.new())
+  })
+
+  Player { hands, light, rng, last_turn: Clock.monotonic(), sight }
+}
+
+// Fails with Stalled, having done nothing, if the turn doesn't come within `patience`.
+pub fn Player.take_turn(edit self, action: Action, patience: Duration) -> Outcome {
+  @hands.in_turn(:exclusive, patience, () => {
+    id = @sight.id
+    before = cave_file.load(@hands.file)
+    var cave = copy before.cave, lantern = copy @sight.lantern
+    if not cave.has(id) { fail Replaced {} }
+
+    now = Clock.monotonic()
+    lantern.burn(now - @last_turn)
+    @last_turn = now
+
+    // The shift comes first, so that it spares everyone in the ledger that's on the disk, which is
+    // the one that stays if this process dies before it has saved the next.
+    shift = cave.shift(seize_dark(@hands, shaken_by(action, cave, id, edit @rng)))
+    refusal = act(edit cave, edit lantern, id, action)
+    if cave.explorer(id).at == entrance { lantern.refill() }
+    snuff_out_the_dead(@hands, edit cave)
+    cave.restock(edit @rng)
+
+    cave_file.save(@hands.file, before, shift, cave.ledger)
+    @hands.release_cells()
+    @sight = look_around(@hands, edit @light, id, cave, lantern)
+    Outcome { refusal, shift }
+  })
+}
+
+// Only a move shakes the cave, and a step doesn't bring down the passage that it leads into.
+fn shaken_by(action: Action, cave: Cave, id: Id, edit rng: Rng) -> List<Cell> {
+  target = match action {
+    :rest => cave.explorer(id).at
+    :step(direction) => cave.destination(id, direction) else return []
+    :watch | :lift_or_put_down | :set_flame(_) => return []
+  }
+
+  tremor.shaken_cells(cave.terrain, target, edit rng).filter(cell => cell != target)
+}
+
+// Only the kernel is asked what's dark, so any program's shared lock is as good as a lantern.
+fn seize_dark(hands: Hands, cells: [Cell]) -> List<Cell> {
+  var dark = List<Cell>()
+  for cell in cells {
+    if hands.seize(cell) { dark.push(cell) }
+  }
+
+  dark
+}
+
+fn act(edit cave: Cave, edit lantern: Lantern, id: Id, action: Action) -> Refusal? {
+  match action {
+    :watch | :rest => {}
+    :step(direction) => {
+      if not cave.step(id, direction) { return :blocked }
+      lantern.lower_to(:bright)
+    }
+    :lift_or_put_down => {
+      if not cave.lift_or_put_down(id) { return :nothing_to_lift }
+      if cave.ledger.load_of(id) is not none { lantern.lower_to(hauling_flame) }
+    }
+    :set_flame(flame) => {
+      is_hauling = cave.ledger.load_of(id) is not none
+      if is_hauling and flame.reach > hauling_flame.reach { return :hands_full }
+      if not lantern.set(flame) { return :no_oil }
+    }
+  }
+
+  none
+}
+
+// A hauler can't hold a lantern up, which is why they need friends to light the way.
+const hauling_flame: Flame = :low
+
+// The living notice the dead, by the lock that the kernel took from them.
+pub fn snuff_out_the_dead(hands: Hands, edit cave: Cave) {
+  for id in cave.ledger.explorers.keys() {
+    if not hands.is_alive(id) { cave.snuff_out(id) }
+  }
+}
+
+fn look_around(hands: Hands, edit light: Light, id: Id, cave: Cave, own: Lantern) -> Sight {
+  light.shine_on(lantern.lit_cells(cave.terrain, cave.explorer(id).at, own.flame))
+  Sight { id, cave, lantern: own, own_light: light.cells, all_light: hands.lit_cells() }
+}
