@@ -1,0 +1,74 @@
+// One player's game: their place in the cave, and what only their own screen knows.
+import ./grid { Cell, Direction, cell_count }
+import ./locks { Stalled }
+import ./player { Action, Outcome, Player, Refusal, Sight }
+import ./terrain { Ground }
+
+// Without this, holding the key down would clear any rubble in an instant.
+const rest_time = 400ms
+
+// While the cave is stalled, keys fail quickly, so that they don't pile up ahead of a q.
+const patience = 1s
+const patience_when_stalled = 10ms
+
+pub type Notice = refused(Refusal) | rumble_nearby | stalled
+
+// What the player last saw or felt of each cell, which the dark may have changed since.
+pub type Memory = [Ground?; cell_count]
+
+pub type App {
+  player: Player,
+  next_rest: MonotonicTime,
+  pub readonly memory: Memory = [none; cell_count],
+  pub readonly notice: Notice? = none,
+  // Why the game can't go on.
+  pub readonly failure: LogLine? = none,
+}
+
+pub fn App.new(take player: Player) -> App {
+  var app = App { player, next_rest: Clock.monotonic() }
+  app.remember()
+  app
+}
+
+pub fn App.sight(self) -> read Sight { @player.sight }
+
+pub fn App.perform(edit self, action: Action) {
+  if @failure is not none { return }
+  if action is :rest {
+    if Clock.monotonic() < @next_rest { return }
+    @next_rest = Clock.monotonic() + rest_time
+  }
+
+  was_stalled = @notice == :stalled
+  outcome = @player.take_turn(
+    action,
+    if was_stalled { patience_when_stalled } else { patience },
+  ) catch e {
+    match e {
+      Stalled(_) => @notice = :stalled
+      else => @failure = "{e}"
+    }
+
+    return
+  }
+
+  if was_stalled or action is not :watch { @notice = notice_of(outcome, @sight().at()) }
+  @remember()
+}
+
+const earshot = 3
+
+fn notice_of(outcome: Outcome, at: Cell) -> Notice? {
+  if outcome.refusal is some(refusal) { return :refused(refusal) }
+  shift = try outcome.shift
+  is_heard = [shift.opens, shift.closes].any(cell => grid.distance(at, cell) <= earshot)
+  if is_heard { :rumble_nearby } else { none }
+}
+
+// Even in the dark, a player can feel the four cells beside them.
+fn App.remember(edit self) {
+  sight = @player.sight
+  felt = Direction.all.filter_map(direction => grid.neighbor(sight.at(), direction))
+  for cell in sight.all_light.keys() + felt { @memory[cell] = sight.cave.terrain.cells[cell] }
+}

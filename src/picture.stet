@@ -1,0 +1,88 @@
+// Draws the map, with two columns for each cell.
+import extra/tui { Color, Frame, Style }
+import ./app { Memory }
+import ./grid { Cell, cell_count, entrance }
+import ./ledger { Name }
+import ./player { Sight }
+import ./terrain { Ground }
+
+// A remembered cell has its own shapes, so that it can be told from a lit one without colors.
+table Lighting | rock: Str | rubble: Str | open: Str | wall_color: Color | floor_color: Color {
+  own          | "██"      | "▓▓"        | "· "      | :numbered(178)    | :numbered(222)
+  friends      | "██"      | "▓▓"        | "· "      | :numbered(73)     | :numbered(116)
+  remembered   | "░░"      | "::"        | "  "      | :numbered(241)    | :numbered(241)
+}
+
+data Tile { text: Text, style: Style }
+
+// If the frame is too small for the cave, it shows the part around the player.
+pub fn draw(edit frame: Frame, sight: Sight, memory: Memory) {
+  left = origin(frame.columns, 2 * grid.width, 2 * grid.column(sight.at()))
+  top = origin(frame.rows, grid.height, grid.row(sight.at()))
+  for cell in 0..cell_count {
+    tile = tile_for(cell, sight, memory[cell]) else continue
+    frame.put(left + 2 * grid.column(cell), top + grid.row(cell), tile.text, tile.style)
+  }
+}
+
+// Where the map begins along one side of the frame.
+fn origin(room: Int, size: Int, focus: Int) -> Int {
+  if room >= size { (room - size) / 2 } else { (room / 2 - focus).clamp(room - size, 0) }
+}
+
+fn tile_for(cell: Cell, sight: Sight, known: Ground?) -> Tile? {
+  ledger = sight.cave.ledger
+  if cell == sight.at() {
+    return explorer_tile("@", sight.load() is not none, :numbered(231))
+  }
+
+  for id, explorer in ledger.explorers {
+    if explorer.at == cell {
+      return explorer_tile(initial(explorer.name), ledger.load_of(id) is not none, :numbered(123))
+    }
+  }
+
+  lighting: Lighting = if sight.own_light.has(cell) {
+    :own
+  } else if sight.all_light.has(cell) {
+    :friends
+  } else {
+    :remembered
+  }
+
+  // Treasure glints even in the dark, so players know where to go, but not how to get there.
+  if ledger.treasure_at(cell) is not none {
+    if lighting is :remembered {
+      return Tile { text: "* ", style: Style { color: :numbered(136) } }
+    }
+
+    return Tile { text: "$ ", style: Style { color: :numbered(226), bold: true } }
+  }
+
+  if cell == entrance {
+    return Tile { text: "<<", style: Style { color: :green, bold: true } }
+  }
+
+  match try known {
+    :rock => Tile { text: lighting.rock, style: Style { color: lighting.wall_color } }
+    :rubble => Tile { text: lighting.rubble, style: Style { color: rubble_color(lighting) } }
+    :floor | :passage => Tile { text: lighting.open, style: Style { color: lighting.floor_color } }
+  }
+}
+
+fn rubble_color(lighting: Lighting) -> Color {
+  :numbered(if lighting is :remembered { 95 } else { 131 })
+}
+
+fn explorer_tile(mark: Str, is_hauling: Bool, color: Color) -> Tile {
+  Tile { text: mark + if is_hauling { "$" } else { " " }, style: Style { color, bold: true } }
+}
+
+// Other characters may be too wide for a cell.
+fn initial(name: Name) -> Text {
+  if name.bytes.first_where(byte => byte.is_letter()) is some(letter) {
+    "{Char(letter)}".upper_ascii()
+  } else {
+    "&"
+  }
+}

@@ -1,0 +1,54 @@
+// A Session runs the view with no terminal.
+import random
+import system { FakeDisk }
+import ./cave_file
+import ./ledger { Name }
+import ./player
+import ./sketches { at, cave_with_cups }
+
+with Fs, Disk, FileInfo, FileControl = FakeDisk.new()
+
+fn create_tunnel() {
+  cave_file.create("cave", cave_with_cups([".".repeat(39)], [at(2, 0), at(12, 0)]))
+}
+
+fn join(name: Name) -> App { App.new(player.enter("cave", name, random.new(1))) }
+
+// Returns the text on the screen after these keys are typed.
+fn screen_after(edit game: App, keys: Str, size: (Int, Int) = (80, 24)) -> Text {
+  var session = ui.Session.new(size)
+  session.send_keys(keys)
+  session.render((edit provider) => with ui.View = edit provider { show(edit game) }).text()
+}
+
+test "treasure shines in the light, glints in the dark, and is hauled home" {
+  create_tunnel()
+  var ann = join("ann")
+  expect screen_after(edit ann, "").contains("@ · $ · · · ·           *")
+  expect screen_after(edit ann, "l\x1b[C").contains("The tin cup lies here")
+  expect screen_after(edit ann, "g").contains("@$")
+  home = screen_after(edit ann, "ha")
+  expect home.contains("1 of 2 home   Gold 5") and home.contains("ann brought the tin cup home")
+}
+
+test "a dimmed lantern leaves only a memory" {
+  create_tunnel()
+  var ann = join("ann")
+  dark = screen_after(edit ann, "--")
+  expect dark.contains("ember") and dark.contains("░░") and not dark.contains("██")
+  expect screen_after(edit ann, "+").contains("██")
+}
+
+test "a player sees friends, and what their beacons light" {
+  create_tunnel()
+  var ann = join("ann"), bob = join("bob")
+  _ = screen_after(edit bob, "lb")
+  expect screen_after(edit ann, "--").contains("@ B $ · · · · · · · · · $ ·")
+}
+
+test "a small screen follows the player" {
+  create_tunnel()
+  var ann = join("ann")
+  expect screen_after(edit ann, "l".repeat(each(0, 20, 38)), size: (20, 8)).contains("@")
+  _ = screen_after(edit ann, "", size: (1, 1))
+}
