@@ -1,23 +1,40 @@
 // Lanterns in a Shifting Cave: a game that several players share through one file and its locks.
 import cli
+import error
 import io
 import random
+import screen_io { ScreenIo }
+import terminal
+import extra/term_ui as ui
+import ./app { App }
 import ./carving
 import ./cave { Cave }
 import ./cave_file
+import ./ledger { Name }
+import ./player
+import ./view
 
 // Explores a shifting cave with friends, through one shared file.
 data Options { command: Command }
 
 type Command =
-  | new(cave: cli.File, New)  // carve a new cave
+  | new(cave: cli.File, New)    // carve a new cave
+  | play(cave: cli.File, Play)  // go in with a lantern
 
 data New {
   seed: Int?,  // the same seed carves the same cave
 }
 
+data Play {
+  name: Name?,  // what the others call you, if not $USER
+}
+
 Options is cli.Cli { command as "COMMAND" }
 New is cli.Cli { seed as "--seed N" }
+Play is cli.Cli { name as "--name NAME" }
+
+// How long the program has to finish after a signal such as SIGTERM.
+const time_to_stop = 5s
 
 fn fresh_seed() -> i128 { Random.bytes(8).load_le64(0) }
 
@@ -26,15 +43,42 @@ fn create(path: Path, options: New) {
   cave_file.create(path, Cave.new(carving.carve(edit rng), edit rng))
 }
 
-fn main() -> u8 {
-  options = cli.read<Options>("lanterns") catch e { return cli.report(e) }
-  {
-    match options.command {
-      :new(cave, new) => create(cave.path(), new)
-    }
-  } catch e {
-    return io.report(1, "lanterns: {e}")
+fn login_name() -> Name? { Name.of("{try Env.get("USER")}") }
+
+fn play(path: Path, options: Play) -> u8 {
+  name = options.name else login_name() else fail error.other("say who you are, with --name")
+  var failure: LogLine? = none
+  (ending, received) = terminal.full_screen(time_to_stop, screen => with ScreenIo = screen.io() {
+    // The game is dropped as this block ends, so a slow terminal can't keep its light burning.
+    var game = App.new(player.enter(path, name, random.new(fresh_seed())))
+    options_for_ui = ui.Options { uses_mouse: false }
+    ending = ui.run_without_undo(options_for_ui, (edit provider) => with ui.View = edit provider {
+      view.show(edit game)
+    })
+
+    failure = game.failure
+    ending
+  })
+
+  // If a signal stopped the program, it exits by that signal once main has returned.
+  if received is some(signal) { Signals.exit_with_signal(signal) }
+  if failure is some(reason) { return io.report(1, "lanterns: {reason}") }
+  match ending {
+    :quit => 0
+    :interrupted => 130  // as a shell reports Ctrl-C
+  }
+}
+
+fn run(command: Command) -> u8 {
+  match command {
+    :new(cave, options) => create(cave.path(), options)
+    :play(cave, options) => return play(cave.path(), options)
   }
 
   0
+}
+
+fn main() -> u8 {
+  options = cli.read<Options>("lanterns") catch e { return cli.report(e) }
+  run(options.command) catch e { io.report(1, "lanterns: {e}") }
 }

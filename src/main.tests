@@ -1,5 +1,8 @@
 // These tests run the real main, as processes on a simulated machine.
-import server/scenarios { read_file, run_command, write_file }
+import extra/tui
+import server/scenarios {
+  HostProcess, becomes_true, read_file, read_file_bytes, run_command, start_command, write_file,
+}
 
 test "a seed always carves the same cave" with scenarios {
   scenarios.run(main, autostart: false, () => {
@@ -7,7 +10,8 @@ test "a seed always carves the same cave" with scenarios {
       expect run_command("new {arguments}").exit_code == 0
     }
 
-    expect read_file("a") == read_file("b") and read_file("a") != read_file("c")
+    expect read_file_bytes("a") == read_file_bytes("b")
+    expect read_file_bytes("a") != read_file_bytes("c")
   })
 }
 
@@ -16,5 +20,55 @@ test "a new cave never replaces a file" with scenarios {
     write_file("cave", "shopping list")
     expect run_command("new cave").exit_code == 1
     expect read_file("cave") == "shopping list"
+  })
+}
+
+fn screen(process: HostProcess) -> Text {
+  var pane = tui.Pane.new(80, 24, 0)
+  _ = pane.push(process.terminal_output().bytes)
+  pane.frame(0).text()
+}
+
+fn wait_for(process: HostProcess, text: Str) {
+  expect becomes_true(2s, () => screen(process).contains(text))
+}
+
+test "however a player leaves, the others see their light go out" with scenarios {
+  scenarios.run(main, autostart: false, () => {
+    expect run_command("new cave --seed 1").exit_code == 0
+    ann = start_command("USER=ann play cave", has_terminal: true)
+    bob = start_command("play cave --name bob", has_terminal: true)
+    wait_for(ann, "2 in the cave")
+    wait_for(bob, "2 in the cave")
+    match each("quit", "interrupt", "term", "kill") {
+      "quit" => ann.type_text("q")
+      "interrupt" => ann.type_text("\x03")
+      "term" => ann.signal(:term)
+      else => ann.signal(:kill)
+    }
+
+    wait_for(bob, "ann's light went out")
+    bob.type_text("q")
+    expect bob.wait_for_exit(1s) == 0
+  })
+}
+
+test "play says why it can't start, and changes nothing" with scenarios {
+  scenarios.run(main, autostart: false, () => {
+    write_file("list", "eggs")
+    (file, message) = each(("list", "isn't a cave"), ("missing", "no such file"))
+    ann = start_command("play {file} --name ann", has_terminal: true)
+    expect ann.wait_for_exit(1s) == 1
+    wait_for(ann, message)
+    expect read_file("list") == "eggs" and read_file("missing") is none
+  })
+}
+
+test "nobody enters the cave without a terminal" with scenarios {
+  scenarios.run(main, autostart: false, () => {
+    expect run_command("new cave").exit_code == 0
+    before = read_file_bytes("cave")
+    expect run_command("play cave --name ann").exit_code == 1
+    expect read_file_bytes("cave") == before
   })
 }
