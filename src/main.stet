@@ -11,6 +11,7 @@ import ./carving
 import ./cave { Cave }
 import ./cave_file
 import ./ledger { Name }
+import ./lookout
 import ./player
 import ./view
 
@@ -20,6 +21,7 @@ data Options { command: Command }
 type Command =
   | new(cave: cli.File, New)    // carve a new cave
   | play(cave: cli.File, Play)  // go in with a lantern
+  | look(cave: cli.File)        // print what's lit, who's there, and the scores
 
 data New {
   seed: Int?,  // the same seed carves the same cave
@@ -73,6 +75,7 @@ fn run(command: Command) -> u8 {
   match command {
     :new(cave, options) => create(cave.path(), options)
     :play(cave, options) => return play(cave.path(), options)
+    :look(cave) => io.write_stdout(lookout.look(cave.path()))
   }
 
   0

@@ -48,6 +48,7 @@ test "however a player leaves, the others see their light go out" with scenarios
     }
 
     wait_for(bob, "ann's light went out")
+    expect run_command("look cave").stdout.ends_with("0 of 7 home\nbob is exploring.\n")
     bob.type_text("q")
     expect bob.wait_for_exit(1s) == 0
   })

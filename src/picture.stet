@@ -8,8 +8,8 @@ import ./terrain { Ground }
 
 // A remembered cell has its own shapes, so that it can be told from a lit one without colors.
 table Lighting | rock: Str | rubble: Str | open: Str | wall_color: Color | floor_color: Color {
-  own          | "██"      | "▓▓"        | "· "      | :numbered(178)    | :numbered(222)
-  friends      | "██"      | "▓▓"        | "· "      | :numbered(73)     | :numbered(116)
+  own          | "██"      | "▒▒"        | "· "      | :numbered(178)    | :numbered(222)
+  friends      | "██"      | "▒▒"        | "· "      | :numbered(73)     | :numbered(116)
   remembered   | "░░"      | "::"        | "  "      | :numbered(241)    | :numbered(241)
 }
 

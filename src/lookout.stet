@@ -1,0 +1,69 @@
+// A look into the cave from outside, for someone who may only read its file.
+import io
+import ./cave { Cave }
+import ./cave_file
+import ./grid { Cell, cell_count }
+import ./locks { Hands }
+import ./player
+import ./wording
+
+const patience = 5s
+
+pub fn look(path: Path) -> Text {
+  hands = Hands.new(io.open(path))
+  hands.in_turn(:shared, patience, () => {
+    // The dead are left out of this copy. The next player's turn will save the same.
+    var cave = copy cave_file.load(hands.file).cave
+    player.snuff_out_the_dead(hands, edit cave)
+    lit_map(cave, hands.lit_cells()) + roll_call(cave) + scoreboard(cave)
+  })
+}
+
+// The rows that have any light in them.
+fn lit_map(cave: Cave, lit: Set<Cell>) -> Text {
+  var map = ""
+  for first in 0..cell_count by grid.width {
+    var row = ""
+    for cell in first..first + grid.width {
+      row.add(if lit.has(cell) { tile(cave, cell) } else { "  " })
+    }
+
+    if not row.is_blank() { map.add("{row.trim_end()}\n") }
+  }
+
+  if map.is_empty() { "The cave is dark.\n" } else { map }
+}
+
+fn tile(cave: Cave, cell: Cell) -> Str {
+  if cave.ledger.explorers.any((_, explorer) => explorer.at == cell) { return "@ " }
+  if cave.ledger.treasure_at(cell) is not none { return "$ " }
+  match cave.terrain.cells[cell] {
+    :rock => "##"
+    :rubble => "%%"
+    :floor | :passage => ". "
+  }
+}
+
+fn roll_call(cave: Cave) -> Text {
+  ledger = cave.ledger
+  var text = "\n{wording.progress(ledger)}\n"
+  for id, explorer in ledger.explorers {
+    text.add(
+      if ledger.load_of(id) is some(index) {
+        "{explorer.name} is hauling the {ledger.treasures[index].kind.title}.\n"
+      } else {
+        "{explorer.name} is exploring.\n"
+      }
+    )
+  }
+
+  text
+}
+
+fn scoreboard(cave: Cave) -> Text {
+  scores = cave.ledger.scores.entry_list().sorted_by(score => (-score.value, score.key[..]))
+  if scores.is_empty() { return "" }
+  var text = "\nGold brought home:\n"
+  for score in scores { text.add("{"{score.value}".pad_start(6)}  {score.key}\n") }
+  text
+}
