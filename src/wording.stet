@@ -6,7 +6,7 @@ pub fn news(item: News) -> Text {
   match item {
     :entered(name) => "{name} came into the cave."
     :went_out(name) => "{name}'s light went out."
-    :dropped(name, kind) => "{name}'s light went out, and the {kind.title} fell."
+    :dropped(name, kind) => "The {kind.title} fell where {name} stood."
     :brought_home(name, kind) => "{name} brought the {kind.title} home, for {kind.gold} gold."
     :new_hoard => "The whole hoard is home! Far off in the dark, something new glints."
   }

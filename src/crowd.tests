@@ -1,0 +1,125 @@
+// Players as separate processes on one simulated machine, paused and killed between any two of
+// their file operations.
+import io
+import random
+import sim
+import tasks
+import server/scenarios { run_command }
+import ./cave_file
+import ./grid
+import ./ledger { Place }
+import ./locks { Stalled }
+import ./player { Action }
+import ./sketches { at, cave_with_cups }
+
+// Either passage can close, but if both did, the cup in the east would be cut off.
+const two_bridges: [Str] = ["......,..", ".%.%.##.#", "......,.."]
+
+// A simulation can pause another player for longer than `enter` will wait.
+fn enter_patiently() -> player.Player {
+  loop {
+    return player.enter("cave", "bot", random.new(Random.below(1000))) catch Stalled(_) { continue }
+  }
+}
+
+// Takes the near cup two steps further in, if it's there, and rests until something shifts.
+fn haul_and_shift() {
+  var me = enter_patiently()
+  actions: List<Action> = [:set_flame(:ember), :step(:east), :lift_or_put_down, :step(:east)]
+  for action in actions { _ = me.take_turn(action, 1h) }
+  for _ in 0..20 {
+    if me.take_turn(:rest, 1h).shift is not none { return }
+  }
+}
+
+// Rests in the dark until something shifts, and prints the row of the bridge that closed.
+fn shift_with_seed(seed: Int) {
+  var me = player.enter("cave", "bot", random.new(seed))
+  _ = me.take_turn(:set_flame(:ember), 1h)
+  for _ in 0..5 {
+    if me.take_turn(:rest, 1h).shift is some(shift) {
+      return Console.print("{grid.row(shift.closes)}")
+    }
+  }
+}
+
+// Enters, which notices the dead, and prints what's left. It fails if anything is cut off.
+fn inspect() {
+  inspector = player.enter("cave", "inspector", random.new(1))
+  cave = inspector.sight.cave
+  Console.print("{cave.ledger.explorers.size} alive")
+  Console.print("{cave.ledger.treasures.map(treasure => treasure.place)}")
+  Console.print("{cave.ledger.news.count(item => item is :dropped(_, _))} dropped")
+}
+
+fn bot() -> u8 {
+  {
+    match Env.args()[0] {
+      "new" => cave_file.create("cave", cave_with_cups(two_bridges, [at(1, 0), at(8, 0)]))
+      "haul" => haul_and_shift()
+      "shift" => shift_with_seed(Env.args()[1].to_int() else panic("that's no seed"))
+      else => inspect()
+    }
+  } catch e {
+    return io.report(1, "{e}")
+  }
+
+  0
+}
+
+// What `inspect` prints if the far cup hasn't moved, and only the inspector is left.
+fn report(near_cup_column: Int, drops: Int) -> Text {
+  "1 alive\n{[Place.lying(at(near_cup_column, 0)), :lying(at(8, 0))]}\n{drops} dropped\n"
+}
+
+// Each kind of fault is tried by itself. A power cut that follows a failed sync may damage a cave,
+// since the system forgets the writes that it couldn't save.
+test "a hauler who dies at any point drops the cup at most once" with scenarios {
+  scenarios.run(bot, autostart: false, () => {
+    expect run_command("new").exit_code == 0
+    if each(true, false) {
+      simulate(only: [:crash, :power_loss], () => _ = run_command("haul"))
+    } else {
+      simulate(only: [:error], () => _ = run_command("haul"))
+    }
+
+    first = run_command("inspect").stdout
+    expect [report(1, 0), report(1, 1), report(2, 1)].has(first)
+    expect run_command("inspect").stdout == first
+  })
+}
+
+test "players who shift at the same moment cut nothing off" with scenarios {
+  scenarios.run(bot, autostart: false, () => {
+    expect run_command("new").exit_code == 0
+    codes = simulate(only: [], () => tasks.map_index(3, _ => run_command("haul").exit_code))
+    expect codes == [0, 0, 0]
+
+    // The drop may have scrolled out of the news by now, so the last line is left out.
+    expect run_command("inspect").stdout.lines()[..2] == report(2, 1).lines()[..2]
+  })
+}
+
+// Left to themselves, these two close different bridges.
+const closes_north = "shift 2"
+const closes_south = "shift 4"
+
+test "two shifts that are each safe alone are never both made" with scenarios {
+  scenarios.run(bot, autostart: false, () => {
+    expect run_command("new").exit_code == 0
+    operation = each(1..=450)
+    (first, second) = sim.pause_at_file_operation(
+      operation,
+      1s,
+      () => run_command(closes_north),
+      _ => run_command(closes_south),
+    )
+
+    // Whoever goes first closes their bridge, and the pauses go on past the first one's end.
+    if operation == 1 { expect second?.stdout == "11\n" }
+    if operation == 450 { expect first.stdout == "9\n" and second is none }
+
+    expect first.exit_code == 0 and (second?.exit_code else 0) == 0
+    expect run_command("inspect").stdout == report(1, 0)
+  })
+}
