@@ -24,7 +24,11 @@ pub BadCave is Shown {
 // A cave as it was read from its file.
 pub type Stored { pub readonly cave: Cave, version: journal.Version }
 
-pub fn offset_of(cell: Cell) -> Size { title.size + terrain.drawn_at(cell) }
+pub fn offset_of(cell: Cell) -> Size {
+  claim title.size <= result < journal.start
+
+  title.size + terrain.drawn_at(cell)
+}
 
 pub fn create(path: Path, cave: Cave) {
   var contents = concat([title, cave.terrain.drawing()])

@@ -63,6 +63,10 @@ pub fn Hands.in_turn<T, E>(self, mode: Lock, patience: Duration, work: fn() -> T
 }
 
 fn Hands.begin_turn(self, mode: Lock, patience: Duration) {
+  claim if succeeds {
+    Disk.lock(at: turn_offset, count: 1, mode: mode) returned :done
+  }
+
   deadline = Clock.monotonic() + patience
   while not try_lock(@file, turn_offset, 1, mode) {
     if Clock.monotonic() >= deadline or tasks.sleep(2ms) is not :woke { fail Stalled {} }
@@ -72,7 +76,13 @@ fn Hands.begin_turn(self, mode: Lock, patience: Duration) {
 fn Hands.end_turn(self) { unlock(@file, turn_offset, offset_of(cell_count - 1) + 1) }
 
 // Locks a cell so that it can be shifted. Returns false if it's lit.
-pub fn Hands.seize(self, cell: Cell) -> Bool { try_lock(@file, offset_of(cell), 1, :exclusive) }
+pub fn Hands.seize(self, cell: Cell) -> Bool {
+  claim if succeeds and result {
+    Disk.lock(at: offset_of(cell), count: 1, mode: :exclusive) returned :done
+  }
+
+  try_lock(@file, offset_of(cell), 1, :exclusive)
+}
 
 pub fn Hands.release_cells(self) {
   unlock(@file, offset_of(0), offset_of(cell_count - 1) + 1 - offset_of(0))
@@ -106,6 +116,17 @@ pub fn Light.show_alive(self, id: Id) {
 // Moves the light. A cell that stays lit is never unlocked, and one that can't be locked stays
 // dark.
 pub fn Light.shine_on(edit self, wanted: Set<Cell>) {
+  claim if succeeds {
+    every cell in @cells {
+      (old self).cells.has(cell)
+        or Disk.lock(at: offset_of(cell), count: 1, mode: :shared) returned :done
+    }
+  }
+
+  claim before unlock(_, at, count) {
+    count == 1 and every cell in wanted { offset_of(cell) != at }
+  }
+
   for cell in wanted.difference(@cells) {
     if try_lock(@file, offset_of(cell), 1, :shared) { _ = @cells.add(cell) }
   }

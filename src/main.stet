@@ -15,6 +15,18 @@ import ./lookout
 import ./player
 import ./view
 
+// So the claims in player.stet cover every write to a cave that's in use.
+claim never uses io.File.write_at except [create, player.enter, player.Player.take_turn]
+
+claim never uses files except [
+  files.read,
+  Disk.lock,
+  io.open_to_write,
+  io.File.sync,
+  io.File.write_at,
+  create,
+]
+
 // Explores a shifting cave with friends, through one shared file.
 data Options { command: Command }
 

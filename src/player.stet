@@ -5,6 +5,7 @@ import random { Rng }
 import ./cave { Cave }
 import ./cave_file
 import ./grid { Cell, Direction, entrance }
+import ./journal
 import ./lantern { Flame, Lantern }
 import ./ledger { Id, Name, Treasure }
 import ./locks { Hands, Light }
@@ -45,6 +46,12 @@ const patience_to_enter = 5s
 
 // There's no way to leave but to drop the Player, so quitting is the same as being killed.
 pub fn enter(path: Path, name: Name, take rng: Rng) -> Player {
+  claim before io.File.write_at(_, at, _) {
+    at >= journal.start
+      and Hands.begin_turn(mode: :exclusive) returned _
+      and not locks.unlock called
+  }
+
   file = io.open_to_write(path, create: false)
   second_file = io.open_to_write(path, create: false)
   if not file.stat().is_same_file(second_file.stat()) { fail Replaced {} }
@@ -66,6 +73,20 @@ pub fn enter(path: Path, name: Name, take rng: Rng) -> Player {
 
 // Fails with Stalled, having done nothing, if the turn doesn't come within `patience`.
 pub fn Player.take_turn(edit self, action: Action, patience: Duration) -> Outcome {
+  // A cell is only written while this process has an exclusive lock on it.
+  claim before io.File.write_at(_, at, data) {
+    at >= journal.start
+      or (data.size == 1
+        and not locks.unlock called
+        and any Hands.seize(_, cell) returned true { cave_file.offset_of(cell) == at })
+  }
+
+  // The cave is read and saved within one exclusive turn.
+  claim before cave_file.load(_) { Hands.begin_turn(mode: :exclusive) returned _ }
+  claim before cave_file.save(_, stored, _, _) {
+    last cave_file.load returned loaded and identical(loaded, stored) and not locks.unlock called
+  }
+
   @hands.in_turn(:exclusive, patience, () => {
     id = @sight.id
     before = cave_file.load(@hands.file)
@@ -104,6 +125,10 @@ fn shaken_by(action: Action, cave: Cave, id: Id, edit rng: Rng) -> List<Cell> {
 
 // Only the kernel is asked what's dark, so any program's shared lock is as good as a lantern.
 fn seize_dark(hands: Hands, cells: [Cell]) -> List<Cell> {
+  claim if succeeds {
+    every cell in result { Hands.seize(cell: cell) returned true }
+  }
+
   var dark = List<Cell>()
   for cell in cells {
     if hands.seize(cell) { dark.push(cell) }
@@ -138,6 +163,8 @@ const hauling_flame: Flame = :low
 
 // The living notice the dead, by the lock that the kernel took from them.
 pub fn snuff_out_the_dead(hands: Hands, edit cave: Cave) {
+  claim before Cave.snuff_out(_, id) { Hands.is_alive(id: id) returned false }
+
   for id in cave.ledger.explorers.keys() {
     if not hands.is_alive(id) { cave.snuff_out(id) }
   }
