@@ -8,9 +8,6 @@ import ./picture
 import ./player { Action, Sight }
 import ./wording
 
-// How often to look at what the others have done.
-const refresh = 100ms
-
 const key_help = "arrows walk  space rest  g lift/drop  - dim  + brighten  b beacon  q quit"
 
 pub fn show(edit game: App) {
@@ -25,9 +22,13 @@ pub fn show(edit game: App) {
   ui.label(key_help, style: Style { dim: true })
 
   if pressed_action(sight) is some(action) { game.perform(action) }
-  if ui.every("refresh", refresh) { game.perform(:watch) }
+  if ui.every("refresh", refresh_period(game.sight())) { game.perform(:watch) }
   if ui.is_pressed(:char('q')) or game.failure is not none { ui.quit() }
 }
+
+// How often to look at what the others have done. Looking takes a turn, so a crowd looks less
+// often, and leaves as many turns for moves as a few players do.
+fn refresh_period(sight: Sight) -> Duration { max(100ms, 20ms * sight.cave.ledger.explorers.size) }
 
 table walking_keys(direction: Direction) -> [Key; 3] {
   :north => [:up, :char('k'), :char('w')]
