@@ -161,13 +161,13 @@ def a_killed_hauler_drops_the_treasure_once():
 
 def lit_cells_hold_while_a_crowd_shifts_the_rest():
     beacon = Player("beacon")
-    beacon.walk_to(9 * WIDTH + 11)
+    beacon.walk_to(ENTRANCE + 21)
     bright = Snapshot().lit
     beacon.press("b")
     wait_until(lambda: Snapshot().lit > bright)
 
     # This script lights a row too, as any program may.
-    row = range(3 * WIDTH, 4 * WIDTH)
+    row = range(6 * WIDTH, 7 * WIDTH)
     with turn():
         fcntl.lockf(cave, fcntl.LOCK_SH, WIDTH, offset(row[0]))
     start = Snapshot()
