@@ -139,6 +139,7 @@ pub fn Cave.snuff_out(edit self, id: Id) {
 
 // Hides a new hoard, if all of the last one is home.
 pub fn Cave.restock(edit self, edit rng: Rng) {
+  claim identical(@ledger.scores, (old self).ledger.scores)
   claim every treasure in (old self).ledger.treasures {
     if treasure.place is not :home { identical(self, old self) }
   }

@@ -74,9 +74,14 @@ fn play(path: Path, options: Play) -> u8 {
     ending
   })
 
-  // If a signal stopped the program, it exits by that signal once main has returned.
-  if received is some(signal) { Signals.exit_with_signal(signal) }
-  if failure is some(reason) { return io.report(1, "lanterns: {reason}") }
+  // If a signal stopped the program, it exits by that signal once main has returned. The turn
+  // that it cut short may have failed, which is no news.
+  if received is some(signal) {
+    Signals.exit_with_signal(signal)
+  } else if failure is some(reason) {
+    return io.report(1, "lanterns: {reason}")
+  }
+
   match ending {
     :quit => 0
     :interrupted => 130  // as a shell reports Ctrl-C

@@ -1,7 +1,8 @@
 // These tests run the real main, as processes on a simulated machine.
 import extra/tui
 import server/scenarios {
-  HostProcess, becomes_true, read_file, read_file_bytes, run_command, start_command, write_file,
+  HostProcess, becomes_true, main_host, read_file, read_file_bytes, run_command, start_command,
+  write_file,
 }
 
 test "a seed always carves the same cave" with scenarios {
@@ -71,5 +72,16 @@ test "nobody enters the cave without a terminal" with scenarios {
     before = read_file_bytes("cave")
     expect run_command("play cave --name ann").exit_code == 1
     expect read_file_bytes("cave") == before
+  })
+}
+
+test "a player is told when the cave is damaged under them" with scenarios {
+  scenarios.run(main, autostart: false, () => {
+    expect run_command("new cave").exit_code == 0
+    ann = start_command("play cave --name ann", has_terminal: true)
+    wait_for(ann, "1 in the cave")
+    main_host().edit_disk(disk => disk.files["cave"].truncate(900))
+    expect ann.wait_for_exit(1s) == 1
+    wait_for(ann, "the cave file is damaged")
   })
 }

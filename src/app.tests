@@ -1,0 +1,48 @@
+import io
+import random
+import system { FakeDisk }
+import tasks
+import ./cave_file
+import ./locks { Hands }
+import ./sketches { at, cave_with_cups }
+
+with Fs, Disk, FileInfo, FileControl = FakeDisk.new()
+
+// The player stands in the dark, beside rubble that can shift.
+fn beside_rubble() -> App {
+  cave_file.create("cave", cave_with_cups(["..%.", "#.#.", "#.,."], [at(3, 0)]))
+  var game = App.new(player.enter("cave", "ann", random.new(1)))
+  game.perform(:step(:east))
+  game.perform(:set_flame(:ember))
+  game
+}
+
+test "a rest takes time, and a player hears and feels the rubble give" {
+  var game = beside_rubble()
+  game.perform(:rest)
+  for _ in 0..50 {
+    game.perform(:rest)
+    expect game.memory[at(2, 0)] == :rubble
+  }
+
+  while game.notice != :rumble_nearby {
+    _ = tasks.sleep(rest_time)
+    game.perform(:rest)
+  }
+
+  // The far passage has closed, but nobody has seen that.
+  expect game.memory[at(2, 0)] == :passage and game.memory[at(2, 2)] == :passage
+}
+
+test "a stalled cave refuses moves without ending the game" {
+  var game = beside_rubble()
+  frozen = Hands.new(io.open_to_write("cave"))
+  frozen.in_turn(:exclusive, 0s, () => {
+    began = Clock.monotonic()
+    for _ in 0..20 { game.perform(:step(:south)) }
+    expect game.notice == :stalled and Clock.monotonic() - began < 2s
+  })
+
+  game.perform(:watch)
+  expect game.notice is none and game.failure is none and game.sight().at() == at(1, 0)
+}
