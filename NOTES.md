@@ -11,3 +11,14 @@
 3. If I'm killed, my light goes out, and my treasure drops where I stood, exactly once.
 4. Treasure is never lost or copied, and each piece is scored once.
 5. A player who is killed halfway through a move doesn't spoil the cave for the rest of us.
+
+## Other rules
+- Quitting is the same as being killed. A player who comes back starts at the entrance, with a full tank.
+- A dead player's treasure drops at the next turn of any living player, or when the next one enters. Until then its cell can't close.
+- A suspended player (Ctrl-Z) is alive, and keeps their light and their treasure. The oil is charged when they go on.
+- A shift clears one cell of rubble and blocks one passage, most likely near the player who moved. About three moves in ten try one. It never cuts off any open cell, even an empty one, or closes the cell that the step leads to.
+- A player can rest once in 0.4 seconds, and faster presses are ignored.
+- Explorers can share a cell, and each hauls one treasure at a time.
+- Scores go by name and last as long as the file. Nothing checks a name, and two players may use the same one.
+- A key is dropped, with a notice, if its turn doesn't come within a second. `play` and `look` give up on starting after five.
+- `new` never replaces a file. `play` exits with 1 if the cave is damaged, or at the next move if it's removed.
