@@ -4,7 +4,6 @@
 // A new file can't be renamed over the old one, as is usual, because everyone's locks are on the
 // old one. So each version is written clear of the last, and one of two headers is then pointed at
 // it. The newest version whose checksum is right counts.
-import arrays
 import crc
 import io
 
@@ -34,7 +33,7 @@ pub fn first_bytes(body: [u8]) -> List<u8> {
 
 fn version_under(contents: [u8], at_header: Size) -> Version? {
   header = try contents.slice(at_header, at_header + header_size)
-  [number, at, size] = arrays.map([0, 8, 16], offset => header.load_le64(offset))
+  (number, at, size) = (header.load_le64(0), header.load_le64(8), header.load_le64(16))
   body_at = try Size.of(at)
   body = try contents.slice(body_at, body_at + try Size.of(size))
   version = Version { number: try Size.of(number), at: body_at, body }
