@@ -88,7 +88,13 @@ pub fn Hands.release_cells(self) {
   unlock(@file, offset_of(0), offset_of(cell_count - 1) + 1 - offset_of(0))
 }
 
-pub fn Hands.is_alive(self, id: Id) -> Bool { is_locked(@file, life_offset(id), 1) }
+pub fn Hands.is_alive(self, id: Id) -> Bool {
+  claim if succeeds and not result {
+    Disk.is_locked(at: life_offset(id), count: 1) returned :unlocked
+  }
+
+  is_locked(@file, life_offset(id), 1)
+}
 
 // The cells that anybody lights. Ask during a turn, when nobody else has any seized.
 pub fn Hands.lit_cells(self) -> Set<Cell> {

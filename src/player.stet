@@ -49,7 +49,7 @@ pub fn enter(path: Path, name: Name, take rng: Rng) -> Player {
   claim before io.File.write_at(_, at, _) {
     at >= journal.start
       and Hands.begin_turn(mode: :exclusive) returned _
-      and not locks.unlock called
+      and not Disk.lock(mode: :unlock) called
   }
 
   file = io.open_to_write(path, create: false)
@@ -77,14 +77,16 @@ pub fn Player.take_turn(edit self, action: Action, patience: Duration) -> Outcom
   claim before io.File.write_at(_, at, data) {
     at >= journal.start
       or (data.size == 1
-        and not locks.unlock called
+        and not Disk.lock(mode: :unlock) called
         and any Hands.seize(_, cell) returned true { cave_file.offset_of(cell) == at })
   }
 
   // The cave is read and saved within one exclusive turn.
   claim before cave_file.load(_) { Hands.begin_turn(mode: :exclusive) returned _ }
   claim before cave_file.save(_, stored, _, _) {
-    last cave_file.load returned loaded and identical(loaded, stored) and not locks.unlock called
+    last cave_file.load returned loaded
+      and identical(loaded, stored)
+      and not Disk.lock(mode: :unlock) called
   }
 
   @hands.in_turn(:exclusive, patience, () => {
