@@ -46,7 +46,7 @@ These take the kernel's locks on trust.
 - **Gold.** Walking, lifting, shifting and dying never change the sum of the scores and the treasure that's still out. A new hoard only comes when the last is all home, and changes no score.
 
 ## What's only tested
-- That the file holds the cave that was saved, and a whole one after a kill, a power cut or a disk error at any point of a turn. A power cut may lose the last move. One that follows a disk error may damage the cave.
+- That the file holds the cave that was saved, and a whole one after a kill, a power cut or a disk error at any point of a turn. That includes a power cut in the turns after a failed sync. A power cut may lose the last move.
 - Carving, oil, the odds of a shift, the keys and the screen.
 - The kernel's side of it. test/real_locks.py plays the built program on real terminals, kills players, and watches the file and its locks from outside.
 

@@ -98,5 +98,11 @@ test "every cave is roomy, has plenty that can shift, and has one way out" (seed
   for cell in 0..cell_count {
     is_edge = Direction.all.any(direction => grid.neighbor(cell, direction) is none)
     if is_edge and cell != entrance { expect cells[cell] is :rock }
+
+    // So a cell that opens is connected, even if a power cut loses the one that opened before it.
+    if cells[cell] is :passage | :rubble {
+      beside = Direction.all.filter_map(direction => grid.neighbor(cell, direction))
+      expect beside.any(near => cells[near] is :floor)
+    }
   }
 }

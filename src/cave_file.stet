@@ -4,7 +4,7 @@ import io
 import json
 import ./cave { Cave }
 import ./grid { Cell }
-import ./journal
+import ./journal { Journal }
 import ./ledger { Ledger }
 import ./terrain { Ground, Shift, Terrain }
 
@@ -22,12 +22,17 @@ pub BadCave is Shown {
 }
 
 // A cave as it was read from its file.
-pub type Stored { pub readonly cave: Cave, version: journal.Version }
+pub type Stored { pub readonly cave: Cave, journal: Journal }
 
 pub fn offset_of(cell: Cell) -> Size {
   claim title.size <= result < journal.start
 
   title.size + terrain.drawn_at(cell)
+}
+
+// Whether a write of that size would leave every cell's byte alone.
+pub spec fn misses_the_cells(at: Int, size: Int) -> Bool {
+  at + size <= title.size or at >= journal.start
 }
 
 pub fn create(path: Path, cave: Cave) {
@@ -45,25 +50,29 @@ pub fn load(file: io.File) -> Stored {
 
 fn parse(contents: [u8]) -> Stored? {
   drawing = try contents.slice(title.size, title.size + terrain.drawing_size)
-  version = try journal.latest(contents)
-  ledger = try json.try_decode<Ledger>(try version.body.utf8())
-  Stored { cave: try Cave.of(try Terrain.from_drawing(drawing), ledger), version }
+  tail = try Journal.of(contents)
+  ledger = try json.try_decode<Ledger>(try tail.last.body.utf8())
+  Stored { cave: try Cave.of(try Terrain.from_drawing(drawing), ledger), journal: tail }
 }
 
 // Saves a turn, which began with `shift` and left `ledger`. Wherever a kill or a power cut stops
 // it, the file holds a whole cave:
 // - The new way is open, and on the disk, before the old one closes or anybody is recorded in it.
 // - The same sync saves the last turn's ledger, before the journal gives up the one before that.
+// - It does so even if an earlier sync has failed, since all that one could have lost is written
+//   again. The title stands in for the cells, which may be lit: a disk saves them in one block.
 pub fn save(file: io.File, before: Stored, shift: Shift?, ledger: Ledger) {
   has_new_ledger = ledger != before.cave.ledger
   if shift is none and not has_new_ledger { return }
 
+  body = json.encode(ledger)
+  file.write_at(0, title)
+  before.journal.rewrite_last(file)
+  if has_new_ledger { before.journal.make_room(file, body.size) }
   if shift is some(made) { write_cell(file, made.opens, :passage) }
   file.sync()
   if shift is some(made) { write_cell(file, made.closes, :rubble) }
-  if has_new_ledger {
-    journal.write_next(file, before.version, json.encode(ledger))
-  }
+  if has_new_ledger { before.journal.write_next(file, body) }
 }
 
 fn write_cell(file: io.File, cell: Cell, ground: Ground) {

@@ -42,3 +42,35 @@ test "other files and damaged caves are refused" {
   if each(true, false) { file.resize(file.size() - 1) } else { write_cell(file, at(2, 2), :rubble) }
   expect load(file) fails BadCave.damaged
 }
+
+// Makes the one shift that the ring allows, and lets in someone whose name makes the ledger grow.
+fn shift_and_enter(name_size: Size) -> Cave {
+  file = io.open_to_write("cave", create: false)
+  before = load(file)
+  var cave = before.cave
+  shift = cave.shift([at(2, 0), at(2, 2)])
+  _ = cave.enter("x".repeat(name_size))
+  save(file, before, shift, cave.ledger)
+  cave
+}
+
+// What a failed sync lost still reads back, so later turns can't tell that it isn't on the disk.
+// The longer names take the ledger into blocks that the file has never had.
+test "a power cut in the turns after a failed sync leaves a whole cave, and loses at most a move" {
+  _ = create_ring()
+  name_size = each(1, 700, 3000)
+  var saved = load(io.open("cave")).cave.ledger.next_id
+  for _ in 0..each(0..3) { saved = shift_and_enter(name_size).ledger.next_id }
+  for _ in 0..each(1, 2) {
+    Disk.failing_syncs = 1
+    expect shift_and_enter(name_size) fails io.Error { .. }
+  }
+
+  Disk.power_loss_after = each(0..24)
+  for _ in 0..3 {
+    saved = shift_and_enter(name_size).ledger.next_id catch _ { break }
+  }
+
+  Disk.restart(each(0..6))
+  expect load(io.open("cave")).cave.ledger.next_id >= saved - 1
+}

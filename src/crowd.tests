@@ -72,17 +72,10 @@ fn report(near_cup_column: Int, drops: Int) -> Text {
   "1 alive\n{[Place.lying(at(near_cup_column, 0)), :lying(at(8, 0))]}\n{drops} dropped\n"
 }
 
-// Each kind of fault is tried by itself. A power cut that follows a failed sync may damage a cave,
-// since the system forgets the writes that it couldn't save.
 test "a hauler who dies at any point drops the cup at most once" with scenarios {
   scenarios.run(bot, autostart: false, () => {
     expect run_command("new").exit_code == 0
-    if each(true, false) {
-      simulate(only: [:crash, :power_loss], () => _ = run_command("haul"))
-    } else {
-      simulate(only: [:error], () => _ = run_command("haul"))
-    }
-
+    simulate(only: [:crash, :power_loss, :error], () => _ = run_command("haul"))
     first = run_command("inspect").stdout
     expect [report(1, 0), report(1, 1), report(2, 1)].has(first)
     expect run_command("inspect").stdout == first

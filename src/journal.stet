@@ -4,6 +4,9 @@
 // A new file can't be renamed over the old one, as is usual, because everyone's locks are on the
 // old one. So each version is written clear of the last, and one of two headers is then pointed at
 // it. The newest version whose checksum is right counts.
+//
+// What a failed sync should have saved still reads back, but no later sync saves it. The process
+// that was told may be gone, so every sync is prepared for as if the last one had failed.
 import crc
 import io
 
@@ -13,7 +16,15 @@ const header_spacing = 512
 const header_size = 28
 const bodies_start = start + 2 * header_spacing
 
-pub type Version { number: Size, at: Size, pub readonly body: List<u8> }
+type BodyOffset = Size where it >= bodies_start
+
+pub type Version { number: Size, at: BodyOffset, pub readonly body: List<u8> }
+
+fn Version.end(self) -> Int { @at + @body.size }
+
+// `end` is where the further of the two versions ends. The file up to there has been synced once.
+pub type Journal { pub readonly last: Version, end: BodyOffset }
+  claim @last.end() <= @end
 
 fn header_at(number: Size) -> Size { start + number % 2 * header_spacing }
 
@@ -34,25 +45,44 @@ pub fn first_bytes(body: [u8]) -> List<u8> {
 fn version_under(contents: [u8], at_header: Size) -> Version? {
   header = try contents.slice(at_header, at_header + header_size)
   (number, at, size) = (header.load_le64(0), header.load_le64(8), header.load_le64(16))
-  body_at = try Size.of(at)
+  body_at = try BodyOffset.of(at)
   body = try contents.slice(body_at, body_at + try Size.of(size))
   version = Version { number: try Size.of(number), at: body_at, body }
   if version.header() == header { version } else { none }
 }
 
 // `contents` is the whole file. Returns none if both versions are damaged.
-pub fn latest(contents: [u8]) -> Version? {
-  [header_at(0), header_at(1)]
-    .filter_map(at => version_under(contents, at))
-    .max_by(version => version.number)
+pub fn Journal.of(contents: [u8]) -> Journal? {
+  versions = [header_at(0), header_at(1)].filter_map(at => version_under(contents, at))
+  Journal {
+    last: try versions.max_by(version => version.number),
+    end: try versions.map(version => version.end()).max(),
+  }
 }
 
-// Overwrites the version before `last`, so `last` has to have been synced.
-pub fn write_next(file: io.File, last: Version, body: [u8]) {
-  at = place_clear_of(last, body.size)
-  next = Version { number: last.number + 1, at, body }
-  file.write_at(at, body)
-  file.write_at(header_at(next.number), next.header())
+// Writes the last version over itself, so that the next sync is sure to save it.
+pub fn Journal.rewrite_last(self, file: io.File) { @last.write(file) }
+
+// Grows the file, if the next version needs that. New space that a sync has failed to save stays
+// lost until it's cut off, even if it's written again. So whatever lies past the end is cut off.
+pub fn Journal.make_room(self, file: io.File, body_size: Size) {
+  claim never uses files except [io.File.resize, io.File.write_at]
+  claim before io.File.resize(_, size) { size == @end }
+
+  needed = place_clear_of(@last, body_size) + body_size - @end
+  if needed <= 0 { return }
+  file.resize(@end)
+  file.write_at(@end, List.filled(needed, u8(0)))
+}
+
+// Overwrites the version before the last. So call the two above first, and then sync.
+pub fn Journal.write_next(self, file: io.File, body: [u8]) {
+  Version { number: @last.number + 1, at: place_clear_of(@last, body.size), body }.write(file)
+}
+
+fn Version.write(self, file: io.File) {
+  file.write_at(@at, @body)
+  file.write_at(header_at(@number), @header())
 }
 
 fn place_clear_of(last: Version, size: Size) -> Int {

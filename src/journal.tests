@@ -7,34 +7,36 @@ fn create(body: [u8]) -> io.File {
   io.open_to_write("file")
 }
 
-fn stored() -> Version {
-  latest(io.read("file")) else panic("both versions are damaged")
+fn stored() -> Journal {
+  Journal.of(io.read("file")) else panic("both versions are damaged")
 }
 
 test "each version reads back, and the file stays small" (bodies: List<List<u8>>) {
   file = create("")
   var largest = 0
   for body in bodies {
-    write_next(file, stored(), body)
+    stored().make_room(file, body.size)
+    stored().write_next(file, body)
     largest = max(largest, body.size)
-    expect stored().body == body and file.size() <= bodies_start + 3 * largest
+    expect stored().last.body == body and file.size() <= bodies_start + 3 * largest
   }
 }
 
 test "a power cut leaves the last version or the next" {
   file = create("first")
-  write_next(file, stored(), "second")
+  stored().write_next(file, "second")
   file.sync()
   next = "x".repeat(each(3, 5000))
-  write_next(file, stored(), next)
+  stored().write_next(file, next)
   Disk.restart(each(0..10))
-  expect stored().body == "second".bytes or stored().body == next.bytes
+  expect stored().last.body == "second".bytes or stored().last.body == next.bytes
 }
 
 test "damage to any byte of the newest version leaves the one before it" {
-  write_next(create("first"), stored(), "second")
+  file = create("first")
+  stored().write_next(file, "second")
   var contents = io.read("file")
   at = each(each(header_at(1)..header_at(1) + header_size), contents.size - 1)
   contents[at] ^= 0x80
-  expect latest(contents) is some(version) and version.body == "first".bytes
+  expect Journal.of(contents) is some(journal) and journal.last.body == "first".bytes
 }

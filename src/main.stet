@@ -10,6 +10,7 @@ import ./app { App }
 import ./carving
 import ./cave { Cave }
 import ./cave_file
+import ./journal
 import ./ledger { Name }
 import ./lookout
 import ./player
@@ -23,6 +24,7 @@ claim never uses files except [
   Disk.lock,
   io.open_to_write,
   io.File.sync,
+  journal.Journal.make_room,
   io.File.write_at,
   create,
 ]

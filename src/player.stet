@@ -5,7 +5,6 @@ import random { Rng }
 import ./cave { Cave }
 import ./cave_file
 import ./grid { Cell, Direction, entrance }
-import ./journal
 import ./lantern { Flame, Lantern }
 import ./ledger { Id, Name, Treasure }
 import ./locks { Hands, Light }
@@ -46,8 +45,8 @@ const patience_to_enter = 5s
 
 // There's no way to leave but to drop the Player, so quitting is the same as being killed.
 pub fn enter(path: Path, name: Name, take rng: Rng) -> Player {
-  claim before io.File.write_at(_, at, _) {
-    at >= journal.start
+  claim before io.File.write_at(_, at, data) {
+    cave_file.misses_the_cells(at, data.size)
       and Hands.begin_turn(mode: :exclusive) returned _
       and not Disk.lock(mode: :unlock) called
   }
@@ -75,7 +74,7 @@ pub fn enter(path: Path, name: Name, take rng: Rng) -> Player {
 pub fn Player.take_turn(edit self, action: Action, patience: Duration) -> Outcome {
   // A cell is only written while this process has an exclusive lock on it.
   claim before io.File.write_at(_, at, data) {
-    at >= journal.start
+    cave_file.misses_the_cells(at, data.size)
       or (data.size == 1
         and not Disk.lock(mode: :unlock) called
         and any Hands.seize(_, cell) returned true { cave_file.offset_of(cell) == at })
