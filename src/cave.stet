@@ -15,9 +15,21 @@ pub type Cave { pub readonly terrain: Terrain, pub readonly ledger: Ledger }
   claim every treasure in @ledger.treasures {
     if treasure.place is :carried(id) { @ledger.explorers.has(id) }
   }
+  claim hauls_one_each(@ledger.treasures)
   claim every id, _ in @ledger.explorers { id < @ledger.next_id }
   // Only a new hoard changes how much gold there is, so none is lost, copied or scored twice.
   claim every method except [restock] { all_gold(@ledger) == all_gold((old self).ledger) }
+
+// No two treasures are carried by the same explorer.
+spec fn hauls_one_each(treasures: [Treasure]) -> Bool {
+  every later in 0..treasures.size {
+    every earlier in 0..later {
+      if treasures[later].place is :carried(_) {
+        treasures[earlier].place != treasures[later].place
+      }
+    }
+  }
+}
 
 // The gold that's been scored, and the gold that's still to be brought home.
 spec fn all_gold(ledger: Ledger) -> Int {
@@ -35,10 +47,10 @@ pub fn Cave.of(terrain: Terrain, take ledger: Ledger) -> Cave? {
     if id >= ledger.next_id or not terrain.is_open(explorer.at) { return none }
   }
 
-  for treasure in ledger.treasures {
+  for index, treasure in ledger.treasures {
     match treasure.place {
       :lying(cell) => if not terrain.is_open(cell) { return none }
-      :carried(id) => if not ledger.explorers.has(id) { return none }
+      :carried(id) => if not ledger.explorers.has(id) or ledger.load_of(id) != index { return none }
       :home => {}
     }
   }
@@ -96,6 +108,21 @@ fn Cave.bring_home(edit self, id: Id) {
 // false if there's neither.
 pub fn Cave.lift_or_put_down(edit self, id: Id) -> Bool {
   require @has(id)
+  spec was = (old self).ledger
+  spec in_arms = Place.carried(id)
+  spec at_feet = Place.lying(was.explorers[id].at)
+
+  claim result
+    == was.treasures.any(treasure => treasure.place == in_arms or treasure.place == at_feet)
+  claim identical(@ledger, Ledger { ..was, treasures: @ledger.treasures })
+  claim if result {
+    any index in 0..was.treasures.size {
+      is_moved(was, @ledger, index, in_arms, at_feet)
+        or is_moved(was, @ledger, index, at_feet, in_arms)
+    }
+  } else {
+    @ledger.treasures == was.treasures
+  }
 
   here = @explorer(id).at
   if @ledger.load_of(id) is some(index) {
@@ -106,6 +133,14 @@ pub fn Cave.lift_or_put_down(edit self, id: Id) -> Bool {
   }
 
   true
+}
+
+// Whether this treasure has gone from one place to the other, and no other has changed.
+spec fn is_moved(was: Ledger, now: Ledger, index: Int, from: Place, to: Place) -> Bool {
+  0 <= index < was.treasures.size
+    and was.treasures[index].place == from
+    and now.treasures
+      == was.treasures.with_item_at(index, Treasure { ..was.treasures[index], place: to })
 }
 
 // Removes an explorer whose process has ended, however it ended.

@@ -29,6 +29,17 @@ test "so is one with a treasure in the rock, or in the arms of nobody" {
   expect Cave.of(sketch(["."]), Ledger { treasures: [Treasure { kind: :cup, place }] }) is none
 }
 
+test "so is one in which somebody hauls two treasures" {
+  var cave = cave_with_cups([".."], [at(1, 0), at(1, 0)])
+  (ann, bob) = (cave.enter("ann"), cave.enter("bob"))
+  var ledger = cave.ledger
+  ledger.treasures[0].place = :carried(ann)
+  ledger.treasures[1].place = :carried(bob)
+  expect Cave.of(cave.terrain, ledger) is not none
+  ledger.treasures[1].place = :carried(ann)
+  expect Cave.of(cave.terrain, ledger) is none
+}
+
 fn places(cave: Cave) -> List<Place> { cave.ledger.treasures.map(treasure => treasure.place) }
 
 test "a treasure is scored once, for whoever carries it in" {
