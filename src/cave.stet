@@ -19,6 +19,8 @@ pub type Cave { pub readonly terrain: Terrain, pub readonly ledger: Ledger }
   claim every id, _ in @ledger.explorers { id < @ledger.next_id }
   // Only a new hoard changes how much gold there is, so none is lost, copied or scored twice.
   claim every method except [restock] { all_gold(@ledger) == all_gold((old self).ledger) }
+  claim every method except [restock] { treasures_move_fairly((old self).ledger, @ledger) }
+  claim every method { scores_are_earned((old self).ledger, @ledger) }
 
 // No two treasures are carried by the same explorer.
 spec fn hauls_one_each(treasures: [Treasure]) -> Bool {
@@ -35,6 +37,39 @@ spec fn hauls_one_each(treasures: [Treasure]) -> Bool {
 spec fn all_gold(ledger: Ledger) -> Int {
   ledger.scores.values().sum()
     + ledger.treasures.sum(treasure => if treasure.place is :home { 0 } else { treasure.kind.gold })
+}
+
+// A treasure is only lifted or left where its hauler stands, or hauled to the entrance. Once it's
+// home, it stays there.
+spec fn treasures_move_fairly(was: Ledger, now: Ledger) -> Bool {
+  now.treasures.size == was.treasures.size and every index, before in was.treasures {
+    now.treasures[index].kind == before.kind and match (before.place, now.treasures[index].place) {
+      (:lying(cell), :carried(id)) => stands_on(was, id, cell)
+      (:carried(id), :lying(cell)) => stands_on(was, id, cell)
+      (:carried(id), :home) => stands_on(now, id, entrance)
+      (from, to) => from == to
+    }
+  }
+}
+
+spec fn stands_on(ledger: Ledger, id: Id, cell: Cell) -> Bool {
+  ledger.explorers.get(id) is some(explorer) and explorer.at == cell
+}
+
+// A score only changes as a treasure comes home, by its gold, and for the name of its hauler.
+spec fn scores_are_earned(was: Ledger, now: Ledger) -> Bool {
+  identical(now.scores, was.scores) or any index, before in was.treasures {
+    before.place is :carried(id)
+      and is_moved(was, now, index, before.place, :home)
+      and was.explorers.get(id) is some(hauler)
+      and is_paid(was, now, hauler.name, before.kind.gold)
+  }
+}
+
+spec fn is_paid(was: Ledger, now: Ledger, earner: Name, gold: Int) -> Bool {
+  (now.scores.get(earner) else 0) == (was.scores.get(earner) else 0) + gold and every name: Name {
+    name == earner or now.scores.get(name) == was.scores.get(name)
+  }
 }
 
 pub fn Cave.new(terrain: Terrain, edit rng: Rng) -> Cave {
@@ -68,12 +103,22 @@ pub fn Cave.explorer(self, id: Id) -> Explorer {
 
 pub fn Cave.enter(edit self, name: Name) -> Id {
   claim not (old self).has(result) and @has(result)
+  claim @explorer(result) == Explorer { name, at: entrance }
+  claim others_stay((old self).ledger, @ledger, result)
+  claim @ledger.treasures == (old self).ledger.treasures
 
   id = @ledger.next_id
   @ledger.next_id += 1
   @ledger.explorers[id] = Explorer { name, at: entrance }
   announce(edit @ledger.news, :entered(name))
   id
+}
+
+// Every explorer but this one is as they were.
+spec fn others_stay(was: Ledger, now: Ledger, id: Id) -> Bool {
+  every other: Id {
+    other == id or now.explorers.get(other) == was.explorers.get(other)
+  }
 }
 
 // Where a step would lead, or none if the way is blocked. Explorers can squeeze past each other.
@@ -86,6 +131,27 @@ pub fn Cave.destination(self, id: Id, direction: Direction) -> Cell? {
 
 pub fn Cave.step(edit self, id: Id, direction: Direction) -> Bool {
   require @has(id)
+  spec was = (old self).ledger
+  spec walker = was.explorers[id]
+
+  // The explorer goes one cell that way if it's open, and nobody else moves.
+  claim if grid.neighbor(walker.at, direction) is some(next) and @terrain.is_open(next) {
+    result and @ledger.explorers.get(id) == Explorer { ..walker, at: next }
+  } else {
+    not result and identical(self, old self)
+  }
+
+  claim others_stay(was, @ledger, id)
+
+  // What they haul is home if they've reached the entrance, and no other treasure changes.
+  claim every index, before in was.treasures {
+    if result and before.place == :carried(id) and stands_on(@ledger, id, entrance) {
+      is_moved(was, @ledger, index, before.place, :home)
+        and is_paid(was, @ledger, walker.name, before.kind.gold)
+    } else {
+      @ledger.treasures.get(index) == before
+    }
+  }
 
   next = @destination(id, direction) else return false
   @ledger.explorers[id].at = next
@@ -94,7 +160,16 @@ pub fn Cave.step(edit self, id: Id, direction: Direction) -> Bool {
 }
 
 fn Cave.bring_home(edit self, id: Id) {
-  require @has(id)
+  require @has(id), @explorer(id).at == entrance
+  spec was = (old self).ledger
+
+  claim identical(@ledger.explorers, was.explorers)
+  claim if was.load_of(id) is some(index) {
+    is_moved(was, @ledger, index, :carried(id), :home)
+      and is_paid(was, @ledger, was.explorers[id].name, was.treasures[index].kind.gold)
+  } else {
+    identical(@ledger, was)
+  }
 
   index = @ledger.load_of(id) else return
   name = @explorer(id).name
@@ -145,7 +220,7 @@ spec fn is_moved(was: Ledger, now: Ledger, index: Int, from: Place, to: Place) -
 
 // Removes an explorer whose process has ended, however it ended.
 pub fn Cave.snuff_out(edit self, id: Id) {
-  claim not @has(id)
+  claim not @has(id) and others_stay((old self).ledger, @ledger, id)
 
   // What they hauled now lies where they stood, and no other treasure has changed.
   claim @ledger.treasures.size == (old self).ledger.treasures.size
@@ -175,6 +250,7 @@ pub fn Cave.snuff_out(edit self, id: Id) {
 // Hides a new hoard, if all of the last one is home.
 pub fn Cave.restock(edit self, edit rng: Rng) {
   claim identical(@ledger.scores, (old self).ledger.scores)
+  claim identical(@ledger.explorers, (old self).ledger.explorers)
   claim every treasure in (old self).ledger.treasures {
     if treasure.place is not :home { identical(self, old self) }
   }

@@ -29,6 +29,12 @@ pub fn cell_at(x: Int, y: Int) -> Cell? {
 
 pub fn neighbor(cell: Cell, direction: Direction) -> Cell? {
   claim if result is some(next) { distance(cell, next) == 1 }
+  claim result == match direction {
+    :north => if cell >= width { cell - width } else { none }
+    :south => if cell + width < cell_count { cell + width } else { none }
+    :west => if cell % width > 0 { cell - 1 } else { none }
+    :east => if cell % width < width - 1 { cell + 1 } else { none }
+  }
 
   cell_at(column(cell) + direction.across, row(cell) + direction.down)
 }
