@@ -21,6 +21,7 @@ pub type Cave { pub readonly terrain: Terrain, pub readonly ledger: Ledger }
   claim every method except [restock] { all_gold(@ledger) == all_gold((old self).ledger) }
   claim every method except [restock] { treasures_move_fairly((old self).ledger, @ledger) }
   claim every method { scores_are_earned((old self).ledger, @ledger) }
+  claim every method except [shift] { @terrain == (old self).terrain }
 
 // No two treasures are carried by the same explorer.
 spec fn hauls_one_each(treasures: [Treasure]) -> Bool {
@@ -268,10 +269,13 @@ pub fn Cave.shift(edit self, dark: [Cell]) -> Shift? {
     if not dark.has(cell) { @terrain.cells[cell] == (old self).terrain.cells[cell] }
   }
 
-  claim if result is some(shift) {
-    dark.has(shift.opens) and dark.has(shift.closes) and (old self).terrain.after(shift) == @terrain
-  } else {
-    @terrain == (old self).terrain
+  claim if result is some(shift) { dark.has(shift.opens) and dark.has(shift.closes) }
+  claim terrain.is_shifted((old self).terrain.cells, @terrain.cells, result)
+
+  // Rock and floor never change, and nothing turns into them.
+  claim every cell, was in (old self).terrain.cells {
+    was == @terrain.cells[cell]
+      or (was is :passage | :rubble and @terrain.cells[cell] is :passage | :rubble)
   }
 
   claim identical(@ledger, (old self).ledger)

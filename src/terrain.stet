@@ -101,8 +101,26 @@ pub fn Terrain.from_drawing(drawing: [u8]) -> Terrain? {
 // One way opens as another closes, so the cave neither wears away nor fills up.
 pub data Shift { opens: Cell, closes: Cell }
 
+// Whether the shift has cleared rubble and blocked a passage, and nothing else has changed.
+pub spec fn is_shifted(was: Cells, now: Cells, shift: Shift?) -> Bool {
+  made = shift else return now == was
+  was[made.opens] is :rubble and was[made.closes] is :passage and every cell: Cell {
+    now[cell]
+      == if cell == made.opens {
+        :passage
+      } else if cell == made.closes {
+        :rubble
+      } else {
+        was[cell]
+      }
+  }
+}
+
 // Returns none if the shift would cut something off.
 pub fn Terrain.after(self, shift: Shift) -> Terrain? {
+  require @cells[shift.opens] is :rubble, @cells[shift.closes] is :passage
+  claim if result is some(shifted) { is_shifted(@cells, shifted.cells, shift) }
+
   var cells = @cells
   cells[shift.opens] = :passage
   cells[shift.closes] = :rubble
