@@ -39,6 +39,15 @@ pub fn neighbor(cell: Cell, direction: Direction) -> Cell? {
   cell_at(column(cell) + direction.across, row(cell) + direction.down)
 }
 
+pub proof fn is_a_neighbor(cell: Cell, near: Cell) {
+  claim if distance(cell, near) == 1 {
+    neighbor(cell, :north) == near
+      or neighbor(cell, :south) == near
+      or neighbor(cell, :west) == near
+      or neighbor(cell, :east) == near
+  }
+}
+
 // The cell and the eight around it, or fewer at the edge.
 pub fn surrounding(cell: Cell) -> List<Cell> {
   var cells = List<Cell>()

@@ -12,28 +12,32 @@ pub table Ground | symbol: u8 | is_open: Bool {
 pub type Cells = [Ground; cell_count]
 
 pub type Terrain { pub readonly cells: Cells }
-  // The entrance is open, and one can walk to it from every open cell.
-  claim @cells[entrance].is_open
-  claim every cell: Cell {
-    if @cells[cell].is_open { is_connected(@cells, cell) }
-  }
+  claim is_all_connected(@cells)
 
-pub spec fn is_connected(cells: Cells, cell: Cell) -> Bool {
-  any steps: Size { walks_out(cells, cell, steps) }
+// The entrance is open, and one can walk to it from every open cell.
+pub spec fn is_all_connected(cells: Cells) -> Bool {
+  cells[entrance].is_open and every cell: Cell {
+    if cells[cell].is_open { is_connected(cells, cell) }
+  }
 }
 
-// Whether a walk of that many steps, all on open ground, leads from the cell to the entrance.
-pub spec fn walks_out(cells: Cells, cell: Cell, steps: Int) -> Bool {
+pub spec fn is_connected(cells: Cells, cell: Cell) -> Bool {
+  any steps: Size { has_walk(cells, cell, entrance, steps) }
+}
+
+// Whether a walk of that many steps, all on open ground, leads from the cell to the goal.
+pub spec fn has_walk(cells: Cells, cell: Cell, goal: Cell, steps: Int) -> Bool {
   if not cells[cell].is_open { return false }
-  if steps <= 0 { return cell == entrance }
+  if steps <= 0 { return cell == goal }
   any next: Cell {
-    grid.distance(next, cell) == 1 and walks_out(cells, next, steps - 1)
+    grid.distance(next, cell) == 1 and has_walk(cells, next, goal, steps - 1)
   }
 }
 
 // Returns none if an open cell is cut off from the entrance.
 pub fn Terrain.of(cells: Cells) -> Terrain? {
   claim if result is some(terrain) { terrain.cells == cells }
+  claim (result is not none) == is_all_connected(cells)
 
   if not cells[entrance].is_open { return none }
   steps = steps_from(cells, entrance)
@@ -46,20 +50,51 @@ pub fn Terrain.of(cells: Cells) -> Terrain? {
 
 pub fn Terrain.is_open(self, cell: Cell) -> Bool { @cells[cell].is_open }
 
+pub type Steps = [Size?; cell_count]
+
 // The length of the shortest walk from `start` to each cell, or none where there's no walk.
-pub fn steps_from(cells: Cells, start: Cell) -> [Size?; cell_count] {
-  claim if start == entrance and cells[entrance].is_open {
-    every cell: Cell {
-      if result[cell] is some(count) { walks_out(cells, cell, count) }
+pub fn steps_from(cells: Cells, start: Cell) -> Steps {
+  require cells[start].is_open
+  claim every cell: Cell {
+    if result[cell] is some(count) { has_walk(cells, cell, start, count) }
+  }
+
+  claim every cell: Cell {
+    every length: Size {
+      if has_walk(cells, cell, start, length) { is_within(result, cell, length) }
     }
   }
 
-  var steps: [Size?; cell_count] = [none; cell_count], queue = Deque<Cell>()
+  var steps: Steps = [none; cell_count], queue = Deque<Cell>()
   steps[start] = 0
   queue.push_back(start)
   while queue.pop_front() is some(cell) {
+    invariant steps[start] == 0 and is_frontier(steps, queue.items())
+    invariant every done: Cell { queue.items().has(done) or is_explored(cells, steps, done) }
+    invariant every seen: Cell {
+      if steps[seen] is some(length) { has_walk(cells, seen, start, length) }
+    }
+
     count = steps[cell] else panic("a cell is counted before it's queued")
-    for direction in Direction.all {
+    for turn, direction in Direction.all {
+      invariant steps[start] == 0 and steps[cell] == count
+      invariant is_frontier(steps, queue.items())
+      invariant every waiting in queue.items() { (steps[waiting] else 0) >= count }
+      invariant every seen: Cell { (steps[seen] else 0) <= count + 1 }
+      invariant every done: Cell {
+        done == cell or queue.items().has(done) or is_explored(cells, steps, done)
+      }
+
+      invariant every seen: Cell {
+        if steps[seen] is some(length) { has_walk(cells, seen, start, length) }
+      }
+
+      invariant every tried in Direction.all[..turn] {
+        if grid.neighbor(cell, tried) is some(near) and cells[near].is_open {
+          steps[near] is not none
+        }
+      }
+
       if grid.neighbor(cell, direction) is some(next)
           and cells[next].is_open
           and steps[next] is none {
@@ -67,9 +102,63 @@ pub fn steps_from(cells: Cells, start: Cell) -> [Size?; cell_count] {
         queue.push_back(next)
       }
     }
+
+    prove every near: Cell {
+      if grid.distance(cell, near) == 1 and cells[near].is_open { steps[near] is not none }
+    } by {
+      grid.is_a_neighbor(cell, near)
+    }
+  }
+
+  prove every cell: Cell {
+    every length: Size {
+      if has_walk(cells, cell, start, length) { is_within(steps, cell, length) }
+    }
+  } by {
+    no_walk_is_missed(cells, steps, start, cell, length)
   }
 
   steps
+}
+
+pub spec fn is_within(steps: Steps, cell: Cell, limit: Int) -> Bool {
+  steps[cell] is some(count) and count <= limit
+}
+
+// The queue is in order of distance, and nothing that's been counted is more than a step past it.
+spec fn is_frontier(steps: Steps, queue: [Cell]) -> Bool {
+  (every waiting in queue { steps[waiting] is not none })
+    and (every later in 0..queue.size {
+      every earlier in 0..later {
+        (steps[queue[earlier]] else 0) <= (steps[queue[later]] else 0)
+      }
+    })
+    and every waiting in queue {
+      every seen: Cell { (steps[seen] else 0) <= (steps[waiting] else 0) + 1 }
+    }
+}
+
+// If the cell has been counted, so has each open one beside it, as at most a step further.
+spec fn is_explored(cells: Cells, steps: Steps, cell: Cell) -> Bool {
+  every near: Cell {
+    if steps[cell] is some(count) and grid.distance(cell, near) == 1 and cells[near].is_open {
+      is_within(steps, near, count + 1)
+    }
+  }
+}
+
+proof fn no_walk_is_missed(cells: Cells, steps: Steps, start: Cell, cell: Cell, length: Size) {
+  require steps[start] == 0, every done: Cell { is_explored(cells, steps, done) }
+  claim if has_walk(cells, cell, start, length) { is_within(steps, cell, length) }
+  decreases length
+
+  if length > 0 {
+    prove every next: Cell {
+      if has_walk(cells, next, start, length - 1) { is_within(steps, next, length - 1) }
+    } by {
+      no_walk_is_missed(cells, steps, start, next, length - 1)
+    }
+  }
 }
 
 // One line for each row, and one byte for each cell.
