@@ -50,6 +50,8 @@ pub proof fn is_a_neighbor(cell: Cell, near: Cell) {
 
 // The cell and the eight around it, or fewer at the edge.
 pub fn surrounding(cell: Cell) -> List<Cell> {
+  claim every near: Cell { result.has(near) == touches(cell, near) }
+
   var cells = List<Cell>()
   for y in row(cell) - 1..=row(cell) + 1 {
     for x in column(cell) - 1..=column(cell) + 1 {
@@ -58,6 +60,10 @@ pub fn surrounding(cell: Cell) -> List<Cell> {
   }
 
   cells
+}
+
+pub spec fn touches(a: Cell, b: Cell) -> Bool {
+  (column(a) - column(b)).abs() <= 1 and (row(a) - row(b)).abs() <= 1
 }
 
 // The number of steps between two cells, if nothing were in the way.
