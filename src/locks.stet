@@ -96,8 +96,16 @@ pub fn Hands.is_alive(self, id: Id) -> Bool {
   is_locked(@file, life_offset(id), 1)
 }
 
+pub spec fn is_seen_lit(cell: Cell) -> Bool {
+  Disk.is_locked(at: offset_of(cell), count: 1) returned :locked
+}
+
 // The cells that anybody lights. Ask during a turn, when nobody else has any seized.
 pub fn Hands.lit_cells(self) -> Set<Cell> {
+  claim if succeeds {
+    every cell in result { is_seen_lit(cell) }
+  }
+
   var lit = Set<Cell>()
   for first in 0..cell_count by grid.width {
     if not is_locked(@file, offset_of(first), grid.width) { continue }
@@ -119,18 +127,43 @@ pub fn Light.show_alive(self, id: Id) {
   if not try_lock(@file, life_offset(id), 1, :shared) { fail @file.error(:busy) }
 }
 
+// The kernel has granted a lock on each cell that's newly lit, and ended each one that's been left.
+pub spec fn has_moved(was: Light, now: Light) -> Bool {
+  identical(now.file, was.file) and every cell: Cell {
+    was.cells.has(cell) == now.cells.has(cell)
+      or has_set(now, cell, if now.cells.has(cell) { :shared } else { :unlock })
+  }
+}
+
+pub spec fn has_set(light: Light, cell: Cell, wanted: Lock) -> Bool {
+  any Disk.lock(file, at, count, mode) returned :done {
+    identical(file, light.file.handle) and at == offset_of(cell) and count == 1 and mode == wanted
+  }
+}
+
+// Only an exclusive lock is in a lantern's way, and players only have those during their own turns.
+pub spec fn is_held_by_another(cell: Cell) -> Bool {
+  Disk.lock(at: offset_of(cell), count: 1, mode: :shared) returned :failed(:busy)
+}
+
 // Moves the light. A cell that stays lit is never unlocked, and one that can't be locked stays
 // dark.
 pub fn Light.shine_on(edit self, wanted: Set<Cell>) {
+  claim if succeeds { has_moved(old self, self) }
   claim if succeeds {
-    every cell in @cells {
-      (old self).cells.has(cell)
-        or Disk.lock(at: offset_of(cell), count: 1, mode: :shared) returned :done
+    every cell: Cell {
+      if wanted.has(cell) {
+        @cells.has(cell) or is_held_by_another(cell)
+      } else {
+        not @cells.has(cell)
+      }
     }
   }
 
-  claim before unlock(_, at, count) {
-    count == 1 and every cell in wanted { offset_of(cell) != at }
+  claim before Disk.lock(file, at, count, mode) {
+    identical(file, (old self).file.handle) and count == 1 and any cell: Cell {
+      at == offset_of(cell) and mode == if wanted.has(cell) { :shared } else { :unlock }
+    }
   }
 
   for cell in wanted.difference(@cells) {

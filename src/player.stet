@@ -33,6 +33,18 @@ pub fn Sight.at(self) -> Cell { @cave.explorer(@id).at }
 
 pub fn Sight.load(self) -> Treasure? { @cave.ledger.treasures[try @cave.ledger.load_of(@id)] }
 
+// The player's own light is on just the cells that their flame reaches, apart from any that another
+// program has locked exclusively. The kernel has said that each cell of `all_light` is locked.
+spec fn is_lit_truly(sight: Sight) -> Bool {
+  every cell: Cell {
+    (if lantern.reaches(sight.cave.terrain, sight.at(), sight.lantern.flame, cell) {
+      sight.own_light.has(cell) or locks.is_held_by_another(cell)
+    } else {
+      not sight.own_light.has(cell)
+    }) and (not sight.all_light.has(cell) or locks.is_seen_lit(cell))
+  }
+}
+
 pub type Player {
   hands: Hands,
   light: Light,
@@ -50,6 +62,15 @@ pub fn enter(path: Path, name: Name, take rng: Rng) -> Player {
       and Hands.begin_turn(mode: :exclusive) returned _
       and not Disk.lock(mode: :unlock) called
   }
+
+  claim if succeeds {
+    is_lit_truly(result.sight)
+      and identical(result.sight.own_light, result.light.cells)
+      and every cell in result.light.cells { locks.has_set(result.light, cell, :shared) }
+  }
+
+  claim Light.shine_on.calls.size <= 1
+  claim never uses Disk.lock except [Hands.in_turn, Light.show_alive, Light.shine_on]
 
   file = io.open_to_write(path, create: false)
   second_file = io.open_to_write(path, create: false)
@@ -87,6 +108,30 @@ pub fn Player.take_turn(edit self, action: Action, patience: Duration) -> Outcom
       and identical(loaded, stored)
       and not Disk.lock(mode: :unlock) called
   }
+
+  // The turn ends with the light where it should be, and no lock under it is given up on the way.
+  claim if succeeds {
+    is_lit_truly(@sight)
+      and identical(@sight.own_light, @light.cells)
+      and locks.has_moved((old self).light, @light)
+  }
+
+  claim Light.shine_on.calls.size <= 1
+  claim never uses Disk.lock except [
+    Hands.in_turn,
+    Hands.seize,
+    Hands.release_cells,
+    Light.shine_on,
+  ]
+
+  // The light moves before anyone else has a turn, and once this player's hands are out of its way.
+  claim before Light.shine_on(_, _) {
+    Hands.begin_turn(mode: :exclusive) returned _
+      and Hands.release_cells returned _
+      and Hands.end_turn never called
+  }
+
+  claim before Hands.seize(_, _) { Hands.release_cells never called }
 
   @hands.in_turn(:exclusive, patience, () => {
     id = @sight.id
@@ -172,6 +217,12 @@ pub fn snuff_out_the_dead(hands: Hands, edit cave: Cave) {
 }
 
 fn look_around(hands: Hands, edit light: Light, id: Id, cave: Cave, own: Lantern) -> Sight {
+  claim if succeeds {
+    is_lit_truly(result)
+      and identical(result.own_light, light.cells)
+      and locks.has_moved(old light, light)
+  }
+
   light.shine_on(lantern.lit_cells(cave.terrain, cave.explorer(id).at, own.flame))
   Sight { id, cave, lantern: own, own_light: light.cells, all_light: hands.lit_cells() }
 }
