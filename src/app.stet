@@ -19,16 +19,22 @@ pub type Memory = [Ground?; cell_count]
 pub type App {
   player: Player,
   next_rest: MonotonicTime,
-  pub readonly memory: Memory = [none; cell_count],
+  pub readonly memory: Memory,
   pub readonly notice: Notice? = none,
   // Why the game can't go on.
   pub readonly failure: LogLine? = none,
 }
+  claim @failure is not none or matches_the_light(@memory, @player.sight)
+
+// What's lit is remembered as it really is.
+spec fn matches_the_light(memory: Memory, sight: Sight) -> Bool {
+  every cell in sight.all_light { memory[cell] == sight.cave.terrain.cells[cell] }
+}
 
 pub fn App.new(take player: Player) -> App {
-  var app = App { player, next_rest: Clock.monotonic() }
-  app.remember()
-  app
+  var memory: Memory = [none; cell_count]
+  remember(edit memory, player.sight)
+  App { player, next_rest: Clock.monotonic(), memory }
 }
 
 pub fn App.sight(self) -> read Sight { @player.sight }
@@ -53,8 +59,8 @@ pub fn App.perform(edit self, action: Action) {
     return
   }
 
+  remember(edit @memory, @player.sight)
   if was_stalled or action is not :watch { @notice = notice_of(outcome, @sight().at()) }
-  @remember()
 }
 
 const earshot = 3
@@ -67,8 +73,9 @@ fn notice_of(outcome: Outcome, at: Cell) -> Notice? {
 }
 
 // Even in the dark, a player can feel the four cells beside them.
-fn App.remember(edit self) {
-  sight = @player.sight
+fn remember(edit memory: Memory, sight: Sight) {
+  claim matches_the_light(memory, sight)
+
   felt = Direction.all.filter_map(direction => grid.neighbor(sight.at(), direction))
-  for cell in sight.all_light.keys() + felt { @memory[cell] = sight.cave.terrain.cells[cell] }
+  for cell in sight.all_light.keys() + felt { memory[cell] = sight.cave.terrain.cells[cell] }
 }

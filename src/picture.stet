@@ -31,6 +31,15 @@ fn origin(room: Int, size: Int, focus: Int) -> Int {
 }
 
 fn tile_for(cell: Cell, sight: Sight, known: Ground?) -> Tile? {
+  // Only a locked cell is drawn as lit, and a locked one is never drawn as a memory.
+  claim if result is some(tile) {
+    if sight.all_light.has(cell) {
+      tile.text != "░░" and tile.text != "::" and tile.text != "  " and tile.text != "* "
+    } else {
+      tile.text != "██" and tile.text != "▒▒" and tile.text != "· " and tile.text != "$ "
+    }
+  }
+
   ledger = sight.cave.ledger
   if cell == sight.at() {
     return explorer_tile("@", sight.load() is not none, :numbered(231))
@@ -42,12 +51,12 @@ fn tile_for(cell: Cell, sight: Sight, known: Ground?) -> Tile? {
     }
   }
 
-  lighting: Lighting = if sight.own_light.has(cell) {
-    :own
-  } else if sight.all_light.has(cell) {
-    :friends
-  } else {
+  lighting: Lighting = if not sight.all_light.has(cell) {
     :remembered
+  } else if sight.own_light.has(cell) {
+    :own
+  } else {
+    :friends
   }
 
   // Treasure glints even in the dark, so players know where to go, but not how to get there.
@@ -80,6 +89,8 @@ fn explorer_tile(mark: Str, is_hauling: Bool, color: Color) -> Tile {
 
 // Other characters may be too wide for a cell.
 fn initial(name: Name) -> Text {
+  claim result.size == 1 and (result == "&" or result[0].is_letter())
+
   if name.bytes.first_where(byte => byte.is_letter()) is some(letter) {
     "{Char(letter)}".upper_ascii()
   } else {

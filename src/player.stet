@@ -7,7 +7,7 @@ import ./cave_file
 import ./grid { Cell, Direction, entrance }
 import ./lantern { Flame, Lantern }
 import ./ledger { Id, Name, Treasure }
-import ./locks { Hands, Light }
+import ./locks { Hands, Light, Stalled }
 import ./terrain { Shift }
 import ./tremor
 
@@ -93,6 +93,8 @@ pub fn enter(path: Path, name: Name, take rng: Rng) -> Player {
 
 // Fails with Stalled, having done nothing, if the turn doesn't come within `patience`.
 pub fn Player.take_turn(edit self, action: Action, patience: Duration) -> Outcome {
+  claim if fails Stalled(_) { identical(@sight, (old self).sight) }
+
   // A cell is only written while this process has an exclusive lock on it.
   claim before io.File.write_at(_, at, data) {
     cave_file.misses_the_cells(at, data.size)

@@ -1,6 +1,9 @@
 // A Session runs the view with no terminal.
+import io
 import random
 import system { FakeDisk }
+import ./carving
+import ./cave { Cave }
 import ./cave_file
 import ./ledger { Name }
 import ./player
@@ -51,4 +54,30 @@ test "a small screen follows the player" {
   var ann = join("ann")
   expect screen_after(edit ann, "l".repeat(each(0, 20, 38)), size: (20, 8)).contains("@")
   _ = screen_after(edit ann, "", size: (1, 1))
+}
+
+test "the screen draws just the locked cells as lit, each in its place and as it is" (seed: Int) {
+  var rng = random.new(seed)
+  cave_file.create("cave", Cave.new(carving.carve(edit rng), edit rng))
+  var ann = join("ann"), bob = join("bob")
+  for _ in 0..8 {
+    _ = screen_after(edit bob, rng.choice(["ll", "jj", "kk", "b", "--", "+"]) else "")
+    keys = rng.choice(["ll", "jj", "kk", "hh", "-", "+"]) else ""
+    _ = screen_after(edit ann, keys)
+    ann.perform(:watch)
+    rows = screen_after(edit ann, "").lines()[1..].map(row => row.pad_end(80).char_list())
+    file = io.open("cave")
+    contents = file.read_all()
+    for cell in 0..grid.cell_count {
+      offset = cave_file.offset_of(cell)
+      is_locked = Disk.is_locked(file.handle, offset, 1) == :locked
+      match rows[grid.row(cell)][1 + 2 * grid.column(cell)] {
+        '█' => expect is_locked and contents[offset] == '#'
+        '▒' => expect is_locked and contents[offset] == '%'
+        '·' | '$' | '@' | 'B' => expect is_locked and contents[offset] is '.' | ','
+        '<' => expect cell == grid.entrance
+        else => expect not is_locked
+      }
+    }
+  }
 }
