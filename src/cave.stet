@@ -103,7 +103,7 @@ pub fn Cave.explorer(self, id: Id) -> Explorer {
 }
 
 pub fn Cave.enter(edit self, name: Name) -> Id {
-  claim not (old self).has(result) and @has(result)
+  claim not (old self).has(result) and @has(result) and result == (old self).ledger.next_id
   claim @explorer(result) == Explorer { name, at: entrance }
   claim others_stay((old self).ledger, @ledger, result)
   claim @ledger.treasures == (old self).ledger.treasures
@@ -116,7 +116,7 @@ pub fn Cave.enter(edit self, name: Name) -> Id {
 }
 
 // Every explorer but this one is as they were.
-spec fn others_stay(was: Ledger, now: Ledger, id: Id) -> Bool {
+pub spec fn others_stay(was: Ledger, now: Ledger, id: Id) -> Bool {
   every other: Id {
     other == id or now.explorers.get(other) == was.explorers.get(other)
   }
@@ -232,6 +232,8 @@ pub fn Cave.snuff_out(edit self, id: Id) {
       @ledger.treasures[index] == was
     }
   }
+
+  claim @ledger.next_id == (old self).ledger.next_id
 
   // So it makes no difference how many players notice the same death.
   claim if not (old self).has(id) { identical(self, old self) }

@@ -18,6 +18,13 @@ const turn_offset = 0
 
 fn life_offset(id: Id) -> Int { (1 << 40) + id }
 
+// No lock can be taken for another cell's, another explorer's, or one of another kind.
+pub proof fn locks_are_apart(cell: Cell, other_cell: Cell, id: Id, other_id: Id) {
+  claim turn_offset < offset_of(cell) < life_offset(id)
+  claim if cell != other_cell { offset_of(cell) != offset_of(other_cell) }
+  claim if id != other_id { life_offset(id) != life_offset(other_id) }
+}
+
 // Somebody else has had the turn for too long. Their process has probably been stopped.
 pub type Stalled {}
 
@@ -89,11 +96,19 @@ pub fn Hands.release_cells(self) {
 }
 
 pub fn Hands.is_alive(self, id: Id) -> Bool {
-  claim if succeeds and not result {
-    Disk.is_locked(at: life_offset(id), count: 1) returned :unlocked
+  claim if succeeds {
+    if result { is_seen_alive(id) } else { is_seen_dead(id) }
   }
 
   is_locked(@file, life_offset(id), 1)
+}
+
+pub spec fn is_seen_alive(id: Id) -> Bool {
+  Disk.is_locked(at: life_offset(id), count: 1) returned :locked
+}
+
+pub spec fn is_seen_dead(id: Id) -> Bool {
+  Disk.is_locked(at: life_offset(id), count: 1) returned :unlocked
 }
 
 pub spec fn is_seen_lit(cell: Cell) -> Bool {
@@ -124,7 +139,15 @@ pub fn Light.new(take file: io.File) -> Light { Light { file } }
 
 // The lock is shared because a process that died before it could save this id may still have it.
 pub fn Light.show_alive(self, id: Id) {
+  claim if succeeds { has_shown_alive(self, id) }
+
   if not try_lock(@file, life_offset(id), 1, :shared) { fail @file.error(:busy) }
+}
+
+pub spec fn has_shown_alive(light: Light, id: Id) -> Bool {
+  any Disk.lock(file, at, count, mode) returned :done {
+    identical(file, light.file.handle) and at == life_offset(id) and count == 1 and mode is :shared
+  }
 }
 
 // The kernel has granted a lock on each cell that's newly lit, and ended each one that's been left.

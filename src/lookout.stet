@@ -2,9 +2,9 @@
 import io
 import ./cave { Cave }
 import ./cave_file
+import ./deaths
 import ./grid { Cell, cell_count }
 import ./locks { Hands }
-import ./player
 import ./wording
 
 const patience = 5s
@@ -14,7 +14,7 @@ pub fn look(path: Path) -> Text {
   hands.in_turn(:shared, patience, () => {
     // The dead are left out of this copy. The next player's turn will save the same.
     var cave = copy cave_file.load(hands.file).cave
-    player.snuff_out_the_dead(hands, edit cave)
+    deaths.snuff_out_the_dead(hands, edit cave)
     lit_map(cave, hands.lit_cells()) + roll_call(cave) + scoreboard(cave)
   })
 }

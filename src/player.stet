@@ -4,9 +4,10 @@ import io
 import random { Rng }
 import ./cave { Cave }
 import ./cave_file
+import ./deaths
 import ./grid { Cell, Direction, entrance }
 import ./lantern { Flame, Lantern }
-import ./ledger { Id, Name, Treasure }
+import ./ledger { Id, Ledger, Name, Treasure }
 import ./locks { Hands, Light, Stalled }
 import ./terrain { Shift }
 import ./tremor
@@ -69,6 +70,14 @@ pub fn enter(path: Path, name: Name, take rng: Rng) -> Player {
       and every cell in result.light.cells { locks.has_set(result.light, cell, :shared) }
   }
 
+  // A newcomer notices the dead too, and can't be taken for one of them.
+  claim before cave_file.save(_, stored, _, ledger) {
+    Light.show_alive(id: stored.cave.ledger.next_id) returned _
+      and deaths.only_the_dead_are_gone(stored.cave.ledger, ledger, stored.cave.ledger.next_id)
+  }
+
+  claim if succeeds { locks.has_shown_alive(result.light, result.sight.id) }
+
   claim Light.shine_on.calls.size <= 1
   claim never uses Disk.lock except [Hands.in_turn, Light.show_alive, Light.shine_on]
 
@@ -81,7 +90,7 @@ pub fn enter(path: Path, name: Name, take rng: Rng) -> Player {
   sight = hands.in_turn(:exclusive, patience_to_enter, () => {
     before = cave_file.load(hands.file)
     var cave = copy before.cave
-    snuff_out_the_dead(hands, edit cave)
+    deaths.snuff_out_the_dead(hands, edit cave)
     id = cave.enter(name)
     light.show_alive(id)
     cave_file.save(hands.file, before, none, cave.ledger)
@@ -109,6 +118,15 @@ pub fn Player.take_turn(edit self, action: Action, patience: Duration) -> Outcom
     last cave_file.load returned loaded
       and identical(loaded, stored)
       and not Disk.lock(mode: :unlock) called
+  }
+
+  // Every turn saves the cave that the player then sees, with every death in it.
+  claim if succeeds {
+    any cave_file.save(_, _, _, ledger) returned _ { identical(ledger, @sight.cave.ledger) }
+  }
+
+  claim before cave_file.save(_, stored, _, ledger) {
+    deaths.only_the_dead_are_gone(stored.cave.ledger, ledger, (old self).sight.id)
   }
 
   // The turn ends with the light where it should be, and no lock under it is given up on the way.
@@ -150,7 +168,7 @@ pub fn Player.take_turn(edit self, action: Action, patience: Duration) -> Outcom
     shift = cave.shift(seize_dark(@hands, shaken_by(action, cave, id, edit @rng)))
     refusal = act(edit cave, edit lantern, id, action)
     if cave.explorer(id).at == entrance { lantern.refill() }
-    snuff_out_the_dead(@hands, edit cave)
+    deaths.snuff_out_the_dead(@hands, edit cave)
     cave.restock(edit @rng)
 
     cave_file.save(@hands.file, before, shift, cave.ledger)
@@ -186,6 +204,8 @@ fn seize_dark(hands: Hands, cells: [Cell]) -> List<Cell> {
 }
 
 fn act(edit cave: Cave, edit lantern: Lantern, id: Id, action: Action) -> Refusal? {
+  claim only_acts_for((old cave).ledger, cave.ledger, id) and cave.terrain == (old cave).terrain
+
   match action {
     :watch | :rest => {}
     :step(direction) => {
@@ -206,17 +226,15 @@ fn act(edit cave: Cave, edit lantern: Lantern, id: Id, action: Action) -> Refusa
   none
 }
 
-// A hauler can't hold a lantern up, which is why they need friends to light the way.
-const hauling_flame: Flame = :low
-
-// The living notice the dead, by the lock that the kernel took from them.
-pub fn snuff_out_the_dead(hands: Hands, edit cave: Cave) {
-  claim before Cave.snuff_out(_, id) { Hands.is_alive(id: id) returned false }
-
-  for id in cave.ledger.explorers.keys() {
-    if not hands.is_alive(id) { cave.snuff_out(id) }
+// The other explorers haven't moved, and have what they had.
+spec fn only_acts_for(was: Ledger, now: Ledger, id: Id) -> Bool {
+  cave.others_stay(was, now, id) and every index, before in was.treasures {
+    if before.place is :carried(hauler) and hauler != id { now.treasures.get(index) == before }
   }
 }
+
+// A hauler can't hold a lantern up, which is why they need friends to light the way.
+const hauling_flame: Flame = :low
 
 fn look_around(hands: Hands, edit light: Light, id: Id, cave: Cave, own: Lantern) -> Sight {
   claim if succeeds {
