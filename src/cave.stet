@@ -3,25 +3,28 @@ import random { Rng }
 import ./grid { Cell, Direction, entrance }
 import ./hoard
 import ./ledger { Explorer, Id, Ledger, Name, Place, Treasure, announce }
-import ./terrain { Shift, Terrain }
+import ./terrain { Cells, Shift, Terrain }
 
 pub type Cave { pub readonly terrain: Terrain, pub readonly ledger: Ledger }
-  // Everyone and everything is on open ground, all of which is connected to the entrance.
-  claim every _, explorer in @ledger.explorers { @terrain.is_open(explorer.at) }
-  claim every treasure in @ledger.treasures {
-    if treasure.place is :lying(cell) { @terrain.is_open(cell) }
-  }
-  // No treasure vanishes with an explorer who's gone.
-  claim every treasure in @ledger.treasures {
-    if treasure.place is :carried(id) { @ledger.explorers.has(id) }
-  }
-  claim hauls_one_each(@ledger.treasures)
-  claim every id, _ in @ledger.explorers { id < @ledger.next_id }
+  claim fits(@terrain.cells, @ledger)
   // Only a new hoard changes how much gold there is, so none is lost, copied or scored twice.
   claim every method except [restock] { all_gold(@ledger) == all_gold((old self).ledger) }
   claim every method except [restock] { treasures_move_fairly((old self).ledger, @ledger) }
   claim every method { scores_are_earned((old self).ledger, @ledger) }
   claim every method except [shift] { @terrain == (old self).terrain }
+
+// Everyone and everything is on open ground, and no treasure has vanished with an explorer.
+pub spec fn fits(cells: Cells, ledger: Ledger) -> Bool {
+  (every id, explorer in ledger.explorers { id < ledger.next_id and cells[explorer.at].is_open })
+    and (every treasure in ledger.treasures {
+      match treasure.place {
+        :lying(cell) => cells[cell].is_open
+        :carried(id) => ledger.explorers.has(id)
+        :home => true
+      }
+    })
+    and hauls_one_each(ledger.treasures)
+}
 
 // No two treasures are carried by the same explorer.
 spec fn hauls_one_each(treasures: [Treasure]) -> Bool {
@@ -79,6 +82,9 @@ pub fn Cave.new(terrain: Terrain, edit rng: Rng) -> Cave {
 
 // Returns none if the two don't fit together, as when the file was edited.
 pub fn Cave.of(terrain: Terrain, take ledger: Ledger) -> Cave? {
+  claim (result is not none) == fits(terrain.cells, ledger)
+  claim if result is some(cave) { cave.terrain == terrain and identical(cave.ledger, ledger) }
+
   for id, explorer in ledger.explorers {
     if id >= ledger.next_id or not terrain.is_open(explorer.at) { return none }
   }

@@ -6,7 +6,7 @@ import ./cave { Cave }
 import ./grid { Cell }
 import ./journal { Journal }
 import ./ledger { Ledger }
-import ./terrain { Ground, Shift, Terrain }
+import ./terrain { Cells, Ground, Shift, Terrain }
 
 const title = "Lanterns in a Shifting Cave (version 1)\n"
 
@@ -35,23 +35,57 @@ pub spec fn misses_the_cells(at: Int, size: Int) -> Bool {
   at + size <= title.size or at >= journal.start
 }
 
+// Whether each cell's byte in a file is the symbol for its ground.
+pub spec fn shows(contents: [u8], cells: Cells) -> Bool {
+  contents.size >= journal.start
+    and every cell: Cell { contents[offset_of(cell)] == cells[cell].symbol }
+}
+
 pub fn create(path: Path, cave: Cave) {
+  claim before io.save_new(_, bytes) { shows(bytes, cave.terrain.cells) }
+
   var contents = concat([title, cave.terrain.drawing()])
   contents.grow_to(journal.start, 0)
   io.save_new(path, contents + journal.first_bytes(json.encode(cave.ledger)))
 }
 
 pub fn load(file: io.File) -> Stored {
+  claim never uses files except [files.read]
+  claim every contents: List<u8> {
+    if succeeds and io.holds(file.name, contents) { is_read_from(contents, result) }
+  }
+
   first_line = file.read_exact(0, title.size) else fail BadCave.not_a_cave
   if first_line != title.bytes { fail BadCave.not_a_cave }
   contents = file.read_exact(0, file.size()) else fail BadCave.damaged
   parse(contents) else fail BadCave.damaged
 }
 
+spec fn is_read_from(contents: [u8], stored: Stored) -> Bool {
+  shows(contents, stored.cave.terrain.cells)
+    and Journal.of(contents) == stored.journal
+    and identical(ledger_in(stored.journal), stored.cave.ledger)
+}
+
+fn ledger_in(tail: Journal) -> Ledger? { json.try_decode<Ledger>(try tail.last.body.utf8()) }
+
 fn parse(contents: [u8]) -> Stored? {
+  claim if result is some(stored) { is_read_from(contents, stored) }
+
+  // No whole cave is refused.
+  claim every cells: Cells {
+    if shows(contents, cells)
+        and terrain.is_all_connected(cells)
+        and Journal.of(contents) is some(tail)
+        and ledger_in(tail) is some(ledger)
+        and cave.fits(cells, ledger) {
+      result is not none
+    }
+  }
+
   drawing = try contents.slice(title.size, title.size + terrain.drawing_size)
   tail = try Journal.of(contents)
-  ledger = try json.try_decode<Ledger>(try tail.last.body.utf8())
+  ledger = try ledger_in(tail)
   Stored { cave: try Cave.of(try Terrain.from_drawing(drawing), ledger), journal: tail }
 }
 

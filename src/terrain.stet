@@ -163,8 +163,15 @@ proof fn no_walk_is_missed(cells: Cells, steps: Steps, start: Cell, cell: Cell, 
 
 // One line for each row, and one byte for each cell.
 pub fn Terrain.drawing(self) -> List<u8> {
+  claim is_drawing_of(result, @cells)
+
   var drawing = List<u8>()
   for cell in 0..cell_count {
+    invariant drawing.size == cell + cell / grid.width
+    invariant every done in 0..cell {
+      drawn_at(done) < drawing.size and drawing[drawn_at(done)] == @cells[done].symbol
+    }
+
     drawing.push(@cells[cell].symbol)
     if grid.column(cell) == grid.width - 1 { drawing.push('\n') }
   }
@@ -177,7 +184,19 @@ pub const drawing_size = (grid.width + 1) * grid.height
 // Where a cell's byte is in a drawing.
 pub fn drawn_at(cell: Cell) -> Size { cell + grid.row(cell) }
 
+pub spec fn is_drawing_of(drawing: [u8], cells: Cells) -> Bool {
+  drawing.size == drawing_size
+    and every cell: Cell { drawing[drawn_at(cell)] == cells[cell].symbol }
+}
+
 pub fn Terrain.from_drawing(drawing: [u8]) -> Terrain? {
+  claim if result is some(terrain) { is_drawing_of(drawing, terrain.cells) }
+  claim every drawn: Cells {
+    if is_drawing_of(drawing, drawn) and is_all_connected(drawn) {
+      result is some(terrain) and terrain.cells == drawn
+    }
+  }
+
   if drawing.size != drawing_size { return none }
   var cells: Cells = [:rock; cell_count]
   for cell in 0..cell_count {
