@@ -89,17 +89,49 @@ fn parse(contents: [u8]) -> Stored? {
   Stored { cave: try Cave.of(try Terrain.from_drawing(drawing), ledger), journal: tail }
 }
 
-// Saves a turn, which began with `shift` and left `ledger`. Wherever a kill or a power cut stops
-// it, the file holds a whole cave:
+// Saves a turn, which began with `shift` and left the cave as `after`. Wherever a kill or a power
+// cut stops it, the file holds a whole cave:
 // - The new way is open, and on the disk, before the old one closes or anybody is recorded in it.
 // - The same sync saves the last turn's ledger, before the journal gives up the one before that.
 // - It does so even if an earlier sync has failed, since all that one could have lost is written
 //   again. The title stands in for the cells, which may be lit: a disk saves them in one block.
-pub fn save(file: io.File, before: Stored, shift: Shift?, ledger: Ledger) {
-  has_new_ledger = ledger != before.cave.ledger
+pub fn save(file: io.File, before: Stored, shift: Shift?, after: Cave) {
+  proved require is_one_turn(before.cave, shift, after)
+
+  // The only cells that are written are the shift's two, and the new way is synced first.
+  claim before io.File.write_at(target, at, data) {
+    identical(target, file)
+      and (misses_the_cells(at, data.size)
+        or (shift is some(made)
+          and (is_cell_write(at, data, made.opens, :passage)
+            or (is_cell_write(at, data, made.closes, :rubble) and io.File.sync returned _))))
+  }
+
+  claim before io.File.sync(target) {
+    identical(target, file)
+      and io.File.write_at(at: 0) returned _
+      and Journal.rewrite_last returned _
+      and (after.ledger == before.cave.ledger or Journal.make_room returned _)
+      and if shift is some(made) { has_written(made.opens, :passage) }
+  }
+
+  claim before Journal.write_next(tail, _, body) {
+    io.File.sync returned _ and identical(tail, before.journal) and json.spells(body, after.ledger)
+  }
+
+  claim Journal.write_next.calls.size <= 1
+
+  // Nothing is left out.
+  claim if succeeds and shift is some(made) {
+    has_written(made.opens, :passage) and has_written(made.closes, :rubble)
+  }
+
+  claim if succeeds and after.ledger != before.cave.ledger { Journal.write_next returned _ }
+
+  has_new_ledger = after.ledger != before.cave.ledger
   if shift is none and not has_new_ledger { return }
 
-  body = json.encode(ledger)
+  body = json.encode(after.ledger)
   file.write_at(0, title)
   before.journal.rewrite_last(file)
   if has_new_ledger { before.journal.make_room(file, body.size) }
@@ -111,4 +143,37 @@ pub fn save(file: io.File, before: Stored, shift: Shift?, ledger: Ledger) {
 
 fn write_cell(file: io.File, cell: Cell, ground: Ground) {
   file.write_at(offset_of(cell), [ground.symbol])
+}
+
+spec fn is_cell_write(at: Int, data: [u8], cell: Cell, ground: Ground) -> Bool {
+  at == offset_of(cell) and data == [ground.symbol]
+}
+
+spec fn has_written(cell: Cell, ground: Ground) -> Bool {
+  any io.File.write_at(_, at, data) returned _ { is_cell_write(at, data, cell, ground) }
+}
+
+// The shift is all that has changed the terrain, and it spares everyone in the old ledger too.
+spec fn is_one_turn(before: Cave, shift: Shift?, after: Cave) -> Bool {
+  terrain.is_shifted(before.terrain.cells, after.terrain.cells, shift)
+    and cave.fits(after.terrain.cells, before.ledger)
+}
+
+// The two writes of a shift turn the old cave's bytes into the new one's. Between them, and after
+// them, nobody is cut off or buried, whichever of the two ledgers the journal has.
+pub proof fn every_stage_is_whole(contents: [u8], before: Cave, shift: Shift, after: Cave) {
+  require shows(contents, before.terrain.cells), is_one_turn(before, shift, after)
+
+  spec opened = contents.with_item_at(offset_of(shift.opens), Ground.passage.symbol)
+  spec closed = opened.with_item_at(offset_of(shift.closes), Ground.rubble.symbol)
+  spec halfway = terrain.with_passage(before.terrain.cells, shift.opens)
+
+  claim shows(opened, halfway) and shows(closed, after.terrain.cells)
+  claim every cells in [halfway, after.terrain.cells] {
+    terrain.is_all_connected(cells)
+      and cave.fits(cells, before.ledger)
+      and cave.fits(cells, after.ledger)
+  }
+
+  terrain.is_connected_halfway(before.terrain, shift, after.terrain)
 }

@@ -15,7 +15,7 @@ fn take_a_turn(file: io.File) -> Cave {
   shift = cave.shift([at(2, 0), at(2, 2)])
   ann = cave.enter("ann")
   expect shift is not none and cave.step(ann, :east) and cave.step(ann, :east)
-  save(file, before, shift, cave.ledger)
+  save(file, before, shift, cave)
   cave
 }
 
@@ -50,7 +50,7 @@ fn shift_and_enter(name_size: Size) -> Cave {
   var cave = before.cave
   shift = cave.shift([at(2, 0), at(2, 2)])
   _ = cave.enter("x".repeat(name_size))
-  save(file, before, shift, cave.ledger)
+  save(file, before, shift, cave)
   cave
 }
 
@@ -73,4 +73,36 @@ test "a power cut in the turns after a failed sync leaves a whole cave, and lose
 
   Disk.restart(each(0..6))
   expect load(io.open("cave")).cave.ledger.next_id >= saved - 1
+}
+
+type ChangeCount = Int where 0 <= it <= 10
+type NameSize = Int where 1 <= it <= 3000
+
+type Mishap =
+  | nothing
+  | failed_sync
+  | failed_change(ChangeCount)
+  | forgotten_cache
+  | power_cut(ChangeCount, u8)
+
+type Turns = List<(NameSize, Mishap)> where it.size <= 12
+
+test "no run of disk errors and power cuts spoils the cave" (turns: Turns) {
+  _ = create_ring()
+  var synced = 0
+  for (name_size, mishap) in turns {
+    match mishap {
+      :nothing => {}
+      :failed_sync => Disk.failing_syncs = 1
+      :failed_change(count) => Disk.failing_changes = [count]
+      :forgotten_cache => Disk.drop_cache()
+      :power_cut(count, _) => Disk.power_loss_after = count
+    }
+
+    // Each turn lets one explorer in. One that succeeds has put all before it on the disk for good.
+    synced = (shift_and_enter(name_size).ledger.next_id - 1) catch io.Error(_) { synced }
+    if mishap is :power_cut(_, seed) { Disk.restart(seed) }
+    Disk.failing_changes = []
+    expect load(io.open("cave")).cave.ledger.next_id >= synced
+  }
 }

@@ -29,6 +29,8 @@ pub type Journal { pub readonly last: Version, end: BodyOffset }
 fn header_at(number: Size) -> Size { start + number % 2 * header_spacing }
 
 fn Version.header(self) -> List<u8> {
+  claim result.size == header_size
+
   var header = List<u8>()
   for field in [@number, @at, @body.size] { header.put_le64(u64(field)) }
   header.put_le32(crc.crc32(crc.crc32(0, header), @body))
@@ -61,13 +63,19 @@ pub fn Journal.of(contents: [u8]) -> Journal? {
 }
 
 // Writes the last version over itself, so that the next sync is sure to save it.
-pub fn Journal.rewrite_last(self, file: io.File) { @last.write(file) }
+pub fn Journal.rewrite_last(self, file: io.File) {
+  claim before Version.write(version, _) { identical(version, @last) }
+  claim if succeeds { Version.write returned _ }
+
+  @last.write(file)
+}
 
 // Grows the file, if the next version needs that. New space that a sync has failed to save stays
 // lost until it's cut off, even if it's written again. So whatever lies past the end is cut off.
 pub fn Journal.make_room(self, file: io.File, body_size: Size) {
   claim never uses files except [io.File.resize, io.File.write_at]
   claim before io.File.resize(_, size) { size == @end }
+  claim before io.File.write_at(_, at, _) { at == @end }
 
   needed = place_clear_of(@last, body_size) + body_size - @end
   if needed <= 0 { return }
@@ -77,10 +85,29 @@ pub fn Journal.make_room(self, file: io.File, body_size: Size) {
 
 // Overwrites the version before the last. So call the two above first, and then sync.
 pub fn Journal.write_next(self, file: io.File, body: [u8]) {
+  claim before io.File.write_at(_, at, data) { is_clear_of(@last, at, data.size) }
+  claim if succeeds {
+    any Version.write(next, _) returned _ { next.body == body and next.number > @last.number }
+  }
+
   Version { number: @last.number + 1, at: place_clear_of(@last, body.size), body }.write(file)
 }
 
+// Whether a write in the journal would spare this version, and the disk sector of its header.
+spec fn is_clear_of(version: Version, at: Int, size: Int) -> Bool {
+  at >= start
+    and (at + size <= version.at or version.end() <= at)
+    and (at + size <= header_at(version.number) or header_at(version.number) + header_spacing <= at)
+}
+
 fn Version.write(self, file: io.File) {
+  claim if succeeds {
+    (any io.File.write_at(_, at, data) returned _ { at == @at and data == @body })
+      and any io.File.write_at(_, at, data) returned _ {
+        at == header_at(@number) and data == @header()
+      }
+  }
+
   file.write_at(@at, @body)
   file.write_at(header_at(@number), @header())
 }

@@ -10,6 +10,8 @@ import ./wording
 const patience = 5s
 
 pub fn look(path: Path) -> Text {
+  claim before cave_file.load(_) { Hands.begin_turn returned _ and Hands.end_turn never called }
+
   hands = Hands.new(io.open(path))
   hands.in_turn(:shared, patience, () => {
     // The dead are left out of this copy. The next player's turn will save the same.

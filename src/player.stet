@@ -70,10 +70,16 @@ pub fn enter(path: Path, name: Name, take rng: Rng) -> Player {
       and every cell in result.light.cells { locks.has_set(result.light, cell, :shared) }
   }
 
+  claim before cave_file.load(_) { Hands.begin_turn(mode: :exclusive) returned _ }
+  claim before cave_file.save(_, stored, _, _) { is_fresh(stored) }
+  claim never uses io.File.write_at except [cave_file.save]
+
   // A newcomer notices the dead too, and can't be taken for one of them.
-  claim before cave_file.save(_, stored, _, ledger) {
+  claim before cave_file.save(_, stored, _, saved) {
     Light.show_alive(id: stored.cave.ledger.next_id) returned _
-      and deaths.only_the_dead_are_gone(stored.cave.ledger, ledger, stored.cave.ledger.next_id)
+      and deaths.only_the_dead_are_gone(
+        stored.cave.ledger, saved.ledger, stored.cave.ledger.next_id,
+      )
   }
 
   claim if succeeds { locks.has_shown_alive(result.light, result.sight.id) }
@@ -93,7 +99,7 @@ pub fn enter(path: Path, name: Name, take rng: Rng) -> Player {
     deaths.snuff_out_the_dead(hands, edit cave)
     id = cave.enter(name)
     light.show_alive(id)
-    cave_file.save(hands.file, before, none, cave.ledger)
+    cave_file.save(hands.file, before, none, cave)
     look_around(hands, edit light, id, cave, Lantern.new())
   })
 
@@ -114,19 +120,20 @@ pub fn Player.take_turn(edit self, action: Action, patience: Duration) -> Outcom
 
   // The cave is read and saved within one exclusive turn.
   claim before cave_file.load(_) { Hands.begin_turn(mode: :exclusive) returned _ }
-  claim before cave_file.save(_, stored, _, _) {
-    last cave_file.load returned loaded
-      and identical(loaded, stored)
-      and not Disk.lock(mode: :unlock) called
+  claim before cave_file.save(file, stored, _, _) {
+    identical(file, (old self).hands.file) and is_fresh(stored)
   }
+
+  claim cave_file.save.calls.size <= 1
+  claim never uses io.File.write_at except [cave_file.save]
 
   // Every turn saves the cave that the player then sees, with every death in it.
   claim if succeeds {
-    any cave_file.save(_, _, _, ledger) returned _ { identical(ledger, @sight.cave.ledger) }
+    any cave_file.save(_, _, _, saved) returned _ { identical(saved, @sight.cave) }
   }
 
-  claim before cave_file.save(_, stored, _, ledger) {
-    deaths.only_the_dead_are_gone(stored.cave.ledger, ledger, (old self).sight.id)
+  claim before cave_file.save(_, stored, _, saved) {
+    deaths.only_the_dead_are_gone(stored.cave.ledger, saved.ledger, (old self).sight.id)
   }
 
   // The turn ends with the light where it should be, and no lock under it is given up on the way.
@@ -171,11 +178,18 @@ pub fn Player.take_turn(edit self, action: Action, patience: Duration) -> Outcom
     deaths.snuff_out_the_dead(@hands, edit cave)
     cave.restock(edit @rng)
 
-    cave_file.save(@hands.file, before, shift, cave.ledger)
+    cave_file.save(@hands.file, before, shift, cave)
     @hands.release_cells()
     @sight = look_around(@hands, edit @light, id, cave, lantern)
     Outcome { refusal, shift }
   })
+}
+
+// This is the cave that was last read, and the turn hasn't been given up since.
+spec fn is_fresh(stored: cave_file.Stored) -> Bool {
+  last cave_file.load returned loaded
+    and identical(loaded, stored)
+    and not Disk.lock(mode: :unlock) called
 }
 
 // Only a move shakes the cave, and a step doesn't bring down the passage that it leads into.

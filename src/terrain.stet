@@ -234,3 +234,43 @@ pub fn Terrain.after(self, shift: Shift) -> Terrain? {
   cells[shift.closes] = :rubble
   Terrain.of(cells)
 }
+
+pub spec fn with_passage(cells: Cells, cell: Cell) -> Cells {
+  var opened = cells
+  opened[cell] = :passage
+  opened
+}
+
+// Nothing is cut off while the new way is open and the old one hasn't closed yet.
+pub proof fn is_connected_halfway(before: Terrain, shift: Shift, after: Terrain) {
+  require is_shifted(before.cells, after.cells, shift)
+
+  spec halfway = with_passage(before.cells, shift.opens)
+  claim is_all_connected(halfway)
+
+  prove every cell: Cell {
+    every steps: Size {
+      if has_walk(before.cells, cell, entrance, steps)
+          or has_walk(after.cells, cell, entrance, steps) {
+        has_walk(halfway, cell, entrance, steps)
+      }
+    }
+  } by {
+    opening_keeps_walks(before.cells, halfway, cell, steps)
+    opening_keeps_walks(after.cells, halfway, cell, steps)
+  }
+}
+
+proof fn opening_keeps_walks(cells: Cells, wider: Cells, cell: Cell, steps: Size) {
+  require every each: Cell { wider[each].is_open or not cells[each].is_open }
+  claim if has_walk(cells, cell, entrance, steps) { has_walk(wider, cell, entrance, steps) }
+  decreases steps
+
+  if steps > 0 {
+    prove every next: Cell {
+      if has_walk(cells, next, entrance, steps - 1) { has_walk(wider, next, entrance, steps - 1) }
+    } by {
+      opening_keeps_walks(cells, wider, next, steps - 1)
+    }
+  }
+}
