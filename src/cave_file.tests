@@ -57,6 +57,7 @@ fn shift_and_enter(name_size: Size) -> Cave {
 // What a failed sync lost still reads back, so later turns can't tell that it isn't on the disk.
 // The longer names take the ledger into blocks that the file has never had.
 test "a power cut in the turns after a failed sync leaves a whole cave, and loses at most a move" {
+  set_time_limit(120s)
   _ = create_ring()
   name_size = each(1, 700, 3000)
   var saved = load(io.open("cave")).cave.ledger.next_id

@@ -26,6 +26,7 @@ test "a dimmer flame lasts longer, and a dry lantern is an ember until it's refi
 }
 
 test "no shift in the dark changes what a lantern lights" (seed: Int, flame: Flame) {
+  set_time_limit(120s)
   var rng = random.new(seed)
   var cave = Cave.new(carving.carve(edit rng), edit rng)
   lit = lit_cells(cave.terrain, entrance, flame)

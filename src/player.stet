@@ -108,6 +108,7 @@ pub fn enter(path: Path, name: Name, take rng: Rng) -> Player {
 
 // Fails with Stalled, having done nothing, if the turn doesn't come within `patience`.
 pub fn Player.take_turn(edit self, action: Action, patience: Duration) -> Outcome {
+  claim @sight.id == (old self).sight.id
   claim if fails Stalled(_) { identical(@sight, (old self).sight) }
 
   // A cell is only written while this process has an exclusive lock on it.
@@ -218,7 +219,14 @@ fn seize_dark(hands: Hands, cells: [Cell]) -> List<Cell> {
 }
 
 fn act(edit cave: Cave, edit lantern: Lantern, id: Id, action: Action) -> Refusal? {
+  require cave.has(id)
   claim only_acts_for((old cave).ledger, cave.ledger, id) and cave.terrain == (old cave).terrain
+  claim cave.explorer(id).at
+    == if action is :step(direction) and (old cave).destination(id, direction) is some(next) {
+      next
+    } else {
+      (old cave).explorer(id).at
+    }
 
   match action {
     :watch | :rest => {}

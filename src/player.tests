@@ -100,3 +100,74 @@ test "a player stops if another cave is copied over theirs" {
   io.open_to_write("cave").write_at(0, backup)
   expect ann.take_turn(:rest, 1s) fails Replaced {}
 }
+
+test "a cell that another program has locked exclusively stays dark until it lets go" {
+  create_ring()
+  other = Hands.new(io.open_to_write("cave"))
+  expect other.seize(at(2, 0))
+  var ann = join("ann")
+  expect not ann.sight.own_light.has(at(2, 0)) and ann.sight.own_light.has(at(1, 0))
+  other.release_cells()
+  ann.play([:watch])
+  expect ann.sight.own_light.has(at(2, 0))
+}
+
+fn cave_on_disk() -> Cave { cave_file.load(io.open("cave")).cave }
+
+// Asks the kernel, and shares no code with a player's way of asking.
+fn locked_cells() -> Set<Cell> {
+  file = io.open("cave")
+  cells = List.filled_by(grid.cell_count, index => Cell(index))
+  Set.of(cells.filter(cell => Disk.is_locked(file.handle, cave_file.offset_of(cell), 1) == :locked))
+}
+
+// The claims are each about one turn. This follows the locks and the file through many.
+test "among players who come and go, what's locked is the light of the living, and never shifts" (
+  seed: Int,
+) {
+  rows: [Str] = ["..,.%.", "#%#,#,", "#.,.,.", "#,#%#,", "#.%.,."]
+  cave_file.create("cave", cave_with_cups(rows, [at(1, 0), at(1, 0), at(3, 0), at(5, 4)]))
+  var rng = random.new(seed), players = [join("ann"), join("bob"), join("cy")]
+  others: List<Action> = [
+    :rest,
+    :rest,
+    :lift_or_put_down,
+    :lift_or_put_down,
+    :set_flame(:ember),
+    :set_flame(:ember),
+    :set_flame(:low),
+  ]
+  actions = others + Direction.all.map(direction => Action.step(direction))
+  var lit = locked_cells(), before = cave_on_disk()
+  for _ in 0..60 {
+    seat = rng.below(players.size)
+    if rng.chance(0.1) {
+      // The newcomer is in before the old player dies, and notices at their first turn.
+      (dead, fell_at) = (players[seat].sight.id, players[seat].sight.at())
+      players[seat] = enter("cave", "newcomer", random.new(rng.below(1000)))
+      players[seat].play([:set_flame(:ember)])
+      ledger = cave_on_disk().ledger
+      expect ledger.explorers.size == players.size and not ledger.explorers.has(dead)
+      if before.ledger.load_of(dead) is some(index) {
+        expect ledger.treasures[index].place == :lying(fell_at)
+      }
+    } else {
+      _ = players[seat].take_turn(actions[rng.below(actions.size)], 1s)
+    }
+
+    after = cave_on_disk()
+    expect after == players[seat].sight.cave
+    for cell in lit {
+      expect after.terrain.cells[cell] == before.terrain.cells[cell]
+    }
+
+    var lights = Set<Cell>()
+    for player in players {
+      sight = player.sight
+      lights.add_all(lantern.lit_cells(after.terrain, sight.at(), sight.lantern.flame))
+    }
+
+    (lit, before) = (locked_cells(), after)
+    expect lit == lights and players[seat].sight.all_light == lit
+  }
+}
