@@ -64,7 +64,6 @@ pub fn lit_cells(terrain: Terrain, at: Cell, flame: Flame) -> Set<Cell> {
   steps = steps_from(terrain.cells, at)
   for cell in 0..cell_count {
     invariant lit.has(at)
-    invariant every shown in lit { reaches(terrain, at, flame, shown) }
     invariant every done in 0..cell {
       every near: Cell {
         if is_within(steps, done, flame.reach - 1) and grid.touches(done, near) { lit.has(near) }

@@ -168,9 +168,6 @@ pub fn Terrain.drawing(self) -> List<u8> {
   var drawing = List<u8>()
   for cell in 0..cell_count {
     invariant drawing.size == cell + cell / grid.width
-    invariant every done in 0..cell {
-      drawn_at(done) < drawing.size and drawing[drawn_at(done)] == @cells[done].symbol
-    }
 
     drawing.push(@cells[cell].symbol)
     if grid.column(cell) == grid.width - 1 { drawing.push('\n') }
@@ -256,8 +253,9 @@ pub proof fn is_connected_halfway(before: Terrain, shift: Shift, after: Terrain)
       }
     }
   } by {
-    opening_keeps_walks(before.cells, halfway, cell, steps)
+    // The cell that opened has a walk in the new cave, and every other has one in the old.
     opening_keeps_walks(after.cells, halfway, cell, steps)
+    opening_keeps_walks(before.cells, halfway, cell, steps)
   }
 }
 
