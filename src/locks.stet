@@ -80,7 +80,19 @@ fn Hands.begin_turn(self, mode: Lock, patience: Duration) {
   }
 }
 
-fn Hands.end_turn(self) { unlock(@file, turn_offset, offset_of(cell_count - 1) + 1) }
+fn Hands.end_turn(self) {
+  claim if succeeds {
+    any Disk.lock(_, at, count, mode) returned :done {
+      mode is :unlock and at <= turn_offset and covers_every_cell(at, count)
+    }
+  }
+
+  unlock(@file, turn_offset, offset_of(cell_count - 1) + 1)
+}
+
+spec fn covers_every_cell(at: Int, count: Int) -> Bool {
+  every cell: Cell { at <= offset_of(cell) < at + count }
+}
 
 // Locks a cell so that it can be shifted. Returns false if it's lit.
 pub fn Hands.seize(self, cell: Cell) -> Bool {
@@ -91,7 +103,14 @@ pub fn Hands.seize(self, cell: Cell) -> Bool {
   try_lock(@file, offset_of(cell), 1, :exclusive)
 }
 
+// Lets go of every cell that was seized, and keeps the turn.
 pub fn Hands.release_cells(self) {
+  claim before Disk.lock(_, at, count, mode) {
+    mode is :unlock and at > turn_offset and covers_every_cell(at, count)
+  }
+
+  claim if succeeds { Disk.lock returned :done }
+
   unlock(@file, offset_of(0), offset_of(cell_count - 1) + 1 - offset_of(0))
 }
 

@@ -259,6 +259,7 @@ spec fn only_acts_for(was: Ledger, now: Ledger, id: Id) -> Bool {
 const hauling_flame: Flame = :low
 
 fn look_around(hands: Hands, edit light: Light, id: Id, cave: Cave, own: Lantern) -> Sight {
+  claim if succeeds { result.id == id and identical(result.cave, cave) }
   claim if succeeds {
     is_lit_truly(result)
       and identical(result.own_light, light.cells)
