@@ -10,7 +10,7 @@
 2. No shift cuts me or any treasure off from the entrance, or buries us, even if several of us move at the same moment.
 3. If I'm killed, my light goes out, and my treasure drops where I stood, exactly once.
 4. Treasure is never lost or copied, and each piece is scored once.
-5. A player who is killed halfway through a move doesn't spoil the cave for the rest of us.
+5. A player who is killed halfway through a move doesn't spoil the cave for the rest of us. Nor does a disk error, a power cut, or one after the other.
 
 ## Other rules
 - Quitting is the same as being killed. A player who comes back starts at the entrance, with a full tank.
@@ -18,7 +18,8 @@
 - A suspended player (Ctrl-Z) is alive, and keeps their light and their treasure. The oil is charged when they go on.
 - A shift clears one cell of rubble and blocks one passage, most likely near the player who moved. About three moves in ten try one. It never cuts off any open cell, even an empty one, or closes the cell that the step leads to.
 - A player can rest once in 0.4 seconds, and faster presses are ignored.
-- Explorers can share a cell, and each hauls one treasure at a time.
+- Explorers can share a cell, and each hauls one treasure at a time. A file in which someone hauls two counts as damaged.
+- A cell that another program has locked exclusively can't shift, and is shown as lit. A lantern takes its own lock on it at the first turn after that one ends.
 - Scores go by name and last as long as the file. Nothing checks a name, and two players may use the same one.
 - A key is dropped, with a notice, if its turn doesn't come within a second. `play` and `look` give up on starting after five.
-- `new` never replaces a file. `play` exits with 1 if the cave is damaged, or at the next move if it's removed.
+- `new` never replaces a file. `play` exits with 1 if the cave is damaged or the disk fails, or at the next move if it's removed.

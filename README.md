@@ -39,15 +39,20 @@ There's oil at the entrance. Everyone sees by everyone's light.
 The locks are real. `grep OFDLCK /proc/locks` lists them, and `head -20 cave` shows the bytes that they're on, which spoils the map. Any program that takes a shared `fcntl` lock on a cell is a lantern too.
 
 ## What's proved
-These take the kernel's locks on trust.
-- **Lit cells.** A player only writes a cell while holding an exclusive lock on its byte. A lantern only counts a cell as lit once it has a shared lock, and doesn't unlock one that stays lit. Which cells a flame reaches is only tested.
-- **Nobody is cut off.** In every cave that the program works with, each explorer and each treasure on the ground has a walk to the entrance. That's checked on every shift and every read, by a search that's proved never to pass a cave with a part cut off. A player reads the file and saves their change within one exclusive turn, so two shifts can't overlap.
-- **Death.** An explorer is only removed once the kernel says that their lock is gone. What they hauled then lies where they stood, no other treasure moves, and removing them again changes nothing. That every death gets noticed is only tested.
-- **Gold.** Walking, lifting, shifting and dying never change the sum of the scores and the treasure that's still out. A new hoard only comes when the last is all home, and changes no score.
+These take the kernel's locks on trust. Each is about one turn, or one call, that doesn't panic.
+- **Lit cells hold still.** A player only writes a cell while holding an exclusive lock on its byte.
+- **A lantern lights what it should.** Its flame reaches the player's own cell, and all around each cell that's a shorter walk away than its reach. Each turn that succeeds, and entering, ends with a shared lock on just those cells. The exception is a cell that the kernel refuses, as it does if another program has locked it exclusively. A cell that stays lit is never unlocked.
+- **The screen doesn't invent light.** A cell only gets a lit tile if the kernel said that it was locked, during the player's last turn, and it's then remembered as the ground that it really is. That every locked cell is shown, and that each tile has the right shape and place, is only tested.
+- **Nobody is cut off.** In every cave that the program works with, each explorer and each treasure on the ground has a walk to the entrance. That's checked on every shift and every read, by a search that's proved to pass all connected caves and no others. A player reads the file and saves their change within one exclusive turn, so two shifts can't overlap.
+- **Shifts and steps.** A shift turns one cell of rubble into a passage and one passage into rubble. Nothing else changes the ground, so rock and floor never change. A step moves its own explorer one cell that way, if that cell is open, and moves nobody else.
+- **What's saved.** The cave that's read is the one in the file's bytes. The only cells that a turn writes are its shift's two, and the new way is synced before the old one closes or the new ledger is written. The ledger that goes to the journal is the new cave's, and is written clear of the last one. Between the two cells' writes, and after them, nobody is cut off or buried, with either ledger. This stops at the journal's checksums, and at what a disk keeps.
+- **Death.** Every turn that succeeds, and entering, asks the kernel about every other explorer. It saves a cave without those whose lock is gone, and with the rest as they were. What the dead hauled then lies where they stood, and removing them again changes nothing. A newcomer has their own lock before they're saved, on the same open file as their light.
+- **Treasure.** An explorer hauls one at a time, and a file that says otherwise is refused. A treasure is only lifted or left where its hauler stands, comes home just as its hauler steps onto the entrance, and then stays home. That pays its gold to that hauler's name, and nothing else changes a score. A new hoard only comes when the last is all home.
 
 ## What's only tested
-- That the file holds the cave that was saved, and a whole one after a kill, a power cut or a disk error at any point of a turn. That includes a power cut in the turns after a failed sync. A power cut may lose the last move.
-- Carving, oil, the odds of a shift, the keys and the screen.
+- That the journal reads back what it was given, and that the file holds a whole cave after a kill, a power cut or a disk error at any point of a turn, or after a run of them. A power cut may lose the last move that was made. This is tried on a simulated disk, which saves blocks of 4,096 bytes and never garbles a sector.
+- That the locks and the file stay right over many turns of several players, who come, go and race each other.
+- That shifts and new hoards do happen, and their odds and places. Carving, oil, the keys, what `look` prints, and the rest of the screen.
 - The kernel's side of it. test/real_locks.py plays the built program on real terminals, kills players, and watches the file and its locks from outside.
 
 Each move syncs the file, so the disk sets the pace. With syncs of 1 to 3 ms, 40 players who each pressed five keys a second had a key answered in about 5 ms.
