@@ -19,6 +19,10 @@ import ./view
 // So the claims in player.stet cover every write to a cave that's in use.
 claim never uses io.File.write_at except [create, player.enter, player.Player.take_turn]
 
+// So a cave that's in use only changes by its methods, and the claims in cave.stet cover that.
+claim never uses Cave.of except [cave_file.load]
+claim never uses Cave.new except [create]
+
 claim never uses files except [
   files.read,
   Disk.lock,

@@ -82,7 +82,9 @@ pub fn enter(path: Path, name: Name, take rng: Rng) -> Player {
       )
   }
 
-  claim if succeeds { locks.has_shown_alive(result.light, result.sight.id) }
+  claim if succeeds {
+    locks.has_shown_alive(result.light, result.sight.id) and cave_file.save returned _
+  }
 
   claim Light.shine_on.calls.size <= 1
   claim never uses Disk.lock except [Hands.in_turn, Light.show_alive, Light.shine_on]
