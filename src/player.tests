@@ -101,6 +101,20 @@ test "a player stops if another cave is copied over theirs" {
   expect ann.take_turn(:rest, 1s) fails Replaced {}
 }
 
+// Whoever leaves a cave last stays in its ledger, and the first visit to any cave has the same id.
+test "a player doesn't become the last visitor of a cave that's copied over theirs" {
+  create_ring()
+  cave_file.create("other", cave_with_cups(["..."], [at(1, 0), at(2, 0)]))
+  {
+    var bob = enter("other", "bob", random.new(1))
+    bob.play([:step(:east), :lift_or_put_down])
+  }
+
+  var ann = join("ann")
+  io.open_to_write("cave").write_at(0, io.read("other"))
+  expect ann.take_turn(:step(:west), 1s) fails Replaced {}
+}
+
 test "a cell that another program has locked exclusively stays dark until it lets go" {
   create_ring()
   other = Hands.new(io.open_to_write("cave"))
