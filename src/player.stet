@@ -30,6 +30,8 @@ pub Replaced is Shown {
 pub data Sight { id: Id, cave: Cave, lantern: Lantern, own_light: Set<Cell>, all_light: Set<Cell> }
   where cave.has(id)
 
+pub fn Sight.name(self) -> Name { @cave.explorer(@id).name }
+
 pub fn Sight.at(self) -> Cell { @cave.explorer(@id).at }
 
 pub fn Sight.load(self) -> Treasure? { @cave.ledger.treasures[try @cave.ledger.load_of(@id)] }
@@ -112,6 +114,13 @@ pub fn enter(path: Path, name: Name, take rng: Rng) -> Player {
 pub fn Player.take_turn(edit self, action: Action, patience: Duration) -> Outcome {
   claim @sight.id == (old self).sight.id
   claim if fails Stalled(_) { identical(@sight, (old self).sight) }
+
+  // Whatever the file holds by now, the player is who they were, and only their step moves them.
+  claim if succeeds {
+    @sight.name() == (old self).sight.name()
+      and (@sight.at() == (old self).sight.at()
+        or (action is :step(way) and grid.neighbor((old self).sight.at(), way) == @sight.at()))
+  }
 
   // A cell is only written while this process has an exclusive lock on it.
   claim before io.File.write_at(_, at, data) {
@@ -223,6 +232,7 @@ fn seize_dark(hands: Hands, cells: [Cell]) -> List<Cell> {
 fn act(edit cave: Cave, edit lantern: Lantern, id: Id, action: Action) -> Refusal? {
   require cave.has(id)
   claim only_acts_for((old cave).ledger, cave.ledger, id) and cave.terrain == (old cave).terrain
+  claim cave.explorer(id).name == (old cave).explorer(id).name
   claim cave.explorer(id).at
     == if action is :step(direction) and (old cave).destination(id, direction) is some(next) {
       next

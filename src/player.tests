@@ -115,6 +115,45 @@ test "a player doesn't become the last visitor of a cave that's copied over thei
   expect ann.take_turn(:step(:west), 1s) fails Replaced {}
 }
 
+type Visit { is_ann: Bool, seed: u8, actions: List<Action> }
+
+// Plays in a new ring. Returns the player, and a backup of the file from after each of their turns.
+fn visit_ring(path: Path, visit: Visit) -> (Player, List<List<u8>>) {
+  cave_file.create(path, cave_with_cups(["..%.", "#.#.", "#.,."], [at(1, 0), at(1, 1), at(3, 0)]))
+  var visitor = enter(path, if visit.is_ann { "ann" } else { "bob" }, random.new(visit.seed))
+  var backups: List<List<u8>> = [io.read(path)]
+  for action in [Action.step(:east)] + visit.actions {
+    _ = visitor.take_turn(action, 1s)
+    backups.push(io.read(path))
+  }
+
+  (visitor, backups)
+}
+
+test "whatever is copied over the cave, a player stops or finds things as they left them" (
+  own: Visit,
+  other: Visit,
+) {
+  var (player, backups) = visit_ring("cave", own)
+  (_, other_backups) = visit_ring("other", other)
+  current = io.read("cave")
+  was = copy player.sight
+  for backup in backups + other_backups {
+    io.open_to_write("cave").write_at(0, backup)
+    copied = io.read("cave")
+    _ = player.take_turn(:watch, 1s) catch Replaced(_) {
+      expect backup != current and io.read("cave") == copied
+      continue
+    }
+
+    now = player.sight
+    expect now.cave.explorer(now.id) == was.cave.explorer(was.id) and now.load() == was.load()
+    for cell in was.own_light {
+      expect now.cave.terrain.cells[cell] == was.cave.terrain.cells[cell]
+    }
+  }
+}
+
 test "a cell that another program has locked exclusively stays dark until it lets go" {
   create_ring()
   other = Hands.new(io.open_to_write("cave"))

@@ -60,7 +60,7 @@ fn status(sight: Sight) -> Text {
   ledger = sight.cave.ledger
   filled = (gauge_width * sight.lantern.oil.ms()).ceil_div(full_tank.ms())
   gauge = "=".repeat(filled).pad_end(gauge_width)
-  gold = ledger.scores.get(sight.cave.explorer(sight.id).name) else 0
+  gold = ledger.scores.get(sight.name()) else 0
   "Oil [{gauge}] {sight.lantern.flame.name.pad_end(6)}   {wording.progress(ledger)}   Gold {gold}   {ledger.explorers.size} in the cave"
 }
 
