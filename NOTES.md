@@ -23,3 +23,4 @@
 - Scores go by name and last as long as the file. Nothing checks a name, and two players may use the same one.
 - A key is dropped, with a notice, if its turn doesn't come within a second. `play` and `look` give up on starting after five.
 - `new` never replaces a file. `play` exits with 1 if the cave is damaged or the disk fails, or at the next move if it's removed.
+- `play` also exits with 1, and writes nothing, if the player's name, place or load, or the ground in their light, isn't as they left it. That happens when a backup or another cave is copied over the file, or the disk loses their last move.

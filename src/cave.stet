@@ -108,6 +108,8 @@ pub fn Cave.explorer(self, id: Id) -> Explorer {
   @ledger.explorers[id]
 }
 
+pub fn Cave.load(self, id: Id) -> Treasure? { @ledger.treasures[try @ledger.load_of(id)] }
+
 pub fn Cave.enter(edit self, name: Name) -> Id {
   claim not (old self).has(result) and @has(result) and result == (old self).ledger.next_id
   claim @explorer(result) == Explorer { name, at: entrance }

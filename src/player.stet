@@ -19,11 +19,11 @@ pub type Refusal = blocked | nothing_to_lift | no_oil | hands_full
 // What came of a turn.
 pub data Outcome { refusal: Refusal?, shift: Shift? }
 
-// The file now holds some other cave, as when a backup is copied over it.
+// The file no longer holds the cave that the player was in, as when a backup is copied over it.
 pub type Replaced {}
 
 pub Replaced is Shown {
-  fn text(self) -> LogLine { "the cave file was replaced" }
+  fn text(self) -> LogLine { "the cave file was replaced or altered" }
 }
 
 // What one player knew at the end of their last turn.
@@ -34,7 +34,15 @@ pub fn Sight.name(self) -> Name { @cave.explorer(@id).name }
 
 pub fn Sight.at(self) -> Cell { @cave.explorer(@id).at }
 
-pub fn Sight.load(self) -> Treasure? { @cave.ledger.treasures[try @cave.ledger.load_of(@id)] }
+pub fn Sight.load(self) -> Treasure? { @cave.load(@id) }
+
+// Other players' turns can't change this explorer, their load or the ground in their light. The id
+// alone says nothing, since every cave gives out the same ones.
+fn Sight.still_holds_in(self, cave: Cave) -> Bool {
+  cave.ledger.explorers.get(@id) == @cave.explorer(@id)
+    and cave.load(@id) == @load()
+    and @own_light.all(cell => cave.terrain.cells[cell] == @cave.terrain.cells[cell])
+}
 
 // The player's own light is on just the cells that their flame reaches, apart from any that another
 // program has locked exclusively. The kernel has said that each cell of `all_light` is locked.
@@ -176,7 +184,7 @@ pub fn Player.take_turn(edit self, action: Action, patience: Duration) -> Outcom
     id = @sight.id
     before = cave_file.load(@hands.file)
     var cave = copy before.cave, lantern = copy @sight.lantern
-    if not cave.has(id) { fail Replaced {} }
+    if not @sight.still_holds_in(cave) { fail Replaced {} }
 
     now = Clock.monotonic()
     lantern.burn(now - @last_turn)

@@ -115,11 +115,12 @@ test "a player doesn't become the last visitor of a cave that's copied over thei
   expect ann.take_turn(:step(:west), 1s) fails Replaced {}
 }
 
-type Visit { is_ann: Bool, seed: u8, actions: List<Action> }
+type Visit { is_ann: Bool, is_north_open: Bool, seed: u8, actions: List<Action> }
 
 // Plays in a new ring. Returns the player, and a backup of the file from after each of their turns.
 fn visit_ring(path: Path, visit: Visit) -> (Player, List<List<u8>>) {
-  cave_file.create(path, cave_with_cups(["..%.", "#.#.", "#.,."], [at(1, 0), at(1, 1), at(3, 0)]))
+  (north, south) = if visit.is_north_open { ("..,.", "#.%.") } else { ("..%.", "#.,.") }
+  cave_file.create(path, cave_with_cups([north, "#.#.", south], [at(1, 0), at(1, 1), at(3, 0)]))
   var visitor = enter(path, if visit.is_ann { "ann" } else { "bob" }, random.new(visit.seed))
   var backups: List<List<u8>> = [io.read(path)]
   for action in [Action.step(:east)] + visit.actions {
