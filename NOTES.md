@@ -2,8 +2,11 @@
 
 ## Open questions
 - **What is a move?** The spec has the cave shift at "each move". Here that's a step or a rest. Walking into a wall isn't one, or holding a key down in the dark would tunnel through the cave.
-- **May a frozen player hold the others up?** Changes take turns under one lock, held for a moment. If a process is stopped just then (SIGSTOP, a debugger), the others are told so and can't move until it goes on or dies. Taking the lock from it would break rule 2.
-- **Are players trusted?** Yes. With no server, anyone who may play may also edit the file. A damaged cave is refused, but a cheat isn't noticed.
+- **May a frozen player hold the others up?** Changes take turns under one lock, held for a moment. If a process is stopped just then (SIGSTOP, `kill -TSTP` or a debugger, but never the Ctrl-Z key), the others are told so and can't move until it goes on or dies. Taking the lock from it would break rule 2.
+- **Are players trusted?** Yes. With no server, anyone who may play may also edit the file. A cheat isn't noticed.
+- **May another lock keep the dead alive?** An explorer counts as alive while anyone locks their byte, far past the file's end. A lock that runs from a cell to the end does that, and so does a suspended player of a cave that's since been copied over. The treasure drops when that lock ends. Exclusive locks on those bytes would tell them apart, but a backup could then never lock the whole file during a game.
+- **How much damage must be survived?** A cave is refused for good if a sector with its map or both its ledgers is garbled. If only the newest ledger is, the last move is lost. The map has no checksum, so a changed cell that cuts nothing off passes. Doing better needs a new format.
+- **May kills wear the cave away?** A kill or a disk error in the middle of a shift leaves the new way open and the old one too. Nothing puts that rubble back. Closing first could cut someone off.
 
 ## Rules that must always hold
 1. A lit cell never changes shape, whoever's light it is.
@@ -19,8 +22,8 @@
 - A shift clears one cell of rubble and blocks one passage, most likely near the player who moved. About three moves in ten try one. It never cuts off any open cell, even an empty one, or closes the cell that the step leads to.
 - A player can rest once in 0.4 seconds, and faster presses are ignored.
 - Explorers can share a cell, and each hauls one treasure at a time. A file in which someone hauls two counts as damaged.
-- A cell that another program has locked exclusively can't shift, and is shown as lit. A lantern takes its own lock on it at the first turn after that one ends.
-- Scores go by name and last as long as the file. Nothing checks a name, and two players may use the same one.
-- A key is dropped, with a notice, if its turn doesn't come within a second. `play` and `look` give up on starting after five.
-- `new` never replaces a file. `play` exits with 1 if the cave is damaged or the disk fails, or at the next move if it's removed.
+- A cell that another program has locked exclusively can't shift, and is shown as lit. A lantern takes its own lock on it at the first turn after that one ends, and until then it can shift.
+- Scores go by name and last as long as the file. Nothing checks whose a name is or how long, and two players may use the same one. A friend is drawn as the first letter from A to Z in theirs, or as &.
+- A key is dropped, with a notice, if its turn doesn't come within a second, or within 10 ms while that notice is up. `play` and `look` give up on starting after five.
+- `new` never replaces a file. `play` exits with 1 if the cave is damaged or the disk fails, or at the next move if it's removed or another file is renamed over it.
 - `play` also exits with 1, and writes nothing, if the player's name, place or load, or the ground in their light, isn't as they left it. That happens when a backup or another cave is copied over the file, or the disk loses their last move.

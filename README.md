@@ -36,7 +36,7 @@ Haul all seven treasures to the entrance, and a new hoard appears. The deeper on
 
 There's oil at the entrance. Everyone sees by everyone's light.
 
-The locks are real. `grep OFDLCK /proc/locks` lists them, and `head -20 cave` shows the bytes that they're on, which spoils the map. Any program that takes a shared `fcntl` lock on a cell is a lantern too.
+The locks are real. `grep OFDLCK /proc/locks` lists them, and `head -20 cave` shows the bytes that they're on, which spoils the map. Any program that takes a shared `fcntl` lock on a cell is a lantern too. Give that lock a length: one of 0 runs on past the file's end, and while it's held, nobody's death is noticed.
 
 ## What's proved
 These take the kernel's locks on trust. Each is about one turn, or one call, that doesn't panic.
@@ -45,13 +45,15 @@ These take the kernel's locks on trust. Each is about one turn, or one call, tha
 - **The screen doesn't invent light.** A cell only gets a lit tile if the kernel said that it was locked, during the player's last turn, and it's then remembered as the ground that it really is. That every locked cell is shown, and that each tile has the right shape and place, is only tested.
 - **Nobody is cut off.** In every cave that the program works with, each explorer and each treasure on the ground has a walk to the entrance. That's checked on every shift and every read, by a search that's proved to pass all connected caves and no others. A player reads the file and saves their change within one exclusive turn, so two shifts can't overlap.
 - **Shifts and steps.** A shift turns one cell of rubble into a passage and one passage into rubble. Nothing else changes the ground, so rock and floor never change. A step moves its own explorer one cell that way, if that cell is open, and moves nobody else.
+- **You stay yourself.** Whatever the file holds by then, a turn that succeeds leaves you with the same name, and either where you were or one cell on, the way that you stepped.
 - **What's saved.** The cave that's read is the one in the file's bytes. The only cells that a turn writes are its shift's two, and the new way is synced before the old one closes or the new ledger is written. The ledger that goes to the journal is the new cave's, and is written clear of the last one. Between the two cells' writes, and after them, nobody is cut off or buried, with either ledger. This stops at the journal's checksums, and at what a disk keeps.
-- **Death.** Every turn that succeeds, and entering, asks the kernel about every other explorer. It saves a cave without those whose lock is gone, and with the rest as they were. What the dead hauled then lies where they stood, and removing them again changes nothing. A newcomer has their own lock before they're saved, on the same open file as their light.
+- **Death.** Every turn that succeeds, and entering, asks the kernel about every other explorer. It saves a cave without those whose own byte nobody has locked, and with the rest as they were. What the dead hauled then lies where they stood, and removing them again changes nothing. A newcomer has their own lock before they're saved, on the same open file as their light.
 - **Treasure.** An explorer hauls one at a time, and a file that says otherwise is refused. A treasure is only lifted or left where its hauler stands, comes home just as its hauler steps onto the entrance, and then stays home. That pays its gold to that hauler's name, and nothing else changes a score. A new hoard only comes when the last is all home.
 
 ## What's only tested
 - That the journal reads back what it was given, and that the file holds a whole cave after a kill, a power cut or a disk error at any point of a turn, or after a run of them. A power cut may lose the last move that was made. This is tried on a simulated disk, which saves blocks of 4,096 bytes and never garbles a sector.
-- That the locks and the file stay right over many turns of several players, who come, go and race each other.
+- That the locks and the file stay right over many turns of several players, who come, go and race each other, and that your own light stops your own shifts.
+- That the game stops if a replaced file has changed your load, or the ground in your light.
 - That shifts and new hoards do happen, and their odds and places. Carving, oil, the keys, what `look` prints, and the rest of the screen.
 - The kernel's side of it. test/real_locks.py plays the built program on real terminals, kills players, and watches the file and its locks from outside.
 
