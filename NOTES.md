@@ -1,13 +1,5 @@
 # Notes
 
-## Open questions
-- **What is a move?** The spec has the cave shift at "each move". Here that's a step or a rest. Walking into a wall isn't one, or holding a key down in the dark would tunnel through the cave.
-- **May a frozen player hold the others up?** Changes take turns under one lock, held for a moment. If a process is stopped just then (SIGSTOP, `kill -TSTP` or a debugger, but never the Ctrl-Z key), the others are told so and can't move until it goes on or dies. Taking the lock from it would break rule 2.
-- **Are players trusted?** Yes. With no server, anyone who may play may also edit the file. A cheat isn't noticed.
-- **May another lock keep the dead alive?** An explorer counts as alive while anyone locks their byte, far past the file's end. A lock that runs from a cell to the end does that, and so does a suspended player of a cave that's since been copied over. The treasure drops when that lock ends. Exclusive locks on those bytes would tell them apart, but a backup could then never lock the whole file during a game.
-- **How much damage must be survived?** A cave is refused for good if a sector with its map or both its ledgers is garbled. If only the newest ledger is, the last move is lost. The map has no checksum, so a changed cell that cuts nothing off passes. Doing better needs a new format.
-- **May kills wear the cave away?** A kill or a disk error in the middle of a shift leaves the new way open and the old one too. Nothing puts that rubble back. Closing first could cut someone off.
-
 ## Rules that must always hold
 1. A lit cell never changes shape, whoever's light it is.
 2. No shift cuts me or any treasure off from the entrance, or buries us, even if several of us move at the same moment.
@@ -16,6 +8,7 @@
 5. A player who is killed halfway through a move doesn't spoil the cave for the rest of us. Nor does a disk error, a power cut, or one after the other.
 
 ## Other rules
+- A move is a step or a rest. Walking into a wall isn't one, or holding a key down in the dark would tunnel through the cave.
 - Quitting is the same as being killed. A player who comes back starts at the entrance, with a full tank.
 - A dead player's treasure drops at the next turn of any living player, or when the next one enters. Until then its cell can't close.
 - A suspended player (Ctrl-Z) is alive, and keeps their light and their treasure. The oil is charged when they go on.
@@ -27,3 +20,8 @@
 - A key is dropped, with a notice, if its turn doesn't come within a second, or within 10 ms while that notice is up. `play` and `look` give up on starting after five.
 - `new` never replaces a file. `play` exits with 1 if the cave is damaged or the disk fails, or at the next move if it's removed or another file is renamed over it.
 - `play` also exits with 1, and writes nothing, if the player's name, place or load, or the ground in their light, isn't as they left it. That happens when a backup or another cave is copied over the file, or the disk loses their last move.
+- A player who is stopped during their turn (SIGSTOP, `kill -TSTP` or a debugger, but never the Ctrl-Z key) holds the cave still. The others are told so, and can't move until that process goes on or dies.
+- Players are trusted. Anyone who may play may also edit the file, and a cheat isn't noticed.
+- An explorer counts as alive while anyone locks their byte, far past the file's end. A lock that runs from a cell to the end does that, and so does a suspended player of a cave that's since been copied over. The treasure drops when that lock ends.
+- Garbled sectors needn't be survived. A cave is refused for good if a sector with its map or both its ledgers is garbled. If only the newest ledger is, the last move is lost. A changed cell that cuts nothing off passes.
+- A kill or a disk error in the middle of a shift may leave the new way open and the old one too. Nothing puts that rubble back.
