@@ -1,9 +1,8 @@
 // These tests run the real main, as processes on a simulated machine.
-import extra/tui
 import server/scenarios {
-  HostProcess, becomes_true, main_host, read_file, read_file_bytes, run_command, start_command,
-  write_file,
+  main_host, read_file, read_file_bytes, run_command, start_command, write_file,
 }
+import ./terminals { wait_for }
 
 test "a seed always carves the same cave" with scenarios {
   scenarios.run(main, autostart: false, () => {
@@ -22,16 +21,6 @@ test "a new cave never replaces a file" with scenarios {
     expect run_command("new cave").exit_code == 1
     expect read_file("cave") == "shopping list"
   })
-}
-
-fn screen(process: HostProcess) -> Text {
-  var pane = tui.Pane.new(80, 24, 0)
-  _ = pane.push(process.terminal_output().bytes)
-  pane.frame(0).text()
-}
-
-fn wait_for(process: HostProcess, text: Str) {
-  expect becomes_true(2s, () => screen(process).contains(text))
 }
 
 test "however a player leaves, the others see their light go out" with scenarios {
