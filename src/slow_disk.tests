@@ -1,9 +1,11 @@
 // Players of the real main, on a simulated machine where each sync takes 30 ms.
+import io
 import json
 import tasks
 import server/scenarios {
   HostProcess, becomes_true, read_file_bytes, run_command, set_disk_fault, start_command,
 }
+import ./cave_file
 import ./grid { Cell, entrance }
 import ./journal { Journal }
 import ./ledger { Ledger }
@@ -85,5 +87,41 @@ test "eight players who outrun the disk lose no step" with scenarios {
     pace(crowd, 40, 200ms)
     expect becomes_true(5s, () => ledgers_saved() == before + 320)
     expect names.all(name => place_of(name) == entrance) and not crowd.any(was_told_of_a_stall)
+  })
+}
+
+// Another program's shared lock, which lasts until the file is dropped.
+fn lock_to_the_end(from: Size) -> io.File {
+  file = io.open("cave")
+  expect Disk.lock(file.handle, from, 1 << 61, :shared) is :done
+  file
+}
+
+type SyncMs = Int where 10 <= it <= 300
+type FriendCount = Int where 1 <= it <= 6
+
+test "whatever the disk and the crowd, every key counts, and waits only for its share" (
+  sync_ms: SyncMs,
+  friend_count: FriendCount,
+  has_endless_lantern: Bool,
+) with scenarios {
+  scenarios.run(main.main, autostart: false, () => {
+    create_slow_cave()
+    ann = join("ann")
+    friends = List.filled_by(friend_count, index => join("p{index}"))
+    _lantern = if has_endless_lantern { lock_to_the_end(cave_file.offset_of(0)) } else { none }
+    before = ledgers_saved()
+    sync = Duration.from_ms(sync_ms)
+    set_disk_fault(:slow(sync))
+
+    round = (sync + 5ms) * (friend_count + 1)
+    for friend in friends { friend.type_text("lh".repeat(4)) }
+    for step in 0..2 {
+      ann.type_text(east_or_west(step))
+      expect becomes_true(round * 2, () => place_of("ann") == entrance + 1 - step)
+    }
+
+    expect becomes_true(round * 8, () => ledgers_saved() == before + 2 + 8 * friend_count)
+    expect not was_told_of_a_stall(ann) and not friends.any(was_told_of_a_stall)
   })
 }
