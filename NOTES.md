@@ -6,6 +6,9 @@
 3. If I'm killed, my light goes out, and my treasure drops where I stood, exactly once.
 4. Treasure is never lost or copied, and each piece is scored once.
 5. A player who is killed halfway through a move doesn't spoil the cave for the rest of us. Nor does a disk error, a power cut, or one after the other.
+6. However fast my friends press their keys, it never costs me one of mine, and I'm never told that a busy cave is being held still.
+7. Two shifts never overlap.
+8. Every cave that an earlier version opened still opens.
 
 ## Other rules
 - A move is a step or a rest. Walking into a wall isn't one, or holding a key down in the dark would tunnel through the cave.
@@ -17,7 +20,9 @@
 - Explorers can share a cell, and each hauls one treasure at a time. A file in which someone hauls two counts as damaged.
 - A cell that another program has locked exclusively can't shift, and is shown as lit. A lantern takes its own lock on it at the first turn after that one ends, and until then it can shift.
 - Scores go by name and last as long as the file. Nothing checks whose a name is or how long, and two players may use the same one. A friend is drawn as the first letter from A to Z in theirs, or as &.
-- A key is dropped, with a notice, if its turn doesn't come within a second, or within 10 ms while that notice is up. `play` and `look` give up on starting after five.
+- While turns keep finishing, the cave is only busy: keys wait, and `play` and `look` don't give up. Players who wait share the turns. One who is killed or stopped while only waiting stalls nobody, though a stopped one can add 8 ms to each turn.
+- The cave is held still when one turn, or another program's lock on it, keeps a player waiting for a second. Their key is then dropped, with a notice, and so is each later one after 10 ms, until the turn changes hands. `play` and `look` give up on starting after five seconds of that.
+- A backup can take a shared lock on the whole file. That holds the cave still, but not for `look`.
 - `new` never replaces a file. `play` exits with 1 if the cave is damaged or the disk fails, or at the next move if it's removed or another file is renamed over it.
 - `play` also exits with 1, and writes nothing, if the player's name, place or load, or the ground in their light, isn't as they left it. That happens when a backup or another cave is copied over the file, or the disk loses their last move.
 - A player who is stopped during their turn (SIGSTOP, `kill -TSTP` or a debugger, but never the Ctrl-Z key) holds the cave still. The others are told so, and can't move until that process goes on or dies.

@@ -58,3 +58,5 @@ These take the kernel's locks on trust. Each is about one turn, or one call, tha
 - The kernel's side of it. test/real_locks.py plays the built program on real terminals, kills players, and watches the file and its locks from outside.
 
 Each move syncs the file, so the disk sets the pace. With syncs of 1 to 3 ms, 40 players who each pressed five keys a second had a key answered in about 5 ms.
+
+When keys come faster than the disk can take them, players share the turns, and whoever has waited longest goes next, give or take a few places. Your share is about one move for each round of syncs: with eight players moving and syncs of 30 ms, that's four a second. Press faster than that, and your own keys run late, in order, `q` among them. None is lost, and nobody else's share shrinks. A single sync of over a second can't be told from a frozen player, and counts as holding the cave still.

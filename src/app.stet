@@ -1,6 +1,6 @@
 // One player's game: their place in the cave, and what only their own screen knows.
 import ./grid { Cell, Direction, cell_count }
-import ./locks { Stalled }
+import ./locks { Badge, Stalled }
 import ./player { Action, Outcome, Player, Refusal, Sight }
 import ./terrain { Ground }
 
@@ -11,7 +11,10 @@ const rest_time = 400ms
 const patience = 1s
 const patience_when_stalled = 10ms
 
-pub type Notice = refused(Refusal) | rumble_nearby | stalled
+// An event that's handled this soon after a turn may have been waiting for it to end.
+const straight_after = 10ms
+
+pub type Notice = refused(Refusal) | rumble_nearby | stalled(Badge)
 
 // What the player last saw or felt of each cell, which the dark may have changed since.
 pub type Memory = [Ground?; cell_count]
@@ -19,6 +22,7 @@ pub type Memory = [Ground?; cell_count]
 pub type App {
   player: Player,
   next_rest: MonotonicTime,
+  last_turn_ended: MonotonicTime,
   pub readonly memory: Memory,
   pub readonly notice: Notice? = none,
   // Why the game can't go on.
@@ -34,10 +38,17 @@ spec fn matches_the_light(memory: Memory, sight: Sight) -> Bool {
 pub fn App.new(take player: Player) -> App {
   var memory: Memory = [none; cell_count]
   remember(edit memory, player.sight)
-  App { player, next_rest: Clock.monotonic(), memory }
+  now = Clock.monotonic()
+  App { player, next_rest: now, last_turn_ended: now, memory }
 }
 
 pub fn App.sight(self) -> read Sight { @player.sight }
+
+// Looks at what the others have done, unless a turn has just shown that. In a busy cave, each look
+// holds this player's keys up for a round of turns.
+pub fn App.refresh(edit self) {
+  if Clock.monotonic() - @last_turn_ended >= straight_after { @perform(:watch) }
+}
 
 pub fn App.perform(edit self, action: Action) {
   if @failure is not none { return }
@@ -46,13 +57,23 @@ pub fn App.perform(edit self, action: Action) {
     @next_rest = Clock.monotonic() + rest_time
   }
 
-  was_stalled = @notice == :stalled
+  @take_turn(action)
+  @last_turn_ended = Clock.monotonic()
+}
+
+fn App.take_turn(edit self, action: Action) {
+  was_stalled = @notice is some(:stalled(_))
   outcome = @player.take_turn(
     action,
     if was_stalled { patience_when_stalled } else { patience },
   ) catch e {
     match e {
-      Stalled(_) => @notice = :stalled
+      // The turn has changed hands, so that stall is over, and the cave may only be busy.
+      Stalled(stall) if was_stalled and @notice != :stalled(stall.holder) => {
+        @notice = none
+        if action is not :watch { @take_turn(action) }
+      }
+      Stalled(stall) => @notice = :stalled(stall.holder)
       else => @failure = "{e}"
     }
 

@@ -40,7 +40,7 @@ test "a stalled cave refuses moves without ending the game" {
   frozen.in_turn(:exclusive, 0s, () => {
     began = Clock.monotonic()
     for _ in 0..20 { game.perform(:step(:south)) }
-    expect game.notice == :stalled and Clock.monotonic() - began < 2s
+    expect game.notice is some(:stalled(_)) and Clock.monotonic() - began < 2s
   })
 
   game.perform(:watch)

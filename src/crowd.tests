@@ -100,7 +100,7 @@ const closes_south = "shift 4"
 test "two shifts that are each safe alone are never both made" with scenarios {
   scenarios.run(bot, autostart: false, () => {
     expect run_command("new").exit_code == 0
-    operation = each(1..=450)
+    operation = each(1..=550)
     (first, second) = sim.pause_at_file_operation(
       operation,
       1s,
@@ -110,7 +110,7 @@ test "two shifts that are each safe alone are never both made" with scenarios {
 
     // Whoever goes first closes their bridge, and the pauses go on past the first one's end.
     if operation == 1 { expect second?.stdout == "11\n" }
-    if operation == 450 { expect first.stdout == "9\n" and second is none }
+    if operation == 550 { expect first.stdout == "9\n" and second is none }
 
     expect first.exit_code == 0 and (second?.exit_code else 0) == 0
     expect run_command("inspect").stdout == report(1, 0)

@@ -3,10 +3,16 @@
 // - A shared lock on a cell's byte is light.
 // - An exclusive lock on a cell's byte lets its holder shift that cell.
 // - A lock on `turn_offset` is a turn: exclusive to change the cave, or shared to read it.
+// - A shared lock on one of the next bytes is a rank in the line for a turn.
+// - Shared locks on the rest of the title are the badge of the turn that's under way.
 // - A shared lock on an explorer's own byte, far past the file's end, says that they're alive.
+//
+// Ranks and badges come before the cells, so a lock from a cell to the end can't hide them.
 //
 // A lock belongs to an open file, and never conflicts with another lock of the same one. So a
 // player opens the cave twice, as Hands and as a Light, and their own light stops their own shifts.
+part waiting
+
 import io
 import system { Lock }
 import tasks
@@ -16,17 +22,31 @@ import ./ledger { Id }
 
 const turn_offset = 0
 
+// The longer someone has waited, the higher their rank.
+const rank_count = 24
+type Rank = Int where 0 <= it < rank_count
+
+fn rank_offset(rank: Rank) -> Int { turn_offset + 1 + rank }
+
+// A badge is a random number, with a locked byte for each bit that's set. It tells those who wait
+// that a new turn has begun. Whoever only reads the cave has none.
+const badge_bits = 15
+const badge_offset = turn_offset + 1 + rank_count
+pub type Badge = u16
+
 fn life_offset(id: Id) -> Int { (1 << 40) + id }
 
 // No lock can be taken for another cell's, another explorer's, or one of another kind.
 pub proof fn locks_are_apart(cell: Cell, other_cell: Cell, id: Id, other_id: Id) {
   claim turn_offset < offset_of(cell) < life_offset(id)
+  claim every rank: Rank { turn_offset < rank_offset(rank) < badge_offset }
+  claim badge_offset + badge_bits <= offset_of(cell)
   claim if cell != other_cell { offset_of(cell) != offset_of(other_cell) }
   claim if id != other_id { life_offset(id) != life_offset(other_id) }
 }
 
 // Somebody else has had the turn for too long. Their process has probably been stopped.
-pub type Stalled {}
+pub data Stalled { holder: Badge }
 
 pub Stalled is Shown {
   fn text(self) -> LogLine { "another process is holding the cave still" }
@@ -57,10 +77,13 @@ pub type Hands { pub readonly file: io.File }
 
 pub fn Hands.new(take file: io.File) -> Hands { Hands { file } }
 
-// Runs `work` during a turn, and then lets go of the turn and of any cells that were seized.
+// Runs `work` during a turn, and then lets go of the turn and of any cells that were seized. It
+// waits for as long as other turns keep ending, and fails with Stalled if one outlasts `patience`.
 pub fn Hands.in_turn<T, E>(self, mode: Lock, patience: Duration, work: fn() -> T fails E) -> T {
-  @begin_turn(mode, patience)
-  outcome = work() catch e {
+  outcome = {
+    @begin_turn(mode, patience)
+    work()
+  } catch e {
     @end_turn()
     fail e
   }
@@ -74,12 +97,29 @@ fn Hands.begin_turn(self, mode: Lock, patience: Duration) {
     Disk.lock(at: turn_offset, count: 1, mode: mode) returned :done
   }
 
-  deadline = Clock.monotonic() + patience
-  while not try_lock(@file, turn_offset, 1, mode) {
-    if Clock.monotonic() >= deadline or tasks.sleep(2ms) is not :woke { fail Stalled {} }
+  claim mode is :unlock or has_only_left_ranks()
+
+  var wait = Wait.new(patience)
+  loop {
+    // A reader is quick, and can share a backup's turn, so it gives way to nobody.
+    may_try = wait.is_next(@file) or mode is :shared
+    if may_try and try_lock(@file, turn_offset, 1, mode) { break }
+    wait.move_up(@file)
+    wait.fail_if_stalled(@file)
+    if tasks.sleep(wait.nap(@file)) is not :woke { fail Stalled { holder: read_badge(@file) } }
+  }
+
+  if mode is :exclusive { show_new_badge(@file) }
+}
+
+// Nothing has been unlocked but ranks in the line, so no turn and no cell has been given up.
+pub spec fn has_only_left_ranks() -> Bool {
+  every Disk.lock(_, at, count, mode) returned _ {
+    mode is not :unlock or (turn_offset < at and at + count <= badge_offset)
   }
 }
 
+// This also gives up the rank and the badge.
 fn Hands.end_turn(self) {
   claim if succeeds {
     any Disk.lock(_, at, count, mode) returned :done {

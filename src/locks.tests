@@ -47,7 +47,7 @@ test "one turn keeps another out, and ends even if its work fails" {
   expect first.in_turn(:exclusive, 1s, () => {
     expect first.seize(740)
     second.in_turn(:shared, 1s, () => {})
-  }) fails Stalled {}
+  }) fails Stalled { .. }
 
   expect second.in_turn(:exclusive, 0s, () => second.seize(740))
 }

@@ -71,7 +71,7 @@ pub fn enter(path: Path, name: Name, take rng: Rng) -> Player {
   claim before io.File.write_at(_, at, data) {
     cave_file.misses_the_cells(at, data.size)
       and Hands.begin_turn(mode: :exclusive) returned _
-      and not Disk.lock(mode: :unlock) called
+      and locks.has_only_left_ranks()
   }
 
   claim if succeeds {
@@ -118,7 +118,7 @@ pub fn enter(path: Path, name: Name, take rng: Rng) -> Player {
   Player { hands, light, rng, last_turn: Clock.monotonic(), sight }
 }
 
-// Fails with Stalled, having done nothing, if the turn doesn't come within `patience`.
+// Fails with Stalled, having done nothing, if someone else's turn outlasts `patience`.
 pub fn Player.take_turn(edit self, action: Action, patience: Duration) -> Outcome {
   claim @sight.id == (old self).sight.id
   claim if fails Stalled(_) { identical(@sight, (old self).sight) }
@@ -134,7 +134,7 @@ pub fn Player.take_turn(edit self, action: Action, patience: Duration) -> Outcom
   claim before io.File.write_at(_, at, data) {
     cave_file.misses_the_cells(at, data.size)
       or (data.size == 1
-        and not Disk.lock(mode: :unlock) called
+        and locks.has_only_left_ranks()
         and any Hands.seize(_, cell) returned true { cave_file.offset_of(cell) == at })
   }
 
@@ -207,9 +207,7 @@ pub fn Player.take_turn(edit self, action: Action, patience: Duration) -> Outcom
 
 // This is the cave that was last read, and the turn hasn't been given up since.
 spec fn is_fresh(stored: cave_file.Stored) -> Bool {
-  last cave_file.load returned loaded
-    and identical(loaded, stored)
-    and not Disk.lock(mode: :unlock) called
+  last cave_file.load returned loaded and identical(loaded, stored) and locks.has_only_left_ranks()
 }
 
 // Only a move shakes the cave, and a step doesn't bring down the passage that it leads into.
@@ -225,6 +223,7 @@ fn shaken_by(action: Action, cave: Cave, id: Id, edit rng: Rng) -> List<Cell> {
 
 // Only the kernel is asked what's dark, so any program's shared lock is as good as a lantern.
 fn seize_dark(hands: Hands, cells: [Cell]) -> List<Cell> {
+  claim locks.has_only_left_ranks()
   claim if succeeds {
     every cell in result { Hands.seize(cell: cell) returned true }
   }

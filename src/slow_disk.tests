@@ -2,9 +2,7 @@
 import io
 import json
 import tasks
-import server/scenarios {
-  HostProcess, becomes_true, read_file_bytes, run_command, set_disk_fault, start_command,
-}
+import server/scenarios { HostProcess, read_file_bytes, run_command, set_disk_fault, start_command }
 import ./cave_file
 import ./grid { Cell, entrance }
 import ./journal { Journal }
@@ -42,6 +40,17 @@ fn was_told_of_a_stall(process: HostProcess) -> Bool {
   process.terminal_output().contains("holding")
 }
 
+// `becomes_true` only looks every 400 ms.
+fn happens_within(time: Duration, has_happened: fn() -> Bool) -> Bool {
+  deadline = Clock.monotonic() + time
+  while not has_happened() {
+    if Clock.monotonic() >= deadline { return false }
+    _ = tasks.sleep(10ms)
+  }
+
+  true
+}
+
 fn east_or_west(step: Int) -> Str {
   if step % 2 == 0 { "l" } else { "h" }
 }
@@ -57,7 +66,7 @@ fn pace(walkers: [HostProcess], steps: Int, period: Duration) {
 fn stroll(ann: HostProcess) {
   for step in 0..20 {
     ann.type_text(east_or_west(step))
-    expect becomes_true(1s, () => place_of("ann") == entrance + 1 - step % 2)
+    expect happens_within(1s, () => place_of("ann") == entrance + 1 - step % 2)
   }
 }
 
@@ -85,7 +94,7 @@ test "eight players who outrun the disk lose no step" with scenarios {
     crowd = names.map(name => join(name))
     before = ledgers_saved()
     pace(crowd, 40, 200ms)
-    expect becomes_true(5s, () => ledgers_saved() == before + 320)
+    expect happens_within(5s, () => ledgers_saved() == before + 320)
     expect names.all(name => place_of(name) == entrance) and not crowd.any(was_told_of_a_stall)
   })
 }
@@ -118,10 +127,75 @@ test "whatever the disk and the crowd, every key counts, and waits only for its 
     for friend in friends { friend.type_text("lh".repeat(4)) }
     for step in 0..2 {
       ann.type_text(east_or_west(step))
-      expect becomes_true(round * 2, () => place_of("ann") == entrance + 1 - step)
+      expect happens_within(round * 2, () => place_of("ann") == entrance + 1 - step)
     }
 
-    expect becomes_true(round * 8, () => ledgers_saved() == before + 2 + 8 * friend_count)
+    expect happens_within(round * 8, () => ledgers_saved() == before + 2 + 8 * friend_count)
     expect not was_told_of_a_stall(ann) and not friends.any(was_told_of_a_stall)
+  })
+}
+
+test "a player who is stopped or killed in line stalls nobody, and the rest still share"
+    with scenarios {
+  scenarios.run(main.main, autostart: false, () => {
+    create_slow_cave()
+    (ann, bob, cy) = (join("ann"), join("bob"), join("cy"))
+    {
+      _backup = lock_to_the_end(0)
+      bob.type_text("l")
+      _ = tasks.sleep(each(20ms, 800ms))
+      bob.signal(each(:stop, :kill))
+    }
+
+    cy.type_text("lh".repeat(40))
+    stroll(ann)
+    expect not [ann, cy].any(was_told_of_a_stall)
+  })
+}
+
+test "a player who is stopped during their turn holds the cave still" with scenarios {
+  scenarios.run(main.main, autostart: false, () => {
+    create_slow_cave()
+    (ann, bob) = (join("ann"), join("bob"))
+    bob.type_text("l")
+    _ = tasks.sleep(20ms)
+    bob.signal(:stop)
+    ann.type_text("l")
+    expect not happens_within(900ms, () => was_told_of_a_stall(ann))
+    expect happens_within(300ms, () => was_told_of_a_stall(ann))
+    ann.type_text("l".repeat(20) + "q")
+    expect ann.wait_for_exit(1s) == 0 and place_of("ann") == entrance
+
+    late = start_command(each("look cave", "play cave --name dee"), has_terminal: true)
+    expect late.wait_for_exit(4900ms) is none and late.wait_for_exit(300ms) == 1
+  })
+}
+
+test "a backup gets its lock on a busy cave, and once it lets go, no key is dropped"
+    with scenarios {
+  scenarios.run(main.main, autostart: false, () => {
+    create_slow_cave()
+    (ann, bob, cy) = (join("ann"), join("bob"), join("cy"))
+    _ = tasks.all(
+      () => {
+        {
+          backup = io.open("cave")
+          for tries in 0..=1000 {
+            expect tries < 1000
+            _ = tasks.sleep(1ms)
+            if Disk.lock(backup.handle, 0, 1 << 61, :shared) is :done { break }
+          }
+
+          wait_for(ann, "holding the cave still")
+          expect start_command("look cave").wait_for_exit(100ms) == 0
+        }
+
+        // The notice is still up, and a friend has the first turn.
+        _ = tasks.sleep(each(5ms, 20ms, 40ms))
+        ann.type_text("l")
+        expect happens_within(1s, () => place_of("ann") == entrance + 1)
+      },
+      () => pace([bob, cy], 60, 33ms),
+    )
   })
 }

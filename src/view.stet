@@ -22,7 +22,7 @@ pub fn show(edit game: App) {
   ui.label(key_help, style: Style { dim: true })
 
   if pressed_action(sight) is some(action) { game.perform(action) }
-  if ui.every("refresh", refresh_period(game.sight())) { game.perform(:watch) }
+  if ui.every("refresh", refresh_period(game.sight())) { game.refresh() }
   if ui.is_pressed(:char('q')) or game.failure is not none { ui.quit() }
 }
 

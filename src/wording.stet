@@ -18,7 +18,7 @@ pub table notice(notice: Notice) -> Str {
   :refused(:no_oil)          => "You're out of oil. There's more at the entrance."
   :refused(:hands_full)      => "You can't hold the lantern up while you haul. Call for a beacon."
   :rumble_nearby             => "Stone grinds in the dark, close by."
-  :stalled                   => "Another process is holding the cave still. Nobody can move till it lets go."
+  :stalled(_)                => "Another process is holding the cave still. Nobody can move till it lets go."
 }
 
 pub fn progress(ledger: Ledger) -> Text {
