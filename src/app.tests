@@ -46,3 +46,36 @@ test "a stalled cave refuses moves without ending the game" {
   game.perform(:watch)
   expect game.notice is none and game.failure is none and game.sight().at() == at(1, 0)
 }
+
+// Presses the rest key after each of these gaps, while a friend takes one long turn after another.
+// The screen is refreshing at the first press. Returns how many of the presses were rests.
+fn rests_beside_a_busy_friend(turn_time: Duration, gaps: [Duration]) -> Int {
+  var game = beside_rubble(), rests = 0
+  game.perform(:set_flame(:low))
+  friend = Hands.new(io.open_to_write("cave"))
+  _ = tasks.sleep(1s)
+  _ = tasks.all(
+    () => {
+      var pressed = Clock.monotonic()
+      game.refresh()
+      for gap in gaps {
+        pressed += gap
+        _ = tasks.sleep(max(pressed - Clock.monotonic(), 1ms))
+        oil = game.sight().lantern.oil
+        game.perform(:rest)
+        if game.sight().lantern.oil < oil { rests += 1 }
+      }
+    },
+    () => {
+      for _ in 0..2s.ms() / turn_time.ms() {
+        _ = friend.in_turn(:exclusive, 1s, () => tasks.sleep(turn_time))
+      }
+    },
+  )
+
+  rests
+}
+
+test "a rest that a friend made late doesn't cost me the next" {
+  expect rests_beside_a_busy_friend(150ms, [10ms, 450ms]) == 2
+}
