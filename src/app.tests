@@ -79,3 +79,14 @@ fn rests_beside_a_busy_friend(turn_time: Duration, gaps: [Duration]) -> Int {
 test "a rest that a friend made late doesn't cost me the next" {
   expect rests_beside_a_busy_friend(150ms, [10ms, 450ms]) == 2
 }
+
+type TurnMs = Int where 10 <= it <= 900
+type ExtraMs = List<u8> where it.size <= 6
+
+test "however slow the turns, rests that are pressed far enough apart all count" (
+  turn_ms: TurnMs,
+  extra_ms: ExtraMs,
+) {
+  gaps = [10ms] + extra_ms.map(extra => rest_time + 10ms + Duration.from_ms(extra))
+  expect rests_beside_a_busy_friend(Duration.from_ms(turn_ms), gaps) == gaps.size
+}
