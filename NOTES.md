@@ -16,7 +16,7 @@
 - A dead player's treasure drops at the next turn of any living player, or when the next one enters. Until then its cell can't close.
 - A suspended player (Ctrl-Z) is alive, and keeps their light and their treasure. The oil is charged when they go on.
 - A shift clears one cell of rubble and blocks one passage, most likely near the player who moved. About three moves in ten try one. It never cuts off any open cell, even an empty one, or closes the cell that the step leads to.
-- A player can rest once in 0.4 seconds, and faster presses are ignored.
+- A player can rest once in 0.4 seconds, and faster presses are ignored. A press that had to wait behind turns counts from the earliest that it can have been made, so late rests may run closer together.
 - Explorers can share a cell, and each hauls one treasure at a time. A file in which someone hauls two counts as damaged.
 - A cell that another program has locked exclusively can't shift, and is shown as lit. A lantern takes its own lock on it at the first turn after that one ends, and until then it can shift.
 - Scores go by name and last as long as the file. Nothing checks whose a name is or how long, and two players may use the same one. A friend is drawn as the first letter from A to Z in theirs, or as &.

@@ -22,6 +22,8 @@ pub type Memory = [Ground?; cell_count]
 pub type App {
   player: Player,
   next_rest: MonotonicTime,
+  // Keys wait while turns follow straight after each other. This is when the latest run began.
+  busy_since: MonotonicTime,
   last_turn_ended: MonotonicTime,
   pub readonly memory: Memory,
   pub readonly notice: Notice? = none,
@@ -39,7 +41,7 @@ pub fn App.new(take player: Player) -> App {
   var memory: Memory = [none; cell_count]
   remember(edit memory, player.sight)
   now = Clock.monotonic()
-  App { player, next_rest: now, last_turn_ended: now, memory }
+  App { player, next_rest: now, busy_since: now, last_turn_ended: now, memory }
 }
 
 pub fn App.sight(self) -> read Sight { @player.sight }
@@ -47,14 +49,19 @@ pub fn App.sight(self) -> read Sight { @player.sight }
 // Looks at what the others have done, unless a turn has just shown that. In a busy cave, each look
 // holds this player's keys up for a round of turns.
 pub fn App.refresh(edit self) {
-  if Clock.monotonic() - @last_turn_ended >= straight_after { @perform(:watch) }
+  if not @has_just_had_a_turn() { @perform(:watch) }
 }
+
+fn App.has_just_had_a_turn(self) -> Bool { Clock.monotonic() - @last_turn_ended < straight_after }
 
 pub fn App.perform(edit self, action: Action) {
   if @failure is not none { return }
+  if not @has_just_had_a_turn() { @busy_since = Clock.monotonic() }
   if action is :rest {
     if Clock.monotonic() < @next_rest { return }
-    @next_rest = Clock.monotonic() + rest_time
+
+    // A rest counts from the earliest that it can have been pressed, so a late one costs no other.
+    @next_rest = max(@next_rest, @busy_since) + rest_time
   }
 
   @take_turn(action)

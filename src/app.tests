@@ -90,3 +90,7 @@ test "however slow the turns, rests that are pressed far enough apart all count"
   gaps = [10ms] + extra_ms.map(extra => rest_time + 10ms + Duration.from_ms(extra))
   expect rests_beside_a_busy_friend(Duration.from_ms(turn_ms), gaps) == gaps.size
 }
+
+test "holding the rest key down in a busy cave gains no rests" {
+  expect rests_beside_a_busy_friend(each(30ms, 150ms), List.filled(60, 30ms)) == 5
+}
