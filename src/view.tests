@@ -81,3 +81,20 @@ test "the screen draws just the locked cells as lit, each in its place and as it
     }
   }
 }
+
+const rock_message = "Solid rock. It will never shift."
+const way_out_message = "That's the way out. Press q to leave."
+const rubble_message = "The way is blocked. Rubble can shift, if you rest with no light on it."
+
+fn create_carved(seed: Int) {
+  var rng = random.new(seed)
+  cave_file.create("cave", Cave.new(carving.carve(edit rng), edit rng))
+}
+
+test "the way out, rock and rubble each have their own message" {
+  create_carved(7)
+  var ann = join("ann")
+  expect screen_after(edit ann, "h").contains(way_out_message)
+  expect screen_after(edit ann, "j").contains(rock_message)
+  expect screen_after(edit ann, "ll").contains(rubble_message) and ann.sight().at() == at(1, 0)
+}
