@@ -98,3 +98,22 @@ test "the way out, rock and rubble each have their own message" {
   expect screen_after(edit ann, "j").contains(rock_message)
   expect screen_after(edit ann, "ll").contains(rubble_message) and ann.sight().at() == at(1, 0)
 }
+
+test "a refused step says what the file has in the way, and isn't a move" (
+  seed: Int,
+  walk: List<Direction>,
+) {
+  create_carved(seed)
+  var ann = join("ann")
+  for direction in walk {
+    before = io.read("cave")
+    ahead =
+      grid.neighbor(ann.sight().at(), direction).map(cell => before[cave_file.offset_of(cell)])
+    ann.perform(:step(direction))
+    screen = screen_after(edit ann, "")
+    expect screen.contains(way_out_message) == (ahead is none)
+    expect screen.contains(rock_message) == (ahead is some('#'))
+    expect screen.contains(rubble_message) == (ahead is some('%'))
+    expect (io.read("cave") != before) == (ahead is some('.' | ','))
+  }
+}
