@@ -14,7 +14,9 @@ import ./tremor
 
 pub type Action = watch | rest | step(Direction) | lift_or_put_down | set_flame(Flame)
 
-pub type Refusal = blocked | nothing_to_lift | no_oil | hands_full
+pub type Obstacle = rock | rubble | way_out
+
+pub type Refusal = blocked(Obstacle) | nothing_to_lift | no_oil | hands_full
 
 // What came of a turn.
 pub data Outcome { refusal: Refusal?, shift: Shift? }
@@ -250,7 +252,7 @@ fn act(edit cave: Cave, edit lantern: Lantern, id: Id, action: Action) -> Refusa
   match action {
     :watch | :rest => {}
     :step(direction) => {
-      if not cave.step(id, direction) { return :blocked }
+      if not cave.step(id, direction) { return :blocked(obstacle(cave, id, direction)) }
       lantern.lower_to(:bright)
     }
     :lift_or_put_down => {
@@ -265,6 +267,13 @@ fn act(edit cave: Cave, edit lantern: Lantern, id: Id, action: Action) -> Refusa
   }
 
   none
+}
+
+// What has stopped a step. Apart from the way out, all that's beyond the map is rock.
+fn obstacle(cave: Cave, id: Id, direction: Direction) -> Obstacle {
+  here = cave.explorer(id).at
+  next = grid.neighbor(here, direction) else return if here == entrance { :way_out } else { :rock }
+  if cave.terrain.cells[next] is :rubble { :rubble } else { :rock }
 }
 
 // The other explorers haven't moved, and have what they had.

@@ -53,7 +53,7 @@ test "walking into a wall shifts nothing" {
   var ann = join("ann")
   ann.play([:set_flame(:ember)])
   for _ in 0..50 {
-    expect ann.take_turn(:step(:north), 1s) == Outcome { refusal: :blocked, shift: none }
+    expect ann.take_turn(:step(:north), 1s) == Outcome { refusal: :blocked(:rock), shift: none }
   }
 }
 
