@@ -2,6 +2,7 @@
 import server/scenarios {
   main_host, read_file, read_file_bytes, run_command, start_command, write_file,
 }
+import ./sketches { at, cave_with_cups }
 import ./terminals { wait_for }
 
 test "a seed always carves the same cave" with scenarios {
@@ -72,5 +73,43 @@ test "a player is told when the cave is damaged under them" with scenarios {
     main_host().edit_disk(disk => disk.files["cave"].truncate(900))
     expect ann.wait_for_exit(1s) == 1
     wait_for(ann, "the cave file is damaged")
+  })
+}
+
+test "a name may have 32 characters, and no more" with scenarios {
+  scenarios.run(main, autostart: false, () => {
+    expect run_command("new cave").exit_code == 0
+    before = read_file_bytes("cave")
+    too_long = "x".repeat(each(33, 5000))
+    (command, code, message) = each(
+      ("play cave --name {too_long}", 2, "32 characters"),
+      ("USER={too_long} play cave", 1, "say who you are"),
+    )
+    refused = start_command(command, has_terminal: true)
+    expect refused.wait_for_exit(1s) == code and refused.terminal_output().contains(message)
+    expect read_file_bytes("cave") == before
+
+    longest = "é".repeat(32)
+    wait_for(
+      start_command("USER={too_long} play cave --name {longest}", has_terminal: true),
+      "1 in the cave",
+    )
+    wait_for(start_command("USER={longest} play cave", has_terminal: true), "2 in the cave")
+  })
+}
+
+test "a cave from before names had a limit still opens, with its scores" with scenarios {
+  scenarios.run(main, autostart: false, () => {
+    var cave = cave_with_cups(["..."], [at(1, 0), at(2, 0)])
+    name = "x".repeat(100)
+    id = cave.enter(name)
+    expect cave.step(id, :east) and cave.lift_or_put_down(id) and cave.step(id, :west)
+    cave_file.create("cave", cave)
+
+    expect run_command("look cave").stdout.ends_with("5  {name}\n")
+    ann = start_command("play cave --name ann", has_terminal: true)
+    ann.type_text("llq")
+    expect ann.wait_for_exit(1s) == 0
+    expect run_command("look cave").stdout.ends_with("5  {name}\n")
   })
 }

@@ -117,3 +117,11 @@ test "a refused step says what the file has in the way, and isn't a move" (
     expect (io.read("cave") != before) == (ahead is some('.' | ','))
   }
 }
+
+test "a friend is drawn as their initial, or as & if it isn't from A to Z" {
+  create_tunnel()
+  (name, mark) = each(("Émile", "&"), ("Zoë", "Z"), ("~ann", "A"), ("42", "&"))
+  var ann = join("ann"), friend = join(name)
+  friend.perform(:step(:east))
+  expect screen_after(edit ann, "+").contains("@ {mark} $")
+}
