@@ -23,6 +23,9 @@ claim never uses io.File.write_at except [create, player.enter, player.Player.ta
 claim never uses Cave.of except [cave_file.load]
 claim never uses Cave.new except [create]
 
+// However a name is given, a long one never gets in.
+claim before Cave.enter(_, name) { name.char_count() <= 32 }
+
 claim never uses files except [
   files.read,
   Disk.lock,

@@ -91,6 +91,11 @@ fn explorer_tile(mark: Str, is_hauling: Bool, color: Color) -> Tile {
 fn initial(name: Name) -> Text {
   claim result.size == 1 and (result == "&" or result[0].is_letter())
 
+  // There's a letter just when the name has one with nothing but ASCII before it.
+  claim (result != "&") == any at in 0..name.size {
+    name[at].is_letter() and every earlier in 0..at { name[earlier] < 128 }
+  }
+
   if name.bytes.first_where(byte => byte.is_letter()) is some(letter) {
     "{Char(letter)}".upper_ascii()
   } else {
