@@ -11,7 +11,7 @@
 8. Every cave that an earlier version opened still opens.
 
 ## Other rules
-- A move is a step or a rest. Walking into a wall isn't one, or holding a key down in the dark would tunnel through the cave.
+- A move is a step or a rest. Walking into rock, rubble or the way out gives a message that says which, and isn't one, or holding a key down in the dark would tunnel through the cave.
 - Quitting is the same as being killed. A player who comes back starts at the entrance, with a full tank.
 - A dead player's treasure drops at the next turn of any living player, or when the next one enters. Until then its cell can't close.
 - A suspended player (Ctrl-Z) is alive, and keeps their light and their treasure. The oil is charged when they go on.
@@ -19,7 +19,9 @@
 - A player can rest once in 0.4 seconds, and faster presses are ignored. A press that had to wait behind turns counts from the earliest that it can have been made, so late rests may run closer together.
 - Explorers can share a cell, and each hauls one treasure at a time. A file in which someone hauls two counts as damaged.
 - A cell that another program has locked exclusively can't shift, and is shown as lit. A lantern takes its own lock on it at the first turn after that one ends, and until then it can shift.
-- Scores go by name and last as long as the file. Nothing checks whose a name is or how long, and two players may use the same one. A friend is drawn as the first letter from A to Z in theirs, or as &.
+- Scores go by name and last as long as the file. Nothing checks whose a name is, and two players may use the same one.
+- A `--name` of more than 32 code points is refused with exit code 2, and a longer $USER counts as no name. Longer names that a cave already has are kept, with their scores.
+- A friend is drawn as the first letter from A to Z in their name, or as & if there's none or a character outside ASCII comes before it.
 - While turns keep finishing, the cave is only busy: keys wait, and `play` and `look` don't give up. Players who wait share the turns. One who is killed or stopped while only waiting stalls nobody, though a stopped one can add 8 ms to each turn.
 - The cave is held still when one turn, or another program's lock on it, keeps a player waiting for a second. Their key is then dropped, with a notice, and so is each later one after 10 ms, until the turn changes hands. `play` and `look` give up on starting after five seconds of that.
 - A backup can take a shared lock on the whole file. That holds the cave still, but not for `look`.

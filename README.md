@@ -5,7 +5,7 @@ A terminal game for people who share a Linux machine. There's no server, just on
 
     out/lanterns new cave       # carve a cave. --seed N carves the same one again
     chmod a+w cave              # let others in, or use a group
-    out/lanterns play cave      # everyone runs this. --name NAME, if not $USER
+    out/lanterns play cave      # everyone runs this. --name NAME, if not $USER, up to 32 characters
     out/lanterns look cave      # what's lit, who's there, and the scores
 
 Keep the cave in a folder that the others can enter, but not directly in one that everyone can write, such as /tmp. There the program refuses to write to another user's file. It wants a UTF-8 terminal, and shows the whole cave at 80 by 24.

@@ -48,8 +48,11 @@ data New {
   seed: Int?,  // the same seed carves the same cave
 }
 
+// The limit isn't on Name, since a cave may already have longer ones.
+type NewName = Name where it.char_count() <= 32, "can't be longer than 32 characters"
+
 data Play {
-  name: Name?,  // what the others call you, if not $USER
+  name: NewName?,  // what the others call you, if not $USER
 }
 
 Options is cli.Cli { command as "COMMAND" }
@@ -66,7 +69,7 @@ fn create(path: Path, options: New) {
   cave_file.create(path, Cave.new(carving.carve(edit rng), edit rng))
 }
 
-fn login_name() -> Name? { Name.of("{try Env.get("USER")}") }
+fn login_name() -> NewName? { NewName.of("{try Env.get("USER")}") }
 
 fn play(path: Path, options: Play) -> u8 {
   name = options.name else login_name() else fail error.other("say who you are, with --name")

@@ -96,7 +96,8 @@ fn initial(name: Name) -> Text {
     name[at].is_letter() and every earlier in 0..at { name[earlier] < 128 }
   }
 
-  if name.bytes.first_where(byte => byte.is_letter()) is some(letter) {
+  if name.bytes.first_where(byte => byte.is_letter() or byte >= 128) is some(letter)
+      and letter.is_letter() {
     "{Char(letter)}".upper_ascii()
   } else {
     "&"
