@@ -91,12 +91,12 @@ def wait_until(condition):
 class Player:
     everyone = []
 
-    def __init__(self, name):
+    def __init__(self, name, path="cave", stderr=None):
         self.name, self.screen = name, b""
         self.keyboard, terminal = pty.openpty()
         fcntl.ioctl(terminal, termios.TIOCSWINSZ, struct.pack("4H", 24, 80, 0, 0))
-        command = [PROGRAM, "play", "cave", "--name", name]
-        self.process = subprocess.Popen(command, stdin=terminal, stdout=terminal)
+        command = [PROGRAM, "play", path, "--name", name]
+        self.process = subprocess.Popen(command, stdin=terminal, stdout=terminal, stderr=stderr)
         Player.everyone.append(self)
         os.close(terminal)
         threading.Thread(target=self.read_screen, daemon=True).start()
@@ -204,10 +204,33 @@ def a_stalled_cave_says_so_and_recovers():
         assert ann.process.wait(30) == 0
 
 
+def carve(path):
+    subprocess.run([PROGRAM, "new", path, "--seed", "7"], check=True)
+    return path
+
+
+def replace(path):
+    os.rename(carve("another"), path)
+
+
+def a_cave_that_is_gone_gets_one_line():
+    for take_away in (os.remove, replace):
+        path = carve(take_away.__name__)
+        ann = Player("ann", path, stderr=subprocess.PIPE)
+        ann.press("ll")
+        ann.wait_for("Rubble can shift")
+        take_away(path)
+        ann.press("h")
+        assert ann.process.wait(30) == 1
+        errors = ann.process.stderr.read().decode()
+        assert errors == f'lanterns: "{path}": no such file or folder\n', errors
+
+
 try:
     a_killed_hauler_drops_the_treasure_once()
     lit_cells_hold_while_a_crowd_shifts_the_rest()
     a_stalled_cave_says_so_and_recovers()
+    a_cave_that_is_gone_gets_one_line()
 finally:
     for player in Player.everyone:
         player.process.kill()
