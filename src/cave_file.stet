@@ -1,5 +1,6 @@
 // The cave file: a title line, a drawing with one byte for each cell, and a journal that holds the
 // ledger. The drawing is changed in place, so a lock on a cell is a lock on that very byte.
+import file_details
 import io
 import json
 import ./cave { Cave }
@@ -113,6 +114,11 @@ pub fn save(file: io.File, before: Stored, shift: Shift?, after: Cave) {
       and Journal.rewrite_last returned _
       and (after.ledger == before.cave.ledger or Journal.make_room returned _)
       and if shift is some(made) { has_written(made.opens, :passage) }
+  }
+
+  // If a removed file is synced, the runtime prints warnings that are no use to a player.
+  claim before io.File.sync(_) {
+    any file_details.metadata_of(_) returned found { found.links > 0 }
   }
 
   claim before Journal.write_next(tail, _, body) {

@@ -23,6 +23,9 @@ claim never uses io.File.write_at except [create, player.enter, player.Player.ta
 claim never uses Cave.of except [cave_file.load]
 claim never uses Cave.new except [create]
 
+// So the claims on `save` cover every sync of one.
+claim never uses io.File.sync except [create, cave_file.save]
+
 // However a name is given, a long one never gets in.
 claim before Cave.enter(_, name) { name.char_count() <= 32 }
 
