@@ -25,7 +25,7 @@
 - While turns keep finishing, the cave is only busy: keys wait, and `play` and `look` don't give up. Players who wait share the turns. One who is killed or stopped while only waiting stalls nobody, though a stopped one can add 8 ms to each turn.
 - The cave is held still when one turn, or another program's lock on it, keeps a player waiting for a second. Their key is then dropped, with a notice, and so is each later one after 10 ms, until the turn changes hands. `play` and `look` give up on starting after five seconds of that.
 - A backup can take a shared lock on the whole file. That holds the cave still, but not for `look`.
-- `new` never replaces a file. `play` exits with 1 if the cave is damaged or the disk fails, or at the next move if it's removed or another file is renamed over it.
+- `new` never replaces a file. `play` exits with 1 if the cave is damaged or the disk fails, or at the next turn with something to save if it's removed or another file is renamed over it. If that happened between moves, it prints only its own line.
 - `play` also exits with 1, and writes nothing, if the player's name, place or load, or the ground in their light, isn't as they left it. That happens when a backup or another cave is copied over the file, or the disk loses their last move.
 - A player who is stopped during their turn (SIGSTOP, `kill -TSTP` or a debugger, but never the Ctrl-Z key) holds the cave still. The others are told so, and can't move until that process goes on or dies.
 - Players are trusted. Anyone who may play may also edit the file, and a cheat isn't noticed.

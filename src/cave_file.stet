@@ -136,6 +136,7 @@ pub fn save(file: io.File, before: Stored, shift: Shift?, after: Cave) {
 
   has_new_ledger = after.ledger != before.cave.ledger
   if shift is none and not has_new_ledger { return }
+  if file_details.metadata_of(file).links < 1 { fail file.error(:missing) }
 
   body = json.encode(after.ledger)
   file.write_at(0, title)
