@@ -12,6 +12,7 @@ import os
 import pty
 import random
 import re
+import signal
 import struct
 import subprocess
 import termios
@@ -204,6 +205,21 @@ def a_stalled_cave_says_so_and_recovers():
         assert ann.process.wait(30) == 0
 
 
+def a_player_stopped_in_line_behind_a_backup_stalls_nobody():
+    ann, bob = Player("ann"), Player("bob")
+    fcntl.lockf(cave, fcntl.LOCK_SH)
+    bob.press("l")
+    time.sleep(0.3)
+    bob.process.send_signal(signal.SIGSTOP)
+    os.waitpid(bob.process.pid, os.WUNTRACED)
+    fcntl.lockf(cave, fcntl.LOCK_UN)
+    for _ in range(10):
+        ann.walk_to(ENTRANCE + 1)
+        ann.walk_to(ENTRANCE)
+    ann.kill()
+    bob.kill()
+
+
 def carve(path):
     subprocess.run([PROGRAM, "new", path, "--seed", "7"], check=True)
     return path
@@ -230,6 +246,7 @@ try:
     a_killed_hauler_drops_the_treasure_once()
     lit_cells_hold_while_a_crowd_shifts_the_rest()
     a_stalled_cave_says_so_and_recovers()
+    a_player_stopped_in_line_behind_a_backup_stalls_nobody()
     a_cave_that_is_gone_gets_one_line()
 finally:
     for player in Player.everyone:
