@@ -36,7 +36,7 @@ Haul all seven treasures to the entrance, and a new hoard appears. The deeper on
 
 There's oil at the entrance. Everyone sees by everyone's light.
 
-The locks are real. `grep OFDLCK /proc/locks` lists them, and `head -20 cave` shows the bytes that they're on, which spoils the map. Any program that takes a shared `fcntl` lock on a cell is a lantern too. Give that lock a length: one of 0 runs on past the file's end, and while it's held, nobody's death is noticed.
+The locks are real. `grep OFDLCK /proc/locks` lists them, and `head -20 cave` shows the bytes that they're on, which spoils the map. Those on the title are the turn, and the line for it. Any program that takes a shared `fcntl` lock on a cell is a lantern too. Give that lock a length: one of 0 runs on past the file's end, and while it's held, nobody's death is noticed.
 
 ## What's proved
 These take the kernel's locks on trust. Each is about one turn, or one call, that doesn't panic.
@@ -49,14 +49,16 @@ These take the kernel's locks on trust. Each is about one turn, or one call, tha
 - **What's saved.** The cave that's read is the one in the file's bytes. The only cells that a turn writes are its shift's two, and the new way is synced before the old one closes or the new ledger is written. The ledger that goes to the journal is the new cave's, and is written clear of the last one. Between the two cells' writes, and after them, nobody is cut off or buried, with either ledger. This stops at the journal's checksums, and at what a disk keeps.
 - **Death.** Every turn that succeeds, and entering, asks the kernel about every other explorer. It saves a cave without those whose own byte nobody has locked, and with the rest as they were. What the dead hauled then lies where they stood, and removing them again changes nothing. A newcomer has their own lock before they're saved, on the same open file as their light.
 - **Treasure.** An explorer hauls one at a time, and a file that says otherwise is refused. A treasure is only lifted or left where its hauler stands, comes home just as its hauler steps onto the entrance, and then stays home. That pays its gold to that hauler's name, and nothing else changes a score. A new hoard only comes when the last is all home.
+- **Names.** Nobody enters with a name of more than 32 characters. A friend's mark is a letter just when their name has one from A to Z with only ASCII before it. Which letter it is is only tested.
 
 ## What's only tested
+- That players share the turns, lose no key to a busy cave, and pass someone who's stopped in line, and that a cave that's held still says so. This is tried on a simulated disk, with syncs of 10 to 300 ms.
 - That the journal reads back what it was given, and that the file holds a whole cave after a kill, a power cut or a disk error at any point of a turn, or after a run of them. A power cut may lose the last move that was made. This is tried on a simulated disk, which saves blocks of 4,096 bytes and never garbles a sector.
 - That the locks and the file stay right over many turns of several players, who come, go and race each other, and that your own light stops your own shifts.
-- That the game stops if a replaced file has changed your load, or the ground in your light.
+- That the game stops if a replaced file has changed your load, or the ground in your light, and that it prints one line if the cave is gone.
 - That shifts and new hoards do happen, and their odds and places. Carving, oil, the keys, what `look` prints, and the rest of the screen.
 - The kernel's side of it. test/real_locks.py plays the built program on real terminals, kills players, and watches the file and its locks from outside.
 
-Each move syncs the file, so the disk sets the pace. With syncs of 1 to 3 ms, 40 players who each pressed five keys a second had a key answered in about 5 ms.
+Each move syncs the file, so the disk sets the pace. With syncs of 1 to 2 ms, 40 players who each pressed five keys a second had a key answered in about 5 ms.
 
-When keys come faster than the disk can take them, players share the turns, and whoever has waited longest goes next, give or take a few places. Your share is about one move for each round of syncs: with eight players moving and syncs of 30 ms, that's four a second. Press faster than that, and your own keys run late, in order, `q` among them. None is lost, and nobody else's share shrinks. A single sync of over a second can't be told from a frozen player, and counts as holding the cave still.
+When keys come faster than the disk can take them, players share the turns, and whoever has waited longest goes next, give or take a few places. Your share is about one move for each round of syncs: with eight players moving and syncs of 30 ms, that's four a second. Press faster than that, and your own keys run late, in order, `q` among them. None is lost, and everyone else still gets their share. A single sync of over a second can't be told from a frozen player, and counts as holding the cave still.
