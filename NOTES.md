@@ -1,14 +1,18 @@
 # Notes
 
+## Open questions
+- Should a killed beacon count while another program's lock covers all of their light, and runs on past the file's end? The kernel then answers just as it does for a living one, who has to count. So they count until that lock ends. If it leaves any of their light dark, they don't.
+
 ## Rules that must always hold
 1. A lit cell never changes shape, whoever's light it is.
 2. No shift cuts me or any treasure off from the entrance, or buries us, even if several of us move at the same moment.
 3. If I'm killed, my light goes out, and my treasure drops where I stood, exactly once.
-4. Treasure is never lost or copied, and each piece is scored once.
+4. Treasure is never lost or copied. It pays once, as it comes home: its worth to its hauler, and at most as much again among its beacons. A kill, a disk error or a power cut never pays some and not others.
 5. A player who is killed halfway through a move doesn't spoil the cave for the rest of us. Nor does a disk error, a power cut, or one after the other.
 6. However fast my friends press their keys, it never costs me one of mine, and I'm never told that a busy cave is being held still.
 7. Two shifts never overlap.
 8. Every cave that an earlier version opened still opens.
+9. A trail only crosses open, lit cells, and each is one step nearer home.
 
 ## Other rules
 - A move is a step or a rest. Walking into rock, rubble or the way out gives a message that says which, and isn't one, or holding a key down in the dark would tunnel through the cave.
@@ -19,6 +23,11 @@
 - A player can rest once in 0.4 seconds, and faster presses are ignored. A press that had to wait behind turns counts from the earliest that it can have been made, so late rests may run closer together.
 - Explorers can share a cell, and each hauls one treasure at a time. A file in which someone hauls two counts as damaged.
 - A cell that another program has locked exclusively can't shift, and is shown as lit. A lantern takes its own lock on it at the first turn after that one ends, and until then it can shift.
+- A beacon's light is all that their flame reaches, rim included. A hauler who shares a name with a beacon, or stood as one for that treasure, gets the wage as well as the worth.
+- Your own `@` is drawn over any friend in your cell, even a caller. The map that `look` prints has no `!`, `^` or trail.
+- Equal wages are announced in the order of their names' bytes, as equal scores are listed. Only the last five lines of news are kept, and a wage that scrolls out is still paid.
+- A call and a beacon's flame are saved, so `c` and `b` wait for the disk as a move does. A file counts as damaged if someone calls with empty hands, or a treasure credits more steps than it has counted.
+- A cave's title says version 2 from the first time that this program saves it. An older program then says that it isn't a cave, and stops, since it would drop the counts.
 - Scores go by name and last as long as the file. Nothing checks whose a name is, and two players may use the same one.
 - A `--name` of more than 32 code points is refused with exit code 2, and a longer $USER counts as no name. Longer names that a cave already has are kept, with their scores.
 - A friend is drawn as the first letter from A to Z in their name, or as & if there's none or a character outside ASCII comes before it.
@@ -26,7 +35,7 @@
 - The cave is held still when one turn, or another program's lock on it, keeps a player waiting for a second. Their key is then dropped, with a notice, and so is each later one after 10 ms, until the turn changes hands. `play` and `look` give up on starting after five seconds of that.
 - A backup can take a shared lock on the whole file. That holds the cave still, but not for `look`.
 - `new` never replaces a file. `play` exits with 1 if the cave is damaged or the disk fails, or at the next turn with something to save if it's removed or another file is renamed over it. If that happened between moves, it prints only its own line.
-- `play` also exits with 1, and writes nothing, if the player's name, place or load, or the ground in their light, isn't as they left it. That happens when a backup or another cave is copied over the file, or the disk loses their last move.
+- `play` also exits with 1, and writes nothing, if the player's name, place, load (with its counts) or call, or the ground in their light, isn't as they left it. That happens when a backup or another cave is copied over the file, or the disk loses their last move.
 - A player who is stopped during their turn (SIGSTOP, `kill -TSTP` or a debugger, but never the Ctrl-Z key) holds the cave still. The others are told so, and can't move until that process goes on or dies.
 - Players are trusted. Anyone who may play may also edit the file, and a cheat isn't noticed.
 - An explorer counts as alive while anyone locks their byte, far past the file's end. A lock that runs from a cell to the end does that, and so does a suspended player of a cave that's since been copied over. The treasure drops when that lock ends.
