@@ -9,7 +9,9 @@ import ./journal { Journal }
 import ./ledger { Ledger }
 import ./terrain { Cells, Ground, Shift, Terrain }
 
-const title = "Lanterns in a Shifting Cave (version 1)\n"
+// Every save writes the title, so an older program can't go on to drop what it doesn't know.
+const title = "Lanterns in a Shifting Cave (version 2)\n"
+const older_title = "Lanterns in a Shifting Cave (version 1)\n"
 
 pub type BadCave = not_a_cave | damaged
 
@@ -57,7 +59,7 @@ pub fn load(file: io.File) -> Stored {
   }
 
   first_line = file.read_exact(0, title.size) else fail BadCave.not_a_cave
-  if first_line != title.bytes { fail BadCave.not_a_cave }
+  if first_line != title.bytes and first_line != older_title.bytes { fail BadCave.not_a_cave }
   contents = file.read_exact(0, file.size()) else fail BadCave.damaged
   parse(contents) else fail BadCave.damaged
 }

@@ -43,6 +43,17 @@ test "other files and damaged caves are refused" {
   expect load(file) fails BadCave.damaged
 }
 
+test "a cave of version 1 opens, and is version 2 once it's saved" {
+  file = create_ring()
+  file.write_at(0, "Lanterns in a Shifting Cave (version 1)\n")
+  cave = take_a_turn(file)
+  expect load(file).cave == cave
+  expect io.read("cave").starts_with("Lanterns in a Shifting Cave (version 2)\n")
+
+  file.write_at(0, "Lanterns in a Shifting Cave (version 3)\n")
+  expect load(file) fails BadCave.not_a_cave
+}
+
 // Makes the one shift that the ring allows, and lets in someone whose name makes the ledger grow.
 fn shift_and_enter(name_size: Size) -> Cave {
   file = io.open_to_write("cave", create: false)
