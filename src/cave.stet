@@ -24,6 +24,14 @@ pub spec fn fits(cells: Cells, ledger: Ledger) -> Bool {
       }
     })
     and hauls_one_each(ledger.treasures)
+    and only_haulers_call(ledger)
+}
+
+// So a call ends when the treasure leaves the caller's hands, however that happens.
+spec fn only_haulers_call(ledger: Ledger) -> Bool {
+  every id, explorer in ledger.explorers {
+    if explorer.signal is some(:call) { ledger.load_of(id) is not none }
+  }
 }
 
 // No two treasures are carried by the same explorer.
@@ -87,6 +95,7 @@ pub fn Cave.of(terrain: Terrain, take ledger: Ledger) -> Cave? {
 
   for id, explorer in ledger.explorers {
     if id >= ledger.next_id or not terrain.is_open(explorer.at) { return none }
+    if explorer.signal is some(:call) and ledger.load_of(id) is none { return none }
   }
 
   for index, treasure in ledger.treasures {
@@ -145,7 +154,13 @@ pub fn Cave.step(edit self, id: Id, direction: Direction) -> Bool {
 
   // The explorer goes one cell that way if it's open, and nobody else moves.
   claim if grid.neighbor(walker.at, direction) is some(next) and @terrain.is_open(next) {
-    result and @ledger.explorers.get(id) == Explorer { ..walker, at: next }
+    result
+      and @ledger.explorers.get(id)
+        == if next == entrance {
+          Explorer { ..without_call(walker), at: next }
+        } else {
+          Explorer { ..walker, at: next }
+        }
   } else {
     not result and identical(self, old self)
   }
@@ -172,7 +187,8 @@ fn Cave.bring_home(edit self, id: Id) {
   require @has(id), @explorer(id).at == entrance
   spec was = (old self).ledger
 
-  claim identical(@ledger.explorers, was.explorers)
+  claim @ledger.explorers.get(id) == without_call(was.explorers[id])
+  claim others_stay(was, @ledger, id)
   claim if was.load_of(id) is some(index) {
     is_moved(was, @ledger, index, :carried(id), :home)
       and is_paid(was, @ledger, was.explorers[id].name, was.treasures[index].kind.gold)
@@ -184,6 +200,7 @@ fn Cave.bring_home(edit self, id: Id) {
   name = @explorer(id).name
   kind = @ledger.treasures[index].kind
   @ledger.treasures[index].place = :home
+  @ledger.explorers[id].end_call()
   @ledger.scores[name] = (@ledger.scores.get(name) else 0) + kind.gold
   announce(edit @ledger.news, :brought_home(name, kind))
 }
@@ -198,7 +215,14 @@ pub fn Cave.lift_or_put_down(edit self, id: Id) -> Bool {
 
   claim result
     == was.treasures.any(treasure => treasure.place == in_arms or treasure.place == at_feet)
-  claim identical(@ledger, Ledger { ..was, treasures: @ledger.treasures })
+  claim identical(@ledger, Ledger {
+    ..was,
+    treasures: @ledger.treasures,
+    explorers: @ledger.explorers,
+  })
+
+  claim @ledger.explorers.get(id) == without_call(was.explorers[id])
+  claim others_stay(was, @ledger, id)
   claim if result {
     any index in 0..was.treasures.size {
       is_moved(was, @ledger, index, in_arms, at_feet)
@@ -211,11 +235,38 @@ pub fn Cave.lift_or_put_down(edit self, id: Id) -> Bool {
   here = @explorer(id).at
   if @ledger.load_of(id) is some(index) {
     @ledger.treasures[index].place = :lying(here)
+    @ledger.explorers[id].end_call()
   } else {
     index = @ledger.treasure_at(here) else return false
     @ledger.treasures[index].place = :carried(id)
   }
 
+  true
+}
+
+spec fn without_call(explorer: Explorer) -> Explorer {
+  if explorer.signal is some(:call) { Explorer { ..explorer, signal: none } } else { explorer }
+}
+
+// Starts a hauler's call for a beacon, or ends it. Returns false for anyone else.
+pub fn Cave.start_or_end_call(edit self, id: Id) -> Bool {
+  require @has(id)
+  spec was = (old self).ledger
+  spec caller = was.explorers[id]
+
+  claim result == (was.load_of(id) is not none)
+  claim identical(@ledger, Ledger { ..was, explorers: @ledger.explorers })
+  claim others_stay(was, @ledger, id)
+  claim @ledger.explorers.get(id)
+    == if result and caller.signal is not some(:call) {
+      Explorer { ..caller, signal: :call }
+    } else {
+      without_call(caller)
+    }
+
+  if @ledger.load_of(id) is none { return false }
+  edit hauler = @ledger.explorers[id]
+  hauler.signal = if hauler.signal is some(:call) { none } else { :call }
   true
 }
 

@@ -40,6 +40,14 @@ test "so is one in which somebody hauls two treasures" {
   expect Cave.of(cave.terrain, ledger) is none
 }
 
+test "so is one in which somebody calls with empty hands" {
+  var cave = cave_with_cups([".."], [])
+  ann = cave.enter("ann")
+  var ledger = cave.ledger
+  ledger.explorers[ann].signal = :call
+  expect Cave.of(cave.terrain, ledger) is none
+}
+
 fn places(cave: Cave) -> List<Place> { cave.ledger.treasures.map(treasure => treasure.place) }
 
 test "a treasure is scored once, for whoever carries it in" {

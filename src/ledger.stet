@@ -13,7 +13,14 @@ fn is_name(text: Str) -> Bool {
   not text.is_blank() and text.char_list().all(char => not char.is_unsafe_to_print())
 }
 
-pub data Explorer { name: Name, at: Cell }
+// What an explorer shows to the others.
+pub type Signal = call
+
+pub data Explorer { name: Name, at: Cell, signal: Signal? = none }
+
+pub fn Explorer.end_call(edit self) {
+  if @signal is some(:call) { @signal = none }
+}
 
 // A hoard has one of each, and the later ones lie deeper.
 pub table Kind | title: Str       | gold: Size {
@@ -57,6 +64,17 @@ pub fn Ledger.load_of(self, id: Id) -> Int? {
 // The position in `treasures` of something that lies on this cell.
 pub fn Ledger.treasure_at(self, cell: Cell) -> Int? {
   @treasures.find_where(treasure => treasure.place == :lying(cell))
+}
+
+// Of those who call for a beacon, the one with the richest treasure.
+pub fn Ledger.richest_caller(self) -> Explorer? {
+  calls = @treasures.filter_map(treasure => {
+    :carried(id) = treasure.place else return none
+    hauler = try @explorers.get(id)
+    if hauler.signal is some(:call) { (hauler, treasure.kind.gold) } else { none }
+  })
+
+  calls.max_by(((_, gold)) => gold)?.0
 }
 
 pub fn Ledger.home_count(self) -> Int { @treasures.count(treasure => treasure.place is :home) }

@@ -52,7 +52,8 @@ fn roll_call(cave: Cave) -> Text {
   for id, explorer in ledger.explorers {
     text.add(
       if ledger.load_of(id) is some(index) {
-        "{explorer.name} is hauling the {ledger.treasures[index].kind.title}.\n"
+        call = if explorer.signal is some(:call) { ", and calls for a beacon" } else { "" }
+        "{explorer.name} is hauling the {ledger.treasures[index].kind.title}{call}.\n"
       } else {
         "{explorer.name} is exploring.\n"
       }

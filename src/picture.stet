@@ -2,7 +2,7 @@
 import extra/tui { Color, Frame, Style }
 import ./app { Memory }
 import ./grid { Cell, cell_count, entrance }
-import ./ledger { Name }
+import ./ledger { Id, Name }
 import ./player { Sight }
 import ./terrain { Ground }
 
@@ -42,13 +42,11 @@ fn tile_for(cell: Cell, sight: Sight, known: Ground?) -> Tile? {
 
   ledger = sight.cave.ledger
   if cell == sight.at() {
-    return explorer_tile("@", sight.load() is not none, :numbered(231))
+    return explorer_tile("@", role_of(sight.id, sight), :numbered(231))
   }
 
-  for id, explorer in ledger.explorers {
-    if explorer.at == cell {
-      return explorer_tile(initial(explorer.name), ledger.load_of(id) is not none, :numbered(123))
-    }
+  if friend_to_draw(cell, sight) is some(id) {
+    return explorer_tile(initial(ledger.explorers[id].name), role_of(id, sight), :numbered(123))
   }
 
   lighting: Lighting = if not sight.all_light.has(cell) {
@@ -83,8 +81,26 @@ fn rubble_color(lighting: Lighting) -> Color {
   :numbered(if lighting is :remembered { 95 } else { 131 })
 }
 
-fn explorer_tile(mark: Str, is_hauling: Bool, color: Color) -> Tile {
-  Tile { text: mark + if is_hauling { "$" } else { " " }, style: Style { color, bold: true } }
+// Where friends share a cell, the lowest rank is drawn.
+table Role | sign: Str | rank: Int {
+  caller   | "!"       | 0
+  hauler   | "$"       | 1
+  explorer | " "       | 1
+}
+
+fn role_of(id: Id, sight: Sight) -> Role {
+  if sight.cave.explorer(id).signal is some(:call) { return :caller }
+  if sight.cave.ledger.load_of(id) is not none { :hauler } else { :explorer }
+}
+
+fn friend_to_draw(cell: Cell, sight: Sight) -> Id? {
+  explorers = sight.cave.ledger.explorers
+  here = explorers.filter_map((id, explorer) => if explorer.at == cell { id } else { none })
+  here.min_by(id => role_of(id, sight).rank)
+}
+
+fn explorer_tile(mark: Str, role: Role, color: Color) -> Tile {
+  Tile { text: mark + role.sign, style: Style { color, bold: true } }
 }
 
 // Other characters may be too wide for a cell.

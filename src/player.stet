@@ -12,11 +12,11 @@ import ./locks { Hands, Light, Stalled }
 import ./terrain { Shift }
 import ./tremor
 
-pub type Action = watch | rest | step(Direction) | lift_or_put_down | set_flame(Flame)
+pub type Action = watch | rest | step(Direction) | lift_or_put_down | set_flame(Flame) | call
 
 pub type Obstacle = rock | rubble | way_out
 
-pub type Refusal = blocked(Obstacle) | nothing_to_lift | no_oil | hands_full
+pub type Refusal = blocked(Obstacle) | nothing_to_lift | no_oil | hands_full | not_hauling
 
 // What came of a turn.
 pub data Outcome { refusal: Refusal?, shift: Shift? }
@@ -217,7 +217,7 @@ fn shaken_by(action: Action, cave: Cave, id: Id, edit rng: Rng) -> List<Cell> {
   target = match action {
     :rest => cave.explorer(id).at
     :step(direction) => cave.destination(id, direction) else return []
-    :watch | :lift_or_put_down | :set_flame(_) => return []
+    :watch | :lift_or_put_down | :set_flame(_) | :call => return []
   }
 
   tremor.shaken_cells(cave.terrain, target, edit rng).filter(cell => cell != target)
@@ -264,6 +264,7 @@ fn act(edit cave: Cave, edit lantern: Lantern, id: Id, action: Action) -> Refusa
       if is_hauling and flame.reach > hauling_flame.reach { return :hands_full }
       if not lantern.set(flame) { return :no_oil }
     }
+    :call => if not cave.start_or_end_call(id) { return :not_hauling }
   }
 
   none

@@ -57,6 +57,15 @@ test "walking into a wall shifts nothing" {
   }
 }
 
+test "a call shifts nothing" {
+  create_ring()
+  var ann = join("ann")
+  ann.play([:step(:east), :step(:south), :lift_or_put_down, :set_flame(:ember)])
+  for _ in 0..50 {
+    expect ann.take_turn(:call, 1s) == Outcome { refusal: none, shift: none }
+  }
+}
+
 test "a hauler's flame is low, and a beacon comes down at the first step" {
   create_ring()
   var ann = join("ann")

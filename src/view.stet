@@ -8,7 +8,7 @@ import ./picture
 import ./player { Action, Sight }
 import ./wording
 
-const key_help = "arrows walk  space rest  g lift/drop  - dim  + brighten  b beacon  q quit"
+const key_help = "arrows walk  space rest  g lift/drop  - dim  + bright  b beacon  c call  q quit"
 
 pub fn show(edit game: App) {
   sight = game.sight()
@@ -45,6 +45,7 @@ fn pressed_action(sight: Sight) -> Action? {
   flame = sight.lantern.flame
   if ui.is_pressed(:char(' ')) { return :rest }
   if ui.is_pressed(:char('g')) { return :lift_or_put_down }
+  if ui.is_pressed(:char('c')) { return :call }
   if ui.is_pressed(:char('-')) { return :set_flame(dimmer(flame)) }
   if ui.is_pressed(:char('+')) or ui.is_pressed(:char('=')) { return :set_flame(brighter(flame)) }
   if ui.is_pressed(:char('b')) {
@@ -76,6 +77,7 @@ fn situation(sight: Sight) -> Text {
   }
 
   if sight.lantern.oil == 0s { return wording.notice(:refused(:no_oil)) }
+  if ledger.richest_caller() is some(caller) { return "{caller.name} calls for a beacon, at the !" }
   match sight.lantern.flame {
     :beacon => "You stand as a beacon. Nothing in your light can shift."
     :ember => "You feel your way. Rest beside rubble, and it may give."

@@ -1,4 +1,3 @@
-// A Session runs the view with no terminal.
 import io
 import random
 import system { FakeDisk }
@@ -8,6 +7,7 @@ import ./cave_file
 import ./ledger { Name }
 import ./player
 import ./sketches { at, cave_with_cups }
+import ./terminals { screen_after }
 
 with Fs, Disk, FileInfo, FileControl = FakeDisk.new()
 
@@ -16,13 +16,6 @@ fn create_tunnel() {
 }
 
 fn join(name: Name) -> App { App.new(player.enter("cave", name, random.new(1))) }
-
-// Returns the text on the screen after these keys are typed.
-fn screen_after(edit game: App, keys: Str, size: (Int, Int) = (80, 24)) -> Text {
-  var session = ui.Session.new(size)
-  session.send_keys(keys)
-  session.render((edit provider) => with ui.View = edit provider { show(edit game) }).text()
-}
 
 test "treasure shines in the light, glints in the dark, and is hauled home" {
   create_tunnel()

@@ -19,6 +19,7 @@ pub table notice(notice: Notice) -> Str {
   :refused(:nothing_to_lift)   => "There's nothing here to lift."
   :refused(:no_oil)            => "You're out of oil. There's more at the entrance."
   :refused(:hands_full)        => "You can't hold the lantern up while you haul. Call for a beacon."
+  :refused(:not_hauling)       => "Only a hauler can call for a beacon."
   :rumble_nearby               => "Stone grinds in the dark, close by."
   :stalled(_)                  => "Another process is holding the cave still. Nobody can move till it lets go."
 }

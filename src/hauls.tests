@@ -1,0 +1,134 @@
+// Haulers and their friends in seed 7's cave, played by the keys and read from the screen.
+import random
+import system { FakeDisk }
+import tasks
+import ./app { App }
+import ./carving
+import ./cave { Cave }
+import ./cave_file
+import ./grid { Cell, Direction, entrance }
+import ./ledger { Name }
+import ./lookout
+import ./player
+import ./terminals { screen_after }
+import ./terrain { Terrain }
+
+with Fs, Disk, FileInfo, FileControl = FakeDisk.new()
+
+fn place(x: Int, y: Int) -> Cell { grid.cell_at(x, y) else panic("that's outside the cave") }
+
+const crown = place(36, 13)
+const cup = place(11, 12)
+
+// The passages are made floor, so that nothing shifts.
+fn create_still_cave() {
+  var rng = random.new(7)
+  carved = Cave.new(carving.carve(edit rng), edit rng)
+  var cells = copy carved.terrain.cells
+  for edit ground in cells {
+    if ground is :passage { ground = :floor }
+  }
+
+  still = Terrain.of(cells) else panic("the same cells are open")
+  cave_file.create("cave", Cave.of(still, carved.ledger) else panic("the same cells are open"))
+}
+
+fn join(name: Name) -> App { App.new(player.enter("cave", name, random.new(1))) }
+
+// Takes the shortest walk, or its first few steps.
+fn walk(edit game: App, goal: Cell, most: Int = grid.cell_count) {
+  steps = terrain.steps_from(game.sight().cave.terrain.cells, goal)
+  for _ in 0..most {
+    here = game.sight().at()
+    if here == goal { return }
+    ways = Direction.all.filter_map(way => (try steps[try grid.neighbor(here, way)], way))
+    (_, way) = ways.min_by(((left, _)) => left) else panic("there's no way")
+    game.perform(:step(way))
+  }
+}
+
+fn hauler_at(name: Name, treasure: Cell) -> App {
+  var game = join(name)
+  walk(edit game, treasure)
+  expect screen_after(edit game, "g").contains("@$")
+  game
+}
+
+// The screen, once it has caught up with the others.
+fn screen(edit game: App) -> Text {
+  game.perform(:watch)
+  screen_after(edit game, "")
+}
+
+fn message(edit game: App) -> Text { screen(edit game).lines()[20].trim_end() }
+
+fn tile(edit game: App, cell: Cell) -> Text {
+  row = screen(edit game).lines()[1 + grid.row(cell)].pad_end(80).char_list()
+  "{row[1 + 2 * grid.column(cell)]}{row[2 + 2 * grid.column(cell)]}"
+}
+
+test "only a hauler can call, and the others hear of the richest" {
+  create_still_cave()
+  var ann = join("ann"), bob = join("bob")
+  expect screen_after(edit ann, "c").contains("Only a hauler can call for a beacon.")
+  walk(edit ann, crown)
+  expect screen_after(edit ann, "gc").contains("@!")
+  expect tile(edit bob, crown) == "A!" and message(edit bob) == "ann calls for a beacon, at the !"
+  expect lookout.look("cave").contains("ann is hauling the moon crown, and calls for a beacon.\n")
+
+  var cy = hauler_at("cy", cup)
+  _ = screen_after(edit cy, "c")
+  expect message(edit bob) == "ann calls for a beacon, at the !"
+  _ = screen_after(edit ann, "g")
+  expect message(edit bob) == "cy calls for a beacon, at the !"
+  _ = screen_after(edit ann, "g")
+  expect tile(edit bob, crown) == "A$"
+}
+
+test "a call lasts until it's ended, or the treasure is put down, brought home or dropped" {
+  create_still_cave()
+  var bob = join("bob"), cy = hauler_at("cy", cup)
+  _ = screen_after(edit cy, "c")
+  walk(edit cy, place(1, 9))
+  expect tile(edit bob, place(1, 9)) == "C!"
+  match each("end", "put down", "bring home", "die") {
+    "end" => cy.perform(:call)
+    "put down" => cy.perform(:lift_or_put_down)
+    "bring home" => walk(edit cy, entrance)
+    else => cy = join("cy")
+  }
+
+  expect not screen(edit bob).contains("!") and not lookout.look("cave").contains("calls")
+}
+
+test "a notice, a load, a treasure underfoot and a dry lantern each come before a call" {
+  create_still_cave()
+  var ann = hauler_at("ann", crown), bob = join("bob")
+  _ = screen_after(edit ann, "c")
+  expect screen_after(edit bob, "g").contains("There's nothing here to lift.")
+  walk(edit bob, cup)
+  expect message(edit bob).starts_with("The tin cup lies here")
+  expect screen_after(edit bob, "g").contains("You're hauling the tin cup. Take it")
+  _ = screen_after(edit bob, "g")
+  walk(edit bob, place(1, 9))
+  expect message(edit bob) == "ann calls for a beacon, at the !"
+  _ = tasks.sleep(10m)
+  expect message(edit bob).starts_with("You're out of oil.")
+}
+
+test "where friends share a cell, a caller is drawn first" {
+  create_still_cave()
+  var ann = join("ann"), bob = join("bob")
+  walk(edit bob, cup)
+  var cy = hauler_at("cy", cup)
+  expect tile(edit ann, cup) == "B "
+  _ = screen_after(edit cy, "c")
+  expect tile(edit ann, cup) == "C!" and tile(edit bob, cup) == "@ "
+}
+
+test "the line of keys has the call, and fits in 80 columns" {
+  create_still_cave()
+  var ann = join("ann")
+  keys = screen(edit ann).lines().first_where(line => line.starts_with("arrows walk")) else ""
+  expect keys.trim_end().ends_with("b beacon  c call  q quit")
+}
