@@ -95,7 +95,7 @@ pub fn Cave.of(terrain: Terrain, take ledger: Ledger) -> Cave? {
 
   for id, explorer in ledger.explorers {
     if id >= ledger.next_id or not terrain.is_open(explorer.at) { return none }
-    if explorer.signal is some(:call) and ledger.load_of(id) is none { return none }
+    if explorer.is_calling() and ledger.load_of(id) is none { return none }
   }
 
   for index, treasure in ledger.treasures {
@@ -266,8 +266,27 @@ pub fn Cave.start_or_end_call(edit self, id: Id) -> Bool {
 
   if @ledger.load_of(id) is none { return false }
   edit hauler = @ledger.explorers[id]
-  hauler.signal = if hauler.signal is some(:call) { none } else { :call }
+  hauler.signal = if hauler.is_calling() { none } else { :call }
   true
+}
+
+// Records whether the explorer's flame is a beacon, for the others to read.
+pub fn Cave.show_flame(edit self, id: Id, is_beacon: Bool) {
+  require @has(id)
+  spec was = (old self).ledger
+
+  claim identical(@ledger, Ledger { ..was, explorers: @ledger.explorers })
+  claim others_stay(was, @ledger, id)
+  claim @ledger.explorers.get(id) is some(now)
+    and now == Explorer { ..was.explorers[id], signal: now.signal }
+    and (now.signal is some(:beacon)) == is_beacon
+
+  edit explorer = @ledger.explorers[id]
+  if is_beacon {
+    explorer.signal = :beacon
+  } else if explorer.signal is some(:beacon) {
+    explorer.signal = none
+  }
 }
 
 // Whether this treasure has gone from one place to the other, and no other has changed.

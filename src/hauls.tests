@@ -54,6 +54,13 @@ fn hauler_at(name: Name, treasure: Cell) -> App {
   game
 }
 
+fn beacon_at(name: Name, cell: Cell) -> App {
+  var game = join(name)
+  walk(edit game, cell)
+  expect screen_after(edit game, "b").contains("@^")
+  game
+}
+
 // The screen, once it has caught up with the others.
 fn screen(edit game: App) -> Text {
   game.perform(:watch)
@@ -116,14 +123,34 @@ test "a notice, a load, a treasure underfoot and a dry lantern each come before 
   expect message(edit bob).starts_with("You're out of oil.")
 }
 
-test "where friends share a cell, a caller is drawn first" {
+test "where friends share a cell, a caller is drawn first, and then a beacon" {
   create_still_cave()
   var ann = join("ann"), bob = join("bob")
   walk(edit bob, cup)
   var cy = hauler_at("cy", cup)
   expect tile(edit ann, cup) == "B "
+  var dee = beacon_at("dee", cup)
+  expect tile(edit ann, cup) == "D^"
   _ = screen_after(edit cy, "c")
-  expect tile(edit ann, cup) == "C!" and tile(edit bob, cup) == "@ "
+  expect tile(edit ann, cup) == "C!" and tile(edit bob, cup) == "@ " and tile(edit dee, cup) == "@^"
+}
+
+test "a beacon is seen until their flame comes down, however that happens" {
+  create_still_cave()
+  var ann = join("ann"), bob = beacon_at("bob", cup)
+  expect tile(edit ann, cup) == "B^" and lookout.look("cave").contains("bob stands as a beacon.\n")
+  match each("b", "-", "k", "g", "run dry", "die") {
+    "run dry" => {
+      // Until his next turn, he's as if suspended.
+      _ = tasks.sleep(10m)
+      expect tile(edit ann, cup) == "B^"
+      bob.perform(:watch)
+    }
+    "die" => bob = join("bob")
+    key => _ = screen_after(edit bob, key)
+  }
+
+  expect not lookout.look("cave").contains("beacon") and not screen(edit ann).contains("^")
 }
 
 test "the line of keys has the call, and fits in 80 columns" {

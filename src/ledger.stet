@@ -13,13 +13,15 @@ fn is_name(text: Str) -> Bool {
   not text.is_blank() and text.char_list().all(char => not char.is_unsafe_to_print())
 }
 
-// What an explorer shows to the others.
-pub type Signal = call
+// What an explorer shows to the others. A hauler's flame is low, so nobody shows both.
+pub type Signal = call | beacon
 
 pub data Explorer { name: Name, at: Cell, signal: Signal? = none }
 
+pub fn Explorer.is_calling(self) -> Bool { @signal is some(:call) }
+
 pub fn Explorer.end_call(edit self) {
-  if @signal is some(:call) { @signal = none }
+  if @is_calling() { @signal = none }
 }
 
 // A hoard has one of each, and the later ones lie deeper.
@@ -71,7 +73,7 @@ pub fn Ledger.richest_caller(self) -> Explorer? {
   calls = @treasures.filter_map(treasure => {
     :carried(id) = treasure.place else return none
     hauler = try @explorers.get(id)
-    if hauler.signal is some(:call) { (hauler, treasure.kind.gold) } else { none }
+    if hauler.is_calling() { (hauler, treasure.kind.gold) } else { none }
   })
 
   calls.max_by(((_, gold)) => gold)?.0

@@ -1,5 +1,6 @@
 // A look into the cave from outside, for someone who may only read its file.
 import io
+import ./beacons { Beacons }
 import ./cave { Cave }
 import ./cave_file
 import ./deaths
@@ -17,7 +18,8 @@ pub fn look(path: Path) -> Text {
     // The dead are left out of this copy. The next player's turn will save the same.
     var cave = copy cave_file.load(hands.file).cave
     deaths.snuff_out_the_dead(hands, edit cave)
-    lit_map(cave, hands.lit_cells()) + roll_call(cave) + scoreboard(cave)
+    standing = beacons.standing(hands, cave)
+    lit_map(cave, hands.lit_cells()) + roll_call(cave, standing) + scoreboard(cave)
   })
 }
 
@@ -46,14 +48,16 @@ fn tile(cave: Cave, cell: Cell) -> Str {
   }
 }
 
-fn roll_call(cave: Cave) -> Text {
+fn roll_call(cave: Cave, standing: Beacons) -> Text {
   ledger = cave.ledger
   var text = "\n{wording.progress(ledger)}\n"
   for id, explorer in ledger.explorers {
     text.add(
       if ledger.load_of(id) is some(index) {
-        call = if explorer.signal is some(:call) { ", and calls for a beacon" } else { "" }
+        call = if explorer.is_calling() { ", and calls for a beacon" } else { "" }
         "{explorer.name} is hauling the {ledger.treasures[index].kind.title}{call}.\n"
+      } else if standing.has(id) {
+        "{explorer.name} stands as a beacon.\n"
       } else {
         "{explorer.name} is exploring.\n"
       }

@@ -84,12 +84,14 @@ fn rubble_color(lighting: Lighting) -> Color {
 // Where friends share a cell, the lowest rank is drawn.
 table Role | sign: Str | rank: Int {
   caller   | "!"       | 0
-  hauler   | "$"       | 1
-  explorer | " "       | 1
+  beacon   | "^"       | 1
+  hauler   | "$"       | 2
+  explorer | " "       | 2
 }
 
 fn role_of(id: Id, sight: Sight) -> Role {
-  if sight.cave.explorer(id).signal is some(:call) { return :caller }
+  if sight.cave.explorer(id).is_calling() { return :caller }
+  if sight.beacons.has(id) { return :beacon }
   if sight.cave.ledger.load_of(id) is not none { :hauler } else { :explorer }
 }
 

@@ -2,6 +2,7 @@
 // what's dark, act, save, and move the light.
 import io
 import random { Rng }
+import ./beacons { Beacons }
 import ./cave { Cave }
 import ./cave_file
 import ./deaths
@@ -29,8 +30,14 @@ pub Replaced is Shown {
 }
 
 // What one player knew at the end of their last turn.
-pub data Sight { id: Id, cave: Cave, lantern: Lantern, own_light: Set<Cell>, all_light: Set<Cell> }
-  where cave.has(id)
+pub data Sight {
+  id: Id,
+  cave: Cave,
+  lantern: Lantern,
+  own_light: Set<Cell>,
+  all_light: Set<Cell>,
+  beacons: Beacons,
+} where cave.has(id)
 
 pub fn Sight.name(self) -> Name { @cave.explorer(@id).name }
 
@@ -39,9 +46,11 @@ pub fn Sight.at(self) -> Cell { @cave.explorer(@id).at }
 pub fn Sight.load(self) -> Treasure? { @cave.load(@id) }
 
 // Other players' turns can't change this explorer, their load or the ground in their light. The id
-// alone says nothing, since every cave gives out the same ones.
+// alone says nothing, since every cave gives out the same ones. The flame is left out, since each
+// turn saves that afresh.
 fn Sight.still_holds_in(self, cave: Cave) -> Bool {
-  cave.ledger.explorers.get(@id) == @cave.explorer(@id)
+  found = cave.ledger.explorers.get(@id) else return false
+  (found.name, found.at, found.is_calling()) == (@name(), @at(), @cave.explorer(@id).is_calling())
     and cave.load(@id) == @load()
     and @own_light.all(cell => cave.terrain.cells[cell] == @cave.terrain.cells[cell])
 }
@@ -197,6 +206,7 @@ pub fn Player.take_turn(edit self, action: Action, patience: Duration) -> Outcom
     shift = cave.shift(seize_dark(@hands, shaken_by(action, cave, id, edit @rng)))
     refusal = act(edit cave, edit lantern, id, action)
     if cave.explorer(id).at == entrance { lantern.refill() }
+    cave.show_flame(id, lantern.flame is :beacon)
     deaths.snuff_out_the_dead(@hands, edit cave)
     cave.restock(edit @rng)
 
@@ -296,5 +306,12 @@ fn look_around(hands: Hands, edit light: Light, id: Id, cave: Cave, own: Lantern
   }
 
   light.shine_on(lantern.lit_cells(cave.terrain, cave.explorer(id).at, own.flame))
-  Sight { id, cave, lantern: own, own_light: light.cells, all_light: hands.lit_cells() }
+  Sight {
+    id,
+    cave,
+    lantern: own,
+    own_light: light.cells,
+    all_light: hands.lit_cells(),
+    beacons: beacons.standing(hands, cave),
+  }
 }

@@ -110,6 +110,16 @@ test "a player stops if another cave is copied over theirs" {
   expect ann.take_turn(:rest, 1s) fails Replaced {}
 }
 
+test "a backup that only lacks a player's flame doesn't stop them" {
+  create_ring()
+  var ann = join("ann")
+  backup = io.read("cave")
+  ann.play([:set_flame(:beacon)])
+  io.open_to_write("cave").write_at(0, backup)
+  ann.play([:watch])
+  expect cave_on_disk().explorer(ann.sight.id).signal == :beacon
+}
+
 // Whoever leaves a cave last stays in its ledger, and the first visit to any cave has the same id.
 test "a player doesn't become the last visitor of a cave that's copied over theirs" {
   create_ring()

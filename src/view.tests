@@ -39,7 +39,7 @@ test "a player sees friends, and what their beacons light" {
   create_tunnel()
   var ann = join("ann"), bob = join("bob")
   _ = screen_after(edit bob, "lb")
-  expect screen_after(edit ann, "--").contains("@ B $ · · · · · · · · · $ ·")
+  expect screen_after(edit ann, "--").contains("@ B^$ · · · · · · · · · $ ·")
 }
 
 test "a small screen follows the player" {
