@@ -1,7 +1,10 @@
-// Who stands as a beacon.
+// Who stands as a beacon, and where their light falls.
 import ./cave { Cave }
+import ./grid { Cell }
+import ./lantern
 import ./ledger { Explorer, Id }
 import ./locks { Hands }
+import ./terrain { Terrain }
 
 pub type Beacons = Map<Id, Explorer>
 
@@ -21,4 +24,12 @@ pub fn standing(hands: Hands, cave: Cave) -> Beacons {
   }
 
   living
+}
+
+// The kernel can't say whose a lock is, so this is worked out from where the beacon stands.
+pub fn lights(terrain: Terrain, beacon: Explorer, cell: Cell) -> Bool {
+  require terrain.is_open(beacon.at)
+  claim result == lantern.reaches(terrain, beacon.at, :beacon, cell)
+
+  lantern.lit_cells(terrain, beacon.at, :beacon).has(cell)
 }

@@ -1,4 +1,5 @@
 // Haulers and their friends in seed 7's cave, played by the keys and read from the screen.
+import io
 import random
 import system { FakeDisk }
 import tasks
@@ -8,16 +9,19 @@ import ./cave { Cave }
 import ./cave_file
 import ./grid { Cell, Direction, entrance }
 import ./ledger { Name }
+import ./locks { Light }
 import ./lookout
 import ./player
 import ./terminals { screen_after }
 import ./terrain { Terrain }
+import ./trail
 
 with Fs, Disk, FileInfo, FileControl = FakeDisk.new()
 
 fn place(x: Int, y: Int) -> Cell { grid.cell_at(x, y) else panic("that's outside the cave") }
 
 const crown = place(36, 13)
+const bell = place(17, 11)
 const cup = place(11, 12)
 
 // The passages are made floor, so that nothing shifts.
@@ -72,6 +76,13 @@ fn message(edit game: App) -> Text { screen(edit game).lines()[20].trim_end() }
 fn tile(edit game: App, cell: Cell) -> Text {
   row = screen(edit game).lines()[1 + grid.row(cell)].pad_end(80).char_list()
   "{row[1 + 2 * grid.column(cell)]}{row[2 + 2 * grid.column(cell)]}"
+}
+
+// The cells that the screen marks with an o.
+fn marked(edit game: App) -> List<Cell> {
+  rows = screen(edit game).lines()[1..].map(row => row.pad_end(80).char_list())
+  cells = List.filled_by(grid.cell_count, index => Cell(index))
+  cells.filter(cell => rows[grid.row(cell)][1 + 2 * grid.column(cell)] == 'o')
 }
 
 test "only a hauler can call, and the others hear of the richest" {
@@ -158,4 +169,53 @@ test "the line of keys has the call, and fits in 80 columns" {
   var ann = join("ann")
   keys = screen(edit ann).lines().first_where(line => line.starts_with("arrows walk")) else ""
   expect keys.trim_end().ends_with("b beacon  c call  q quit")
+}
+
+const no_trail = "You're hauling the moon crown. Take it to the entrance, <<."
+
+test "a hauler in a beacon's light sees the way home, as far as it's lit" {
+  create_still_cave()
+  var ann = hauler_at("ann", crown), bob = beacon_at("bob", place(27, 11))
+  expect tile(edit ann, place(27, 11)) == "B^"
+  expect message(edit ann) == "You're hauling the moon crown. Steps home: 58, of which 30 lit."
+  cells = trail.seen_in(ann.sight())?.cells else []
+  expect cells[..3] == [place(35, 13), place(35, 12), place(35, 11)] and cells[29] == place(16, 7)
+  expect marked(edit bob) == []
+
+  // Bob and the bronze bell are drawn over it.
+  expect marked(edit ann) == cells.filter(cell => cell != place(27, 11) and cell != bell).sorted()
+
+  _cy = beacon_at("cy", place(13, 5))
+  expect message(edit ann) == "You're hauling the moon crown. Steps home: 58, of which 58 lit."
+  expect tile(edit ann, entrance) == "<<"
+}
+
+test "there's no trail outside every beacon's light, or without a load" {
+  create_still_cave()
+  var ann = hauler_at("ann", crown)
+  _bob = beacon_at("bob", place(17, 11))
+  expect message(edit ann) == no_trail and marked(edit ann) == []
+
+  _cy = beacon_at("cy", place(27, 11))
+  _ = screen_after(edit ann, "g")
+  expect marked(edit ann) == []
+}
+
+test "a notice hides the count of steps, but not the trail" {
+  create_still_cave()
+  var ann = hauler_at("ann", crown)
+  _bob = beacon_at("bob", place(27, 11))
+  _ = screen_after(edit ann, "+")
+  expect message(edit ann).starts_with("You can't hold") and tile(edit ann, place(35, 13)) == "o "
+}
+
+test "another program's lock lights a trail, but isn't a beacon" {
+  create_still_cave()
+  var ann = hauler_at("ann", crown), bob = join("bob")
+  walk(edit bob, place(35, 13))
+  var other = Light.new(io.open_to_write("cave"))
+  other.shine_on(Set.of(List.filled_by(grid.cell_count, index => Cell(index))))
+  expect message(edit ann) == no_trail
+  _ = screen_after(edit bob, "b")
+  expect message(edit ann) == "You're hauling the moon crown. Steps home: 58, of which 58 lit."
 }

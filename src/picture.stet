@@ -16,11 +16,11 @@ table Lighting | rock: Str | rubble: Str | open: Str | wall_color: Color | floor
 data Tile { text: Text, style: Style }
 
 // If the frame is too small for the cave, it shows the part around the player.
-pub fn draw(edit frame: Frame, sight: Sight, memory: Memory) {
+pub fn draw(edit frame: Frame, sight: Sight, memory: Memory, trail: [Cell]) {
   left = origin(frame.columns, 2 * grid.width, 2 * grid.column(sight.at()))
   top = origin(frame.rows, grid.height, grid.row(sight.at()))
   for cell in 0..cell_count {
-    tile = tile_for(cell, sight, memory[cell]) else continue
+    tile = tile_for(cell, sight, memory[cell], trail.has(cell)) else continue
     frame.put(left + 2 * grid.column(cell), top + grid.row(cell), tile.text, tile.style)
   }
 }
@@ -30,7 +30,7 @@ fn origin(room: Int, size: Int, focus: Int) -> Int {
   if room >= size { (room - size) / 2 } else { (room / 2 - focus).clamp(room - size, 0) }
 }
 
-fn tile_for(cell: Cell, sight: Sight, known: Ground?) -> Tile? {
+fn tile_for(cell: Cell, sight: Sight, known: Ground?, is_on_trail: Bool) -> Tile? {
   // Only a locked cell is drawn as lit, and a locked one is never drawn as a memory.
   claim if result is some(tile) {
     if sight.all_light.has(cell) {
@@ -69,6 +69,8 @@ fn tile_for(cell: Cell, sight: Sight, known: Ground?) -> Tile? {
   if cell == entrance {
     return Tile { text: "<<", style: Style { color: :green, bold: true } }
   }
+
+  if is_on_trail { return Tile { text: "o ", style: Style { color: :green } } }
 
   match try known {
     :rock => Tile { text: lighting.rock, style: Style { color: lighting.wall_color } }

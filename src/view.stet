@@ -6,16 +6,18 @@ import ./grid { Direction }
 import ./lantern { brighter, dimmer, full_tank }
 import ./picture
 import ./player { Action, Sight }
+import ./trail { Trail }
 import ./wording
 
 const key_help = "arrows walk  space rest  g lift/drop  - dim  + bright  b beacon  c call  q quit"
 
 pub fn show(edit game: App) {
   sight = game.sight()
+  way_home = trail.seen_in(sight)
   ui.label(status(sight), style: Style { bold: true })
-  ui.canvas((edit frame) => picture.draw(edit frame, sight, game.memory))
+  ui.canvas((edit frame) => picture.draw(edit frame, sight, game.memory, way_home?.cells else []))
   ui.label(
-    if game.notice is some(notice) { wording.notice(notice) } else { situation(sight) },
+    if game.notice is some(notice) { wording.notice(notice) } else { situation(sight, way_home) },
     style: Style { color: :yellow },
   )
   for item in sight.cave.ledger.news.last_items(2) { ui.label(wording.news(item)) }
@@ -65,10 +67,12 @@ fn status(sight: Sight) -> Text {
   "Oil [{gauge}] {sight.lantern.flame.name.pad_end(6)}   {wording.progress(ledger)}   Gold {gold}   {ledger.explorers.size} in the cave"
 }
 
-fn situation(sight: Sight) -> Text {
+fn situation(sight: Sight, way_home: Trail?) -> Text {
   ledger = sight.cave.ledger
   if sight.load() is some(load) {
-    return "You're hauling the {load.kind.title}. Take it to the entrance, <<."
+    hauling = "You're hauling the {load.kind.title}."
+    way = way_home else return "{hauling} Take it to the entrance, <<."
+    return "{hauling} Steps home: {way.steps_home}, of which {way.cells.size} lit."
   }
 
   if ledger.treasure_at(sight.at()) is some(index) {
