@@ -1,8 +1,10 @@
 // The rules of the game. There are no files or locks here.
 import random { Rng }
+import ./beacons { Beacons }
 import ./grid { Cell, Direction, entrance }
 import ./hoard
 import ./ledger { Explorer, Id, Ledger, Name, Place, Treasure, announce }
+import ./tally
 import ./terrain { Cells, Shift, Terrain }
 
 pub type Cave { pub readonly terrain: Terrain, pub readonly ledger: Ledger }
@@ -10,6 +12,7 @@ pub type Cave { pub readonly terrain: Terrain, pub readonly ledger: Ledger }
   // Only a new hoard changes how much gold there is, so none is lost, copied or scored twice.
   claim every method except [restock] { all_gold(@ledger) == all_gold((old self).ledger) }
   claim every method except [restock] { treasures_move_fairly((old self).ledger, @ledger) }
+  claim every method except [restock, step] { counts_stay((old self).ledger, @ledger) }
   claim every method { scores_are_earned((old self).ledger, @ledger) }
   claim every method except [shift] { @terrain == (old self).terrain }
 
@@ -64,6 +67,10 @@ spec fn treasures_move_fairly(was: Ledger, now: Ledger) -> Bool {
   }
 }
 
+spec fn counts_stay(was: Ledger, now: Ledger) -> Bool {
+  every index, before in was.treasures { now.treasures.get(index)?.tally == before.tally }
+}
+
 spec fn stands_on(ledger: Ledger, id: Id, cell: Cell) -> Bool {
   ledger.explorers.get(id) is some(explorer) and explorer.at == cell
 }
@@ -72,7 +79,8 @@ spec fn stands_on(ledger: Ledger, id: Id, cell: Cell) -> Bool {
 spec fn scores_are_earned(was: Ledger, now: Ledger) -> Bool {
   identical(now.scores, was.scores) or any index, before in was.treasures {
     before.place is :carried(id)
-      and is_moved(was, now, index, before.place, :home)
+      and now.treasures.get(index) is some(after)
+      and after.place is :home
       and was.explorers.get(id) is some(hauler)
       and is_paid(was, now, hauler.name, before.kind.gold)
   }
@@ -147,7 +155,8 @@ pub fn Cave.destination(self, id: Id, direction: Direction) -> Cell? {
   if @terrain.is_open(next) { next } else { none }
 }
 
-pub fn Cave.step(edit self, id: Id, direction: Direction) -> Bool {
+// `standing` is the beacons who are alive, one of whom may be credited with a hauler's step.
+pub fn Cave.step(edit self, id: Id, direction: Direction, standing: Beacons = Map()) -> Bool {
   require @has(id)
   spec was = (old self).ledger
   spec walker = was.explorers[id]
@@ -167,18 +176,30 @@ pub fn Cave.step(edit self, id: Id, direction: Direction) -> Bool {
 
   claim others_stay(was, @ledger, id)
 
-  // What they haul is home if they've reached the entrance, and no other treasure changes.
+  // What they haul counts the step, and is home if they've reached the entrance. No other treasure
+  // changes.
+  claim @ledger.treasures.size == was.treasures.size
   claim every index, before in was.treasures {
-    if result and before.place == :carried(id) and stands_on(@ledger, id, entrance) {
-      is_moved(was, @ledger, index, before.place, :home)
-        and is_paid(was, @ledger, walker.name, before.kind.gold)
+    after = @ledger.treasures[index]
+    here = @ledger.explorers[id].at
+    if result and before.place == :carried(id) {
+      tally.has_counted(before.tally, after.tally, beacons.credited(@terrain, standing, here))
+        and if here == entrance {
+          after.place is :home and is_paid(was, @ledger, walker.name, before.kind.gold)
+        } else {
+          after.place == before.place
+        }
     } else {
-      @ledger.treasures.get(index) == before
+      after == before
     }
   }
 
   next = @destination(id, direction) else return false
   @ledger.explorers[id].at = next
+  if @ledger.load_of(id) is some(index) {
+    @ledger.treasures[index].tally.count_step(beacons.credited(@terrain, standing, next))
+  }
+
   if next == entrance { @bring_home(id) }
   true
 }

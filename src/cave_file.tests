@@ -43,6 +43,15 @@ test "other files and damaged caves are refused" {
   expect load(file) fails BadCave.damaged
 }
 
+test "a treasure that credits more steps than it has counted is refused" {
+  file = create_ring()
+  credits = each(2, 3)
+  tally = `"tally":{"steps":3,"credits":{"ann":1,"bob":N}}`.replace("N", "{credits}")
+  ledger = `{"treasures":[{"kind":"cup","place":"home",T}]}`.replace("T", tally)
+  load(file).journal.write_next(file, ledger)
+  if credits == 2 { _ = load(file) } else { expect load(file) fails BadCave.damaged }
+}
+
 test "a cave of version 1 opens, and is version 2 once it's saved" {
   file = create_ring()
   file.write_at(0, "Lanterns in a Shifting Cave (version 1)\n")

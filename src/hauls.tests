@@ -12,6 +12,7 @@ import ./ledger { Name }
 import ./locks { Light }
 import ./lookout
 import ./player
+import ./tally { Tally }
 import ./terminals { screen_after }
 import ./terrain { Terrain }
 import ./trail
@@ -218,4 +219,34 @@ test "another program's lock lights a trail, but isn't a beacon" {
   expect message(edit ann) == no_trail
   _ = screen_after(edit bob, "b")
   expect message(edit ann) == "You're hauling the moon crown. Steps home: 58, of which 58 lit."
+}
+
+fn tally_of(game: App) -> Tally { game.sight().load()?.tally else panic("there's no load") }
+
+test "a step is credited to the nearest beacon, and then to the one who entered first" {
+  create_still_cave()
+  var early = join("early"), ann = hauler_at("ann", crown)
+  _bob = beacon_at("bob", place(27, 11))
+  _cy = beacon_at("cy", place(13, 5))
+
+  // When the first to enter leaves, the last moves into their place in the ledger.
+  if each(false, true) { _ = take early }
+
+  walk(edit ann, entrance, 57)
+  expect tally_of(ann).steps == 57
+    and tally_of(ann).credits == Map.of_pairs([("bob", 27), ("cy", 30)])
+}
+
+test "the counts stay with a treasure that's put down and changes hands" {
+  create_still_cave()
+  var ann = hauler_at("ann", crown)
+  {
+    _bob = beacon_at("bob", place(27, 11))
+    walk(edit ann, entrance, 20)
+  }
+
+  // Neither a rest, a refused step nor a walk with empty hands counts.
+  _ = screen_after(edit ann, " kgl")
+  dee = hauler_at("dee", place(20, 11))
+  expect tally_of(dee).steps == 20 and tally_of(dee).credits == Map.of_pairs([("bob", 20)])
 }

@@ -7,6 +7,9 @@ import ./terrain { Terrain }
 pub fn hide(terrain: Terrain, edit rng: Rng) -> List<Treasure> {
   claim result.size == Kind.all.size
   claim every treasure in result { treasure.place is :lying(cell) and terrain.is_open(cell) }
+  claim every treasure in result {
+    treasure.tally.steps == 0 and treasure.tally.credits.is_empty()
+  }
 
   var spots = List<Cell>()
   for cell in 0..cell_count {

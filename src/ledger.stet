@@ -1,6 +1,7 @@
 // All that's saved about a cave, apart from its shape. The rules for changing it are in cave.stet.
 import json { Json }
 import ./grid { Cell }
+import ./tally { Tally }
 
 // Each visit gets a number that's never used again, so a dead explorer can't be mistaken for a
 // living one, as could happen with a process id.
@@ -38,7 +39,7 @@ pub table Kind | title: Str       | gold: Size {
 // A treasure has one place, so it can't be both carried and dropped.
 pub type Place = lying(Cell) | carried(Id) | home
 
-pub data Treasure { kind: Kind, place: Place }
+pub data Treasure { kind: Kind, place: Place, tally: Tally = Tally.new() }
 
 pub type News =
   | entered(Name)

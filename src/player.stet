@@ -204,7 +204,7 @@ pub fn Player.take_turn(edit self, action: Action, patience: Duration) -> Outcom
     // The shift comes first, so that it spares everyone in the ledger that's on the disk, which is
     // the one that stays if this process dies before it has saved the next.
     shift = cave.shift(seize_dark(@hands, shaken_by(action, cave, id, edit @rng)))
-    refusal = act(edit cave, edit lantern, id, action)
+    refusal = act(edit cave, edit lantern, id, action, beacons.standing(@hands, cave))
     if cave.explorer(id).at == entrance { lantern.refill() }
     cave.show_flame(id, lantern.flame is :beacon)
     deaths.snuff_out_the_dead(@hands, edit cave)
@@ -248,7 +248,13 @@ fn seize_dark(hands: Hands, cells: [Cell]) -> List<Cell> {
   dark
 }
 
-fn act(edit cave: Cave, edit lantern: Lantern, id: Id, action: Action) -> Refusal? {
+fn act(
+  edit cave: Cave,
+  edit lantern: Lantern,
+  id: Id,
+  action: Action,
+  standing: Beacons,
+) -> Refusal? {
   require cave.has(id)
   claim only_acts_for((old cave).ledger, cave.ledger, id) and cave.terrain == (old cave).terrain
   claim cave.explorer(id).name == (old cave).explorer(id).name
@@ -262,7 +268,7 @@ fn act(edit cave: Cave, edit lantern: Lantern, id: Id, action: Action) -> Refusa
   match action {
     :watch | :rest => {}
     :step(direction) => {
-      if not cave.step(id, direction) { return :blocked(obstacle(cave, id, direction)) }
+      if not cave.step(id, direction, standing) { return :blocked(obstacle(cave, id, direction)) }
       lantern.lower_to(:bright)
     }
     :lift_or_put_down => {
