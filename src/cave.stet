@@ -9,8 +9,8 @@ import ./terrain { Cells, Shift, Terrain }
 
 pub type Cave { pub readonly terrain: Terrain, pub readonly ledger: Ledger }
   claim fits(@terrain.cells, @ledger)
-  // Only a new hoard changes how much gold there is, so none is lost, copied or scored twice.
-  claim every method except [restock] { all_gold(@ledger) == all_gold((old self).ledger) }
+  // No gold is lost, copied or scored twice.
+  claim every method except [restock] { pays_what_came_home((old self).ledger, @ledger) }
   claim every method except [restock] { treasures_move_fairly((old self).ledger, @ledger) }
   claim every method except [restock, step] { counts_stay((old self).ledger, @ledger) }
   claim every method { scores_are_earned((old self).ledger, @ledger) }
@@ -48,10 +48,14 @@ spec fn hauls_one_each(treasures: [Treasure]) -> Bool {
   }
 }
 
-// The gold that's been scored, and the gold that's still to be brought home.
-spec fn all_gold(ledger: Ledger) -> Int {
-  ledger.scores.values().sum()
-    + ledger.treasures.sum(treasure => if treasure.place is :home { 0 } else { treasure.kind.gold })
+// The scores rise by the worth of what has come home, and by at most as much again.
+spec fn pays_what_came_home(was: Ledger, now: Ledger) -> Bool {
+  worth = gold_still_out(was) - gold_still_out(now)
+  worth <= now.scores.values().sum() - was.scores.values().sum() <= 2 * worth
+}
+
+spec fn gold_still_out(ledger: Ledger) -> Int {
+  ledger.treasures.sum(treasure => if treasure.place is :home { 0 } else { treasure.kind.gold })
 }
 
 // A treasure is only lifted or left where its hauler stands, or hauled to the entrance. Once it's
@@ -75,21 +79,28 @@ spec fn stands_on(ledger: Ledger, id: Id, cell: Cell) -> Bool {
   ledger.explorers.get(id) is some(explorer) and explorer.at == cell
 }
 
-// A score only changes as a treasure comes home, by its gold, and for the name of its hauler.
+// Scores only change as a treasure comes home, by what it pays to its hauler and its beacons.
 spec fn scores_are_earned(was: Ledger, now: Ledger) -> Bool {
   identical(now.scores, was.scores) or any index, before in was.treasures {
     before.place is :carried(id)
       and now.treasures.get(index) is some(after)
       and after.place is :home
       and was.explorers.get(id) is some(hauler)
-      and is_paid(was, now, hauler.name, before.kind.gold)
+      and is_paid(was, now, hauler.name, after)
   }
 }
 
-spec fn is_paid(was: Ledger, now: Ledger, earner: Name, gold: Int) -> Bool {
-  (now.scores.get(earner) else 0) == (was.scores.get(earner) else 0) + gold and every name: Name {
-    name == earner or now.scores.get(name) == was.scores.get(name)
+// The hauler has its whole worth, and every name has its share. No other score is made or changed.
+spec fn is_paid(was: Ledger, now: Ledger, hauler: Name, treasure: Treasure) -> Bool {
+  worth = treasure.kind.gold
+  every name: Name {
+    due = (if name == hauler { worth } else { 0 }) + tally.share_of(treasure.tally, worth, name)
+    has_gained(was.scores, now.scores, name, due)
   }
+}
+
+spec fn has_gained(was: Map<Name, Size>, now: Map<Name, Size>, name: Name, gold: Int) -> Bool {
+  now.get(name) == if gold == 0 { was.get(name) } else { (was.get(name) else 0) + gold }
 }
 
 pub fn Cave.new(terrain: Terrain, edit rng: Rng) -> Cave {
@@ -185,7 +196,7 @@ pub fn Cave.step(edit self, id: Id, direction: Direction, standing: Beacons = Ma
     if result and before.place == :carried(id) {
       tally.has_counted(before.tally, after.tally, beacons.credited(@terrain, standing, here))
         and if here == entrance {
-          after.place is :home and is_paid(was, @ledger, walker.name, before.kind.gold)
+          after.place is :home and is_paid(was, @ledger, walker.name, after)
         } else {
           after.place == before.place
         }
@@ -212,7 +223,7 @@ fn Cave.bring_home(edit self, id: Id) {
   claim others_stay(was, @ledger, id)
   claim if was.load_of(id) is some(index) {
     is_moved(was, @ledger, index, :carried(id), :home)
-      and is_paid(was, @ledger, was.explorers[id].name, was.treasures[index].kind.gold)
+      and is_paid(was, @ledger, was.explorers[id].name, was.treasures[index])
   } else {
     identical(@ledger, was)
   }
@@ -222,8 +233,17 @@ fn Cave.bring_home(edit self, id: Id) {
   kind = @ledger.treasures[index].kind
   @ledger.treasures[index].place = :home
   @ledger.explorers[id].end_call()
-  @ledger.scores[name] = (@ledger.scores.get(name) else 0) + kind.gold
+  for wage in @ledger.treasures[index].tally.wages(kind.gold) {
+    pay(edit @ledger.scores, wage.name, wage.gold)
+    announce(edit @ledger.news, :earned(wage.name, wage.gold))
+  }
+
+  pay(edit @ledger.scores, name, kind.gold)
   announce(edit @ledger.news, :brought_home(name, kind))
+}
+
+fn pay(edit scores: Map<Name, Size>, name: Name, gold: Size) {
+  scores[name] = (scores.get(name) else 0) + gold
 }
 
 // Puts down what the explorer is hauling, or else lifts a treasure that's at their feet. Returns

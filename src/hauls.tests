@@ -8,6 +8,7 @@ import ./carving
 import ./cave { Cave }
 import ./cave_file
 import ./grid { Cell, Direction, entrance }
+import ./journal
 import ./ledger { Name }
 import ./locks { Light }
 import ./lookout
@@ -23,6 +24,7 @@ fn place(x: Int, y: Int) -> Cell { grid.cell_at(x, y) else panic("that's outside
 
 const crown = place(36, 13)
 const bell = place(17, 11)
+const harp = place(18, 5)
 const cup = place(11, 12)
 
 // The passages are made floor, so that nothing shifts.
@@ -223,6 +225,14 @@ test "another program's lock lights a trail, but isn't a beacon" {
 
 fn tally_of(game: App) -> Tally { game.sight().load()?.tally else panic("there's no load") }
 
+fn scores(game: App) -> List<(Text, Int)> {
+  game.sight().cave.ledger.scores.map((name, gold) => ("{name}", Int(gold))).sorted()
+}
+
+fn news(edit game: App) -> List<Text> {
+  screen(edit game).lines()[21..23].map(line => "{line.trim_end()}")
+}
+
 test "a step is credited to the nearest beacon, and then to the one who entered first" {
   create_still_cave()
   var early = join("early"), ann = hauler_at("ann", crown)
@@ -249,4 +259,93 @@ test "the counts stay with a treasure that's put down and changes hands" {
   _ = screen_after(edit ann, " kgl")
   dee = hauler_at("dee", place(20, 11))
   expect tally_of(dee).steps == 20 and tally_of(dee).credits == Map.of_pairs([("bob", 20)])
+}
+
+test "a beacon earns a share of the worth, on top of the hauler's" {
+  create_still_cave()
+  var ann = hauler_at("ann", crown), bob = beacon_at("bob", place(27, 11))
+  walk(edit ann, entrance)
+  expect scores(ann) == [("ann", 70), ("bob", 36)] and screen(edit bob).contains("Gold 36")
+  expect news(edit ann)
+    == ["bob earned 36 gold as a beacon.", "ann brought the moon crown home, for 70 gold."]
+}
+
+test "two beacons share the steps, and a tie goes to the one who entered first" {
+  create_still_cave()
+  var ann = hauler_at("ann", crown)
+  bob = ("bob", place(27, 11))
+  cy = ("cy", place(13, 5))
+  (order, bobs, cys) = each(([bob, cy], 32, 37), ([cy, bob], 31, 38))
+  _beacons = order.map(((name, cell)) => beacon_at(name, cell))
+  walk(edit ann, entrance)
+  expect scores(ann) == [("ann", 70), ("bob", bobs), ("cy", cys)]
+  expect ann.sight().cave.ledger.news.last_items(3)
+    == [:earned("bob", bobs), :earned("cy", cys), :brought_home("ann", :crown)]
+}
+
+test "a killed beacon keeps their credit, and gets no more though nobody has noticed" {
+  create_still_cave()
+  var ann = hauler_at("ann", crown)
+  {
+    _bob = beacon_at("bob", place(27, 11))
+    walk(edit ann, entrance, 10)
+  }
+
+  walk(edit ann, entrance)
+  expect scores(ann) == [("ann", 70), ("bob", 12)]
+}
+
+test "a killed hauler gets nothing, and their beacon loses nothing" {
+  create_still_cave()
+  var ann = hauler_at("ann", crown)
+  _bob = beacon_at("bob", place(27, 11))
+  walk(edit ann, entrance, 20)
+  expect ann.sight().at() == place(20, 11)
+  _ = take ann
+
+  var dee = hauler_at("dee", place(20, 11))
+  walk(edit dee, entrance)
+  expect scores(dee) == [("bob", 36), ("dee", 70)]
+}
+
+test "a beacon on the entrance gives a trail, but is passed over for credit" {
+  create_still_cave()
+  var ann = hauler_at("ann", harp)
+  _bob = beacon_at("bob", entrance)
+  cy: App? = if each(false, true) { beacon_at("cy", place(7, 5)) } else { none }
+  walk(edit ann, place(11, 5))
+  expect message(edit ann) == "You're hauling the silver harp. Steps home: 15, of which 15 lit."
+  walk(edit ann, entrance)
+  expect scores(ann) == if cy is none { [("ann", 15)] } else { [("ann", 15), ("cy", 15)] }
+  expect not ann.sight().cave.ledger.news.any(item => item is :earned("bob", _))
+}
+
+test "a hauler who stood as the treasure's beacon gets the wage too" {
+  create_still_cave()
+  var ann = hauler_at("ann", crown), bob = beacon_at("bob", place(27, 11))
+  walk(edit ann, entrance, 20)
+  _ = screen_after(edit ann, "g")
+  walk(edit bob, place(20, 11))
+  _ = screen_after(edit bob, "g")
+  walk(edit bob, entrance)
+  expect scores(bob) == [("bob", 70 + 70 * 20 / 58)]
+}
+
+// As the last version wrote it, after ann had brought the cup home and left the crown on the way.
+const older_ledger = """
+  \{"explorers":[[0,\{"name":"ann","at":449}]],"next_id":1,"treasures":[
+  \{"kind":"cup","place":"home"},\{"kind":"crown","place":\{"lying":449}}],
+  "hoards_cleared":0,"scores":\{"ann":5},"news":[\{"brought_home":["ann","cup"]}]}
+  """
+
+test "an older cave keeps its scores, and its counts start from nothing" {
+  create_still_cave()
+  var contents = copy io.read("cave")[..journal.start]
+  contents[contents.find('2') else panic("the title has no version")] = '1'
+  io.save("cave", contents + journal.first_bytes(older_ledger))
+
+  var ann = hauler_at("ann", place(20, 11))
+  _bob = beacon_at("bob", place(27, 11))
+  walk(edit ann, entrance)
+  expect scores(ann) == [("ann", 75), ("bob", 18)]
 }

@@ -47,13 +47,14 @@ pub type News =
   | dropped(Name, Kind)
   | brought_home(Name, Kind)
   | new_hoard
+  | earned(Name, Size)
 
 pub data Ledger {
   explorers: Map<Id, Explorer> = Map(),
   next_id: Id = 0,
   treasures: List<Treasure> = [],
   hoards_cleared: Size = 0,
-  scores: Map<Name, Size> = Map(),  // the gold that each name has ever brought home
+  scores: Map<Name, Size> = Map(),  // the gold that each name has ever brought home or earned
   news: List<News> = [],            // the latest, oldest first
 }
 

@@ -8,6 +8,7 @@ pub fn news(item: News) -> Text {
     :went_out(name) => "{name}'s light went out."
     :dropped(name, kind) => "The {kind.title} fell where {name} stood."
     :brought_home(name, kind) => "{name} brought the {kind.title} home, for {kind.gold} gold."
+    :earned(name, gold) => "{name} earned {gold} gold as a beacon."
     :new_hoard => "The whole hoard is home! Far off in the dark, something new glints."
   }
 }
