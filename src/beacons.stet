@@ -23,6 +23,12 @@ pub fn standing(hands: Hands, cave: Cave) -> Beacons {
     if explorer.signal is some(:beacon) and hands.is_alive(id) { living[id] = explorer }
   }
 
+  // While the dead look alive, they can still be told by a dark cell where their light should be.
+  if not living.is_empty() and hands.are_deaths_hidden() {
+    lit = hands.lit_cells()
+    living.retain((_, beacon) => lit.has_all(lantern.lit_cells(cave.terrain, beacon.at, :beacon)))
+  }
+
   living
 }
 

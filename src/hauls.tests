@@ -74,7 +74,11 @@ fn screen(edit game: App) -> Text {
   screen_after(edit game, "")
 }
 
-fn message(edit game: App) -> Text { screen(edit game).lines()[20].trim_end() }
+// The line above the news.
+fn message(edit game: App) -> Text {
+  lines = screen(edit game).lines()
+  lines[22 - min(game.sight().cave.ledger.news.size, 2)].trim_end()
+}
 
 fn tile(edit game: App, cell: Cell) -> Text {
   row = screen(edit game).lines()[1 + grid.row(cell)].pad_end(80).char_list()
@@ -348,4 +352,21 @@ test "an older cave keeps its scores, and its counts start from nothing" {
   _bob = beacon_at("bob", place(27, 11))
   walk(edit ann, entrance)
   expect scores(ann) == [("ann", 75), ("bob", 18)]
+}
+
+// Such a lock covers every explorer's own byte, so nobody's death is noticed.
+test "a lock that runs on past the file's end neither makes a beacon nor keeps a killed one" {
+  create_still_cave()
+  var ann = hauler_at("ann", crown)
+  other = io.open("cave")
+  expect Disk.lock(other.handle, cave_file.offset_of(place(0, 13)), 1 << 61, :shared) == :done
+  expect message(edit ann) == no_trail
+  {
+    _bob = beacon_at("bob", place(27, 11))
+    walk(edit ann, entrance, 10)
+  }
+
+  expect message(edit ann) == no_trail and tile(edit ann, place(27, 11)) == "B "
+  walk(edit ann, entrance)
+  expect scores(ann) == [("ann", 70), ("bob", 12)]
 }

@@ -162,6 +162,10 @@ pub fn Hands.is_alive(self, id: Id) -> Bool {
   is_locked(@file, life_offset(id), 1)
 }
 
+// Whether another program's lock runs on over the explorers' bytes, so that the dead look alive.
+// No explorer has the byte that's asked about.
+pub fn Hands.are_deaths_hidden(self) -> Bool { is_locked(@file, life_offset(0) - 1, 1) }
+
 pub spec fn is_seen_alive(id: Id) -> Bool {
   Disk.is_locked(at: life_offset(id), count: 1) returned :locked
 }
