@@ -5,9 +5,10 @@ import random
 import sim
 import tasks
 import server/scenarios { run_command }
+import ./beacons { Beacons }
 import ./cave_file
 import ./grid
-import ./ledger { Place }
+import ./ledger { Explorer, Name, Place }
 import ./locks { Stalled }
 import ./player { Action }
 import ./sketches { at, cave_with_cups }
@@ -52,10 +53,43 @@ fn inspect() {
   Console.print("{cave.ledger.news.count(item => item is :dropped(_, _))} dropped")
 }
 
+// A cup lies a step from home, and bob and cy have each lit two of the four that it has come.
+fn create_with_credits() {
+  var cave = cave_with_cups(["......."], [at(5, 0), at(6, 0)])
+  ann = cave.enter("ann")
+  for _ in 0..5 { _ = cave.step(ann, :east) }
+  _ = cave.lift_or_put_down(ann)
+  names: List<Name> = ["bob", "bob", "cy", "cy"]
+  for name in names {
+    standing: Beacons = Map.of_pairs([(1, Explorer { name, at: at(3, 0), signal: :beacon })])
+    _ = cave.step(ann, :west, standing)
+  }
+
+  cave_file.create("cave", cave)
+}
+
+// Brings that cup home, if it's still there. A power cut may lose the last move, so it makes
+// another.
+fn deliver() {
+  var me = enter_patiently()
+  actions: List<Action> = [:step(:east), :lift_or_put_down, :step(:west), :step(:east)]
+  for action in actions { _ = me.take_turn(action, 1h) }
+}
+
+fn print_accounts() {
+  ledger = cave_file.load(io.open("cave")).cave.ledger
+  Console.print(
+    "{ledger.home_count()} home: {ledger.scores.map((name, gold) => "{name} {gold}").sorted().join(", ")}"
+  )
+}
+
 fn bot() -> u8 {
   {
     match Env.args()[0] {
       "new" => cave_file.create("cave", cave_with_cups(two_bridges, [at(1, 0), at(8, 0)]))
+      "credit" => create_with_credits()
+      "deliver" => deliver()
+      "accounts" => print_accounts()
       "haul" => haul_and_shift()
       "shift" => shift_with_seed(Env.args()[1].to_int() else panic("that's no seed"))
       else => inspect()
@@ -114,5 +148,27 @@ test "two shifts that are each safe alone are never both made" with scenarios {
 
     expect first.exit_code == 0 and (second?.exit_code else 0) == 0
     expect run_command("inspect").stdout == report(1, 0)
+  })
+}
+
+const nobody_paid = "0 home: \n"
+const all_paid = "1 home: bob 2, bot 5, cy 2\n"
+
+test "a kill, a disk error or a power cut pays everyone or nobody, and nobody twice"
+    with scenarios {
+  scenarios.run(bot, autostart: false, () => {
+    expect run_command("credit").exit_code == 0
+    simulate(only: [:crash, :power_loss, :error], () => _ = run_command("deliver"))
+    expect [nobody_paid, all_paid].has(run_command("accounts").stdout)
+    expect run_command("deliver").exit_code == 0
+    expect run_command("accounts").stdout == all_paid
+  })
+}
+
+test "players who race to bring one treasure home get its wages paid once" with scenarios {
+  scenarios.run(bot, autostart: false, () => {
+    expect run_command("credit").exit_code == 0
+    codes = simulate(only: [], () => tasks.map_index(3, _ => run_command("deliver").exit_code))
+    expect codes == [0, 0, 0] and run_command("accounts").stdout == all_paid
   })
 }
