@@ -3,8 +3,8 @@ import random { Rng }
 import ./beacons { Beacons }
 import ./grid { Cell, Direction, entrance }
 import ./hoard
-import ./ledger { Explorer, Id, Ledger, Name, Place, Treasure, announce }
-import ./tally
+import ./ledger { Explorer, Id, Ledger, Name, News, Place, Treasure, announce }
+import ./tally { Wage }
 import ./terrain { Cells, Shift, Terrain }
 
 pub type Cave { pub readonly terrain: Terrain, pub readonly ledger: Ledger }
@@ -233,13 +233,30 @@ fn Cave.bring_home(edit self, id: Id) {
   kind = @ledger.treasures[index].kind
   @ledger.treasures[index].place = :home
   @ledger.explorers[id].end_call()
-  for wage in @ledger.treasures[index].tally.wages(kind.gold) {
-    pay(edit @ledger.scores, wage.name, wage.gold)
-    announce(edit @ledger.news, :earned(wage.name, wage.gold))
-  }
-
+  pay_wages(edit @ledger.scores, edit @ledger.news, @ledger.treasures[index].tally.wages(kind.gold))
   pay(edit @ledger.scores, name, kind.gold)
   announce(edit @ledger.news, :brought_home(name, kind))
+}
+
+fn pay_wages(edit scores: Map<Name, Size>, edit news: List<News>, wages: [Wage]) {
+  proved require every wage in wages { wage.gold > 0 }
+  claim every name: Name {
+    has_gained(old scores, scores, name, tally.paid_to(wages, name))
+  }
+
+  claim scores.values().sum() == (old scores).values().sum() + wages.sum(wage => wage.gold)
+
+  for done, wage in wages {
+    invariant every name: Name {
+      has_gained(old scores, scores, name, tally.paid_to(wages[..done], name))
+    }
+
+    invariant scores.values().sum()
+      == (old scores).values().sum() + wages[..done].sum(paid => paid.gold)
+
+    pay(edit scores, wage.name, wage.gold)
+    announce(edit news, :earned(wage.name, wage.gold))
+  }
 }
 
 fn pay(edit scores: Map<Name, Size>, name: Name, gold: Size) {

@@ -167,6 +167,11 @@ pub fn Player.take_turn(edit self, action: Action, patience: Duration) -> Outcom
     deaths.only_the_dead_are_gone(stored.cave.ledger, saved.ledger, (old self).sight.id)
   }
 
+  // A step is only credited to a beacon who was alive during this turn.
+  claim before Cave.step(_, _, _, standing) {
+    every id, beacon in standing { beacon.signal is some(:beacon) and locks.is_seen_alive(id) }
+  }
+
   // The turn ends with the light where it should be, and no lock under it is given up on the way.
   claim if succeeds {
     is_lit_truly(@sight)

@@ -36,6 +36,9 @@ pub fn Tally.wages(self, worth: Size) -> List<Wage> {
 
   var wages = List<Wage>()
   for name, credit in @credits {
+    invariant wages.sum(wage => wage.gold) * @steps
+      <= worth * (@credits.values().sum() - _rest.entry_list().sum(entry => entry.value))
+
     gold = worth * credit / @steps
     if gold > 0 { wages.push(Wage { name, gold }) }
   }

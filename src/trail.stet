@@ -16,6 +16,7 @@ pub fn seen_in(sight: Sight) -> Trail? {
 
   claim if result is some(trail) {
     leads_home(trail, sight.cave.terrain.cells, sight.at(), sight.all_light)
+      and ends_at_home_or_dark(trail, sight.cave.terrain.cells, sight.at(), sight.all_light)
   }
 
   (ground, here) = (sight.cave.terrain, sight.at())
@@ -34,6 +35,14 @@ spec fn leads_home(trail: Trail, cells: Cells, start: Cell, lit: Set<Cell>) -> B
   }
 }
 
+spec fn ends_at_home_or_dark(trail: Trail, cells: Cells, start: Cell, lit: Set<Cell>) -> Bool {
+  trail.cells.size == trail.steps_home or any next: Cell {
+    grid.distance(trail.cells.last() else start, next) == 1
+      and is_from_home(cells, next, trail.steps_home - trail.cells.size - 1)
+      and not lit.has(next)
+  }
+}
+
 // Whether the shortest walk from the cell to the entrance has that many steps.
 spec fn is_from_home(cells: Cells, cell: Cell, steps: Int) -> Bool {
   steps >= 0
@@ -44,11 +53,15 @@ spec fn is_from_home(cells: Cells, cell: Cell, steps: Int) -> Bool {
 fn way_home(ground: Terrain, start: Cell, lit: Set<Cell>) -> Trail {
   require ground.is_open(start)
   claim leads_home(result, ground.cells, start, lit)
+  claim ends_at_home_or_dark(result, ground.cells, start, lit)
 
   steps = terrain.steps_from(ground.cells, entrance)
   steps_home = steps[start] else panic("every open cell is connected")
   var cells = List<Cell>(), here = start
   while cells.size < steps_home {
+    invariant here == (cells.last() else start) and cells.size <= steps_home
+    invariant leads_home(Trail { steps_home, cells }, ground.cells, start, lit)
+
     // Direction.all is in the order that settles ties.
     beside = Direction.all.filter_map(direction => grid.neighbor(here, direction))
     next = beside.first_where(cell => steps[cell] == steps_home - cells.size - 1)
