@@ -160,6 +160,34 @@ def a_killed_hauler_drops_the_treasure_once():
     assert not Snapshot().lit
 
 
+def a_suspended_beacon_earns_and_a_killed_one_does_not():
+    dee, eve = Player("dee"), Player("eve")
+    harp = Snapshot().places[2]["lying"]
+    dee.walk_to(harp)
+    dee.press("gc")
+    eve.wait_for("dee calls for a beacon, at the !")
+    eve.walk_to(harp)
+    eve.press("b")
+    dee.wait_for("Steps home")
+    with turn():
+        eve.process.send_signal(signal.SIGSTOP)
+        os.waitpid(eve.process.pid, os.WUNTRACED)
+    for _ in range(10):
+        now = Snapshot()
+        dee.walk_to(routes_to(now.ground, ENTRANCE)[now.explorers["dee"]])
+
+    # This lock runs on past the file's end, so nobody notices the death.
+    fcntl.lockf(cave, fcntl.LOCK_SH, 0, offset(CELLS[-1]))
+    eve.kill()
+    dee.walk_to(ENTRANCE)
+    now = Snapshot()
+    fcntl.lockf(cave, fcntl.LOCK_UN)
+    tally = now.ledger["treasures"][2]["tally"]
+    assert "eve" in now.explorers and tally["credits"] == {"eve": 10}
+    assert now.ledger["scores"] == {"bob": 5, "dee": 15, "eve": 15 * 10 // tally["steps"]}
+    dee.kill()
+
+
 def lit_cells_hold_while_a_crowd_shifts_the_rest():
     beacon = Player("beacon")
     beacon.walk_to(ENTRANCE + 21)
@@ -244,6 +272,7 @@ def a_cave_that_is_gone_gets_one_line():
 
 try:
     a_killed_hauler_drops_the_treasure_once()
+    a_suspended_beacon_earns_and_a_killed_one_does_not()
     lit_cells_hold_while_a_crowd_shifts_the_rest()
     a_stalled_cave_says_so_and_recovers()
     a_player_stopped_in_line_behind_a_backup_stalls_nobody()
