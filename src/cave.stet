@@ -394,6 +394,9 @@ pub fn Cave.restock(edit self, edit rng: Rng) {
     if treasure.place is not :home { identical(self, old self) }
   }
 
+  claim identical(self, old self)
+    or every treasure in @ledger.treasures { treasure.tally.steps == 0 }
+
   if @ledger.treasures.any(treasure => treasure.place is not :home) { return }
   @ledger.treasures = hoard.hide(@terrain, edit rng)
   @ledger.hoards_cleared += 1
