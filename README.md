@@ -24,6 +24,7 @@ Haul all seven treasures to the entrance, and a new hoard appears. The deeper on
 | `g` | lift a treasure, or put it down for a friend |
 | `-` `+` | dim or brighten the lantern |
 | `b` | stand as a beacon, until your next step |
+| `c` | call for a beacon while you haul, or stop calling |
 | space | rest, which gives the cave a chance to shift |
 | `q` | leave, dropping what you haul |
 
@@ -36,7 +37,21 @@ Haul all seven treasures to the entrance, and a new hoard appears. The deeper on
 
 There's oil at the entrance. Everyone sees by everyone's light.
 
-The locks are real. `grep OFDLCK /proc/locks` lists them, and `head -20 cave` shows the bytes that they're on, which spoils the map. Those on the title are the turn, and the line for it. Any program that takes a shared `fcntl` lock on a cell is a lantern too. Give that lock a length: one of 0 runs on past the file's end, and while it's held, nobody's death is noticed.
+### Beacons
+A beacon is a living player whose flame is a beacon, drawn as `B^`. One who is suspended still counts, and one who has been killed doesn't. Another program's lock is light, but never a beacon.
+
+**Calling.** A hauler who presses `c` is drawn as `A!`, and the others read "ann calls for a beacon, at the !", unless they have a notice, a load, a treasure at their feet or no oil. Of several callers, the one with the richest treasure is named. A call isn't a move. It ends at the next `c`, or when the treasure leaves the hauler's hands. Where friends share a cell, a caller is drawn first, and then a beacon.
+
+**The trail.** While you haul in a beacon's light, called or not, your screen alone marks the shortest walk home with `o`, as the cave is now. Where steps tie, it goes north, then south, west and east. It stops before the first cell that nobody lights, and you read "Steps home: 58, of which 30 lit."
+
+**Wages.** Each treasure counts the steps that it's hauled, by anyone, up to and including the one onto the entrance. A step that ends in a beacon's light is credited to that beacon's name. If several light it, it goes to the one with the shortest walk to that cell, and then to the one who entered first. A beacon on the entrance, where oil is free, gives a trail but is passed over for credit.
+
+When the treasure comes home, its hauler gets its whole worth. On top of that, each credited name gets the worth times its steps, divided by all the steps, rounded down. So 30 of the crown's 58 steps earn 36 gold. The counts stay with a treasure that's put down, dropped or changes hands, and a name keeps its credit after its player leaves. A new hoard starts from nothing.
+
+Older caves open with their scores, and their treasures' counts start from nothing. Once this version has played in a cave, older ones say that it isn't a cave, and anyone who's still playing one there is stopped. So upgrade together.
+
+### The locks
+The locks are real. `grep OFDLCK /proc/locks` lists them, and `head -20 cave` shows the bytes that they're on, which spoils the map. Those on the title are the turn, and the line for it. Any program that takes a shared `fcntl` lock on a cell is a lantern too. Give that lock a length: one of 0 runs on past the file's end, and while it's held, nobody's death is noticed. A killed beacon then goes on counting if all of their light is still locked.
 
 ## What's proved
 These take the kernel's locks on trust. Each is about one turn, or one call, that doesn't panic.
@@ -48,15 +63,19 @@ These take the kernel's locks on trust. Each is about one turn, or one call, tha
 - **You stay yourself.** Whatever the file holds by then, a turn that succeeds leaves you with the same name, and either where you were or one cell on, the way that you stepped.
 - **What's saved.** The cave that's read is the one in the file's bytes. The only cells that a turn writes are its shift's two, and the new way is synced before the old one closes or the new ledger is written. The ledger that goes to the journal is the new cave's, and is written clear of the last one. Between the two cells' writes, and after them, nobody is cut off or buried, with either ledger. This stops at the journal's checksums, and at what a disk keeps.
 - **Death.** Every turn that succeeds, and entering, asks the kernel about every other explorer. It saves a cave without those whose own byte nobody has locked, and with the rest as they were. What the dead hauled then lies where they stood, and removing them again changes nothing. A newcomer has their own lock before they're saved, on the same open file as their light.
-- **Treasure.** An explorer hauls one at a time, and a file that says otherwise is refused. A treasure is only lifted or left where its hauler stands, comes home just as its hauler steps onto the entrance, and then stays home. That pays its gold to that hauler's name, and nothing else changes a score. A new hoard only comes when the last is all home.
+- **Treasure.** An explorer hauls one at a time, and a file that says otherwise is refused. A treasure is only lifted or left where its hauler stands, comes home just as its hauler steps onto the entrance, and then stays home. That pays its gold to that hauler's name and the wages to its beacons' names, and nothing else changes a score. A new hoard only comes when the last is all home. Nobody calls with empty hands.
+- **Wages.** Each step of a hauler is counted once, on their treasure. It's credited as above, among the beacons that were found, and the kernel said during that turn that each of those was alive. Nothing else changes the counts, and a new hoard has none. Each name gets exactly its share, and the shares add up to no more than the worth. Finding every living beacon is only tested.
+- **The trail.** A hauler has one just when they're in the light of a beacon that was found. It only crosses open, lit cells, each beside the last and one step nearer home, and it only stops at the entrance or before a dark cell. Its count of steps home is the shortest walk's. Its ties, and how it's drawn, are only tested.
 - **Names.** Nobody enters with a name of more than 32 characters. A friend's mark is a letter just when their name has one from A to Z with only ASCII before it. Which letter it is is only tested.
 
 ## What's only tested
 - That players share the turns, lose no key to a busy cave, and pass someone who's stopped in line, and that a cave that's held still says so. This is tried on a simulated disk, with syncs of 10 to 300 ms.
 - That the journal reads back what it was given, and that the file holds a whole cave after a kill, a power cut or a disk error at any point of a turn, or after a run of them. A power cut may lose the last move that was made. This is tried on a simulated disk, which saves blocks of 4,096 bytes and never garbles a sector.
 - That the locks and the file stay right over many turns of several players, who come, go and race each other, and that your own light stops your own shifts.
+- That a kill, a disk error or a power cut pays a treasure's hauler and all of its beacons, or none of them, and nobody twice. They're paid in one ledger, so this rests on the journal.
+- That a flame is saved as a beacon for just as long as it is one, and that a suspended beacon counts. Trails and wages are also compared with a plain model, in caves that shift.
 - That the game stops if a replaced file has changed your load, or the ground in your light, and that it prints one line if the cave is gone.
-- That shifts and new hoards do happen, and their odds and places. Carving, oil, the keys, what `look` prints, and the rest of the screen.
+- That shifts and new hoards do happen, and their odds and places. Carving, oil, the keys, the news, what `look` prints, and the rest of the screen.
 - The kernel's side of it. test/real_locks.py plays the built program on real terminals, kills players, and watches the file and its locks from outside.
 
 Each move syncs the file, so the disk sets the pace. With syncs of 1 to 2 ms, 40 players who each pressed five keys a second had a key answered in about 5 ms.
