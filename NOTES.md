@@ -1,7 +1,7 @@
 # Notes
 
 ## Open questions
-- Should a killed beacon count while another program's lock covers all of their light, and runs on past the file's end? The kernel then answers just as it does for a living one, who has to count. So they count until that lock ends. If it leaves any of their light dark, they don't.
+- Where should `--resume` start a player whose place has turned to rubble? Nobody may be buried (rule 2), so it counts as no place: they start at the entrance, and it's used up. If it has opened again by then, it's as good as ever. They could start beside it instead. Or a place could hold its passage open, but then every name that ever left might freeze a passage for good.
 
 ## Rules that must always hold
 1. A lit cell never changes shape, whoever's light it is.
@@ -13,10 +13,14 @@
 7. Two shifts never overlap.
 8. Every cave that an earlier version opened still opens.
 9. A trail only crosses open, lit cells, and each is one step nearer home.
+10. Coming back changes no score and no treasure's counts, and moves nobody else.
+11. Without `--resume`, a player starts at the entrance.
 
 ## Other rules
 - A move is a step or a rest. Walking into rock, rubble or the way out gives a message that says which, and isn't one, or holding a key down in the dark would tunnel through the cave.
-- Quitting is the same as being killed. A player who comes back starts at the entrance, with a full tank.
+- Quitting is the same as being killed. Either leaves a place for `--resume`, once it's noticed, in place of any that the name had.
+- A place on the entrance is a place like any other, so the news says "came back", and there's no message.
+- Any key ends "You start at the entrance.", even one that does nothing. Until then it comes before every other message, except that the cave is held still.
 - A dead player's treasure drops at the next turn of any living player, or when the next one enters. Until then its cell can't close.
 - A suspended player (Ctrl-Z) is alive, and keeps their light and their treasure. The oil is charged when they go on.
 - A shift clears one cell of rubble and blocks one passage, most likely near the player who moved. About three moves in ten try one. It never cuts off any open cell, even an empty one, or closes the cell that the step leads to.
@@ -27,7 +31,7 @@
 - Your own `@` is drawn over any friend in your cell, even a caller. The map that `look` prints has no `!`, `^` or trail.
 - Equal wages are announced in the order of their names' bytes, as equal scores are listed. Only the last five lines of news are kept, and a wage that scrolls out is still paid.
 - A call and a beacon's flame are saved, so `c` and `b` wait for the disk as a move does. A file counts as damaged if someone calls with empty hands, or a treasure credits more steps than it has counted.
-- A cave's title says version 2 from the first time that this program saves it. An older program then says that it isn't a cave, and stops, since it would drop the counts.
+- A cave's title says version 3 from the first time that this program saves it. An older program then says that it isn't a cave, and stops, since it would drop the places.
 - Scores go by name and last as long as the file. Nothing checks whose a name is, and two players may use the same one.
 - A `--name` of more than 32 code points is refused with exit code 2, and a longer $USER counts as no name. Longer names that a cave already has are kept, with their scores.
 - A friend is drawn as the first letter from A to Z in their name, or as & if there's none or a character outside ASCII comes before it.
@@ -38,6 +42,7 @@
 - `play` also exits with 1, and writes nothing, if the player's name, place, load (with its counts) or call, or the ground in their light, isn't as they left it. That happens when a backup or another cave is copied over the file, or the disk loses their last move.
 - A player who is stopped during their turn (SIGSTOP, `kill -TSTP` or a debugger, but never the Ctrl-Z key) holds the cave still. The others are told so, and can't move until that process goes on or dies.
 - Players are trusted. Anyone who may play may also edit the file, and a cheat isn't noticed.
-- An explorer counts as alive while anyone locks their byte, far past the file's end. A lock that runs from a cell to the end does that, and so does a suspended player of a cave that's since been copied over. The treasure drops when that lock ends.
+- An explorer counts as alive while anyone locks their byte, far past the file's end. A lock that runs from a cell to the end does that, and so does a suspended player of a cave that's since been copied over. The treasure drops when that lock ends, and only then do they leave a place.
+- A killed beacon counts while another program's lock hides their death and covers all of their light. If it leaves any of their light dark, they don't.
 - Garbled sectors needn't be survived. A cave is refused for good if a sector with its map or both its ledgers is garbled. If only the newest ledger is, the last move is lost. A changed cell that cuts nothing off passes.
 - A kill or a disk error in the middle of a shift may leave the new way open and the old one too. Nothing puts that rubble back.
