@@ -10,8 +10,13 @@ import ./ledger { Ledger }
 import ./terrain { Cells, Ground, Shift, Terrain }
 
 // Every save writes the title, so an older program can't go on to drop what it doesn't know.
-const title = "Lanterns in a Shifting Cave (version 2)\n"
-const older_title = "Lanterns in a Shifting Cave (version 1)\n"
+const title = "Lanterns in a Shifting Cave (version 3)\n"
+
+const known_titles: List<Text> = [
+  "Lanterns in a Shifting Cave (version 1)\n",
+  "Lanterns in a Shifting Cave (version 2)\n",
+  title,
+]
 
 pub type BadCave = not_a_cave | damaged
 
@@ -59,7 +64,7 @@ pub fn load(file: io.File) -> Stored {
   }
 
   first_line = file.read_exact(0, title.size) else fail BadCave.not_a_cave
-  if first_line != title.bytes and first_line != older_title.bytes { fail BadCave.not_a_cave }
+  if not known_titles.any(known => first_line == known.bytes) { fail BadCave.not_a_cave }
   contents = file.read_exact(0, file.size()) else fail BadCave.damaged
   parse(contents) else fail BadCave.damaged
 }

@@ -52,14 +52,14 @@ test "a treasure that credits more steps than it has counted is refused" {
   if credits == 2 { _ = load(file) } else { expect load(file) fails BadCave.damaged }
 }
 
-test "a cave of version 1 opens, and is version 2 once it's saved" {
+test "a cave of version 1 or 2 opens, and is version 3 once it's saved" {
   file = create_ring()
-  file.write_at(0, "Lanterns in a Shifting Cave (version 1)\n")
+  file.write_at(0, "Lanterns in a Shifting Cave (version {each(1, 2)})\n")
   cave = take_a_turn(file)
   expect load(file).cave == cave
-  expect io.read("cave").starts_with("Lanterns in a Shifting Cave (version 2)\n")
+  expect io.read("cave").starts_with("Lanterns in a Shifting Cave (version 3)\n")
 
-  file.write_at(0, "Lanterns in a Shifting Cave (version 3)\n")
+  file.write_at(0, "Lanterns in a Shifting Cave (version 4)\n")
   expect load(file) fails BadCave.not_a_cave
 }
 

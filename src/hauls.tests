@@ -345,7 +345,7 @@ const older_ledger = """
 test "an older cave keeps its scores, and its counts start from nothing" {
   create_still_cave()
   var contents = copy io.read("cave")[..journal.start]
-  contents[contents.find('2') else panic("the title has no version")] = '1'
+  contents[contents.find('3') else panic("the title has no version")] = '1'
   io.save("cave", contents + journal.first_bytes(older_ledger))
 
   var ann = hauler_at("ann", place(20, 11))
