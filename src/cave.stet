@@ -147,6 +147,7 @@ pub fn Cave.enter(edit self, name: Name) -> Id {
   id = @ledger.next_id
   @ledger.next_id += 1
   @ledger.explorers[id] = Explorer { name, at: entrance }
+  _ = @ledger.last_places.swap_remove(name)
   announce(edit @ledger.news, :entered(name))
   id
 }
@@ -384,6 +385,12 @@ pub fn Cave.snuff_out(edit self, id: Id) {
   }
 
   _ = @ledger.explorers.swap_remove(id)
+}
+
+// Records where these lights went out. Of two with one name, the one who entered later counts.
+pub fn Cave.keep_places(edit self, dead: Map<Id, Explorer>) {
+  // Ids are given out in the order of entering, which a Map's order loses when someone leaves.
+  for id in dead.keys().sorted() { @ledger.last_places[dead[id].name] = dead[id].at }
 }
 
 // Hides a new hoard, if all of the last one is home.

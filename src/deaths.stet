@@ -1,6 +1,6 @@
 // How the living notice the dead, and what becomes of what they hauled.
 import ./cave { Cave }
-import ./ledger { Id, Ledger, Treasure }
+import ./ledger { Explorer, Id, Ledger, Treasure }
 import ./locks { Hands }
 
 // The living notice the dead, by the lock that the kernel took from them.
@@ -10,6 +10,7 @@ pub fn snuff_out_the_dead(hands: Hands, edit cave: Cave) {
   claim cave.terrain == (old cave).terrain and cave.ledger.next_id == (old cave).ledger.next_id
 
   ids = cave.ledger.explorers.keys()
+  var dead = Map<Id, Explorer>()
   spec was = cave.ledger
   for done, id in ids {
     invariant cave.terrain == (old cave).terrain and cave.ledger.next_id == was.next_id
@@ -27,8 +28,13 @@ pub fn snuff_out_the_dead(hands: Hands, edit cave: Cave) {
       cave.ledger.treasures[index] == left_by(was, cave.ledger, before)
     }
 
-    if not hands.is_alive(id) { cave.snuff_out(id) }
+    if not hands.is_alive(id) {
+      dead[id] = cave.explorer(id)
+      cave.snuff_out(id)
+    }
   }
+
+  cave.keep_places(dead)
 }
 
 // Apart from the player whose turn it is, each explorer is either alive and as they were, or dead

@@ -54,8 +54,9 @@ pub data Ledger {
   next_id: Id = 0,
   treasures: List<Treasure> = [],
   hoards_cleared: Size = 0,
-  scores: Map<Name, Size> = Map(),  // the gold that each name has ever brought home or earned
-  news: List<News> = [],            // the latest, oldest first
+  scores: Map<Name, Size> = Map(),       // the gold that each name has ever brought home or earned
+  news: List<News> = [],                 // the latest, oldest first
+  last_places: Map<Name, Cell> = Map(),  // where each name's last light went out
 }
 
 pub Ledger is Json { is_saved = true }

@@ -102,6 +102,36 @@ test "the living drop a dead hauler's treasure once between them" {
   expect bob.sight.cave.ledger.news.count(item => item is :dropped(_, _)) == 1
 }
 
+test "a name's place is where its last light went out, until that name enters again" {
+  create_ring()
+  var bob = join("bob"), first = join("ann"), second = join("ann")
+  first.play([:step(:east)])
+  second.play([:step(:east), :step(:south)])
+  expect cave_on_disk().ledger.last_places.is_empty()
+
+  _ = take second
+  bob.play([:watch])
+  expect cave_on_disk().ledger.last_places == Map.of_pairs([("ann", at(1, 1))])
+  _ = take first
+  _cy = join("cy")
+  expect cave_on_disk().ledger.last_places == Map.of_pairs([("ann", at(1, 0))])
+  _third = join("ann")
+  expect cave_on_disk().ledger.last_places.is_empty()
+}
+
+test "of two lights that are found out together, the place is that of the later to enter" {
+  create_ring()
+  var bob = join("bob"), early = join("early"), first = join("ann"), second = join("ann")
+
+  // When someone leaves, the last to enter moves ahead in the ledger.
+  if each(false, true) { _ = take early }
+  second.play([:step(:east), :step(:south)])
+  first.play([:step(:east)])
+  _ = (take first, take second)
+  bob.play([:watch])
+  expect cave_on_disk().ledger.last_places.get("ann") == at(1, 1)
+}
+
 test "a player stops if another cave is copied over theirs" {
   create_ring()
   backup = io.read("cave")
