@@ -138,18 +138,35 @@ pub fn Cave.explorer(self, id: Id) -> Explorer {
 
 pub fn Cave.load(self, id: Id) -> Treasure? { @ledger.treasures[try @ledger.load_of(id)] }
 
-pub fn Cave.enter(edit self, name: Name) -> Id {
+// Where this name's last light went out. That place is dark, so it may be under rubble by now, and
+// then there's nowhere to go back to.
+pub fn Cave.place_to_resume(self, name: Name) -> Cell? {
+  cell = try @ledger.last_places.get(name)
+  if @terrain.is_open(cell) { cell } else { none }
+}
+
+pub fn Cave.enter(edit self, name: Name, resume: Bool = false) -> Id {
   claim not (old self).has(result) and @has(result) and result == (old self).ledger.next_id
-  claim @explorer(result) == Explorer { name, at: entrance }
+  claim @explorer(result) == Explorer { name, at: start_of(old self, name, resume) }
   claim others_stay((old self).ledger, @ledger, result)
   claim @ledger.treasures == (old self).ledger.treasures
 
+  place = if resume { @place_to_resume(name) } else { none }
   id = @ledger.next_id
   @ledger.next_id += 1
-  @ledger.explorers[id] = Explorer { name, at: entrance }
+  @ledger.explorers[id] = Explorer { name, at: place else entrance }
   _ = @ledger.last_places.swap_remove(name)
-  announce(edit @ledger.news, :entered(name))
+  announce(edit @ledger.news, if place is none { :entered(name) } else { :came_back(name) })
   id
+}
+
+// Only someone who asks to resume, and whose name has a place that's open, starts there.
+pub spec fn start_of(cave: Cave, name: Name, resume: Bool) -> Cell {
+  if resume and cave.ledger.last_places.get(name) is some(cell) and cave.terrain.is_open(cell) {
+    cell
+  } else {
+    entrance
+  }
 }
 
 // Every explorer but this one is as they were.

@@ -48,6 +48,7 @@ pub type News =
   | brought_home(Name, Kind)
   | new_hoard
   | earned(Name, Size)
+  | came_back(Name)
 
 pub data Ledger {
   explorers: Map<Id, Explorer> = Map(),

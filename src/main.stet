@@ -27,7 +27,7 @@ claim never uses Cave.new except [create]
 claim never uses io.File.sync except [create, cave_file.save]
 
 // However a name is given, a long one never gets in.
-claim before Cave.enter(_, name) { name.char_count() <= 32 }
+claim before Cave.enter(_, name, _) { name.char_count() <= 32 }
 
 claim never uses files except [
   files.read,
@@ -56,11 +56,12 @@ type NewName = Name where it.char_count() <= 32, "can't be longer than 32 charac
 
 data Play {
   name: NewName?,  // what the others call you, if not $USER
+  resume: Bool,    // start where the last light of your name went out
 }
 
 Options is cli.Cli { command as "COMMAND" }
 New is cli.Cli { seed as "--seed N" }
-Play is cli.Cli { name as "--name NAME" }
+Play is cli.Cli { name as "--name NAME", resume as "--resume" }
 
 // How long the program has to finish after a signal such as SIGTERM.
 const time_to_stop = 5s
@@ -79,7 +80,7 @@ fn play(path: Path, options: Play) -> u8 {
   var failure: LogLine? = none
   (ending, received) = terminal.full_screen(time_to_stop, screen => with ScreenIo = screen.io() {
     // The game is dropped as this block ends, so a slow terminal can't keep its light burning.
-    var game = App.new(player.enter(path, name, random.new(fresh_seed())))
+    var game = App.new(player.enter(path, name, random.new(fresh_seed()), options.resume))
     options_for_ui = ui.Options { uses_mouse: false }
     ending = ui.run_without_undo(options_for_ui, (edit provider) => with ui.View = edit provider {
       view.show(edit game)

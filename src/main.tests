@@ -45,6 +45,36 @@ test "however a player leaves, the others see their light go out" with scenarios
   })
 }
 
+test "--resume brings a player back, however they left" with scenarios {
+  scenarios.run(main, autostart: false, () => {
+    cave_file.create("cave", cave_with_cups(["..."], [at(2, 0)]))
+    ann = start_command("play cave --name ann", has_terminal: true)
+    ann.type_text("llg")
+    wait_for(ann, "You're hauling")
+    match each("quit", "hang up", "kill") {
+      "quit" => ann.type_text("q")
+      "hang up" => ann.signal(:hup)
+      else => ann.signal(:kill)
+    }
+
+    _ = ann.wait_for_exit(1s)
+    (option, news, message) = each(
+      (" --resume", "ann came back into the cave.", "The tin cup lies here"),
+      ("", "ann came into the cave.", "Treasure glints"),
+    )
+    again = start_command("USER=ann play cave{option}", has_terminal: true)
+    wait_for(again, news)
+    wait_for(again, message)
+  })
+}
+
+test "the help has --resume" with scenarios {
+  scenarios.run(main, autostart: false, () => {
+    help = run_command("play --help").stdout
+    expect help.lines().any(line => line.contains("--resume") and line.ends_with("went out"))
+  })
+}
+
 test "play says why it can't start, and changes nothing" with scenarios {
   scenarios.run(main, autostart: false, () => {
     write_file("list", "eggs")

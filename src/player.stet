@@ -78,7 +78,7 @@ pub type Player {
 const patience_to_enter = 5s
 
 // There's no way to leave but to drop the Player, so quitting is the same as being killed.
-pub fn enter(path: Path, name: Name, take rng: Rng) -> Player {
+pub fn enter(path: Path, name: Name, take rng: Rng, resume: Bool = false) -> Player {
   claim before io.File.write_at(_, at, data) {
     cave_file.misses_the_cells(at, data.size)
       and Hands.begin_turn(mode: :exclusive) returned _
@@ -120,7 +120,7 @@ pub fn enter(path: Path, name: Name, take rng: Rng) -> Player {
     before = cave_file.load(hands.file)
     var cave = copy before.cave
     deaths.snuff_out_the_dead(hands, edit cave)
-    id = cave.enter(name)
+    id = cave.enter(name, resume)
     light.show_alive(id)
     cave_file.save(hands.file, before, none, cave)
     look_around(hands, edit light, id, cave, Lantern.new())

@@ -5,6 +5,7 @@ import ./ledger { Ledger, News }
 pub fn news(item: News) -> Text {
   match item {
     :entered(name) => "{name} came into the cave."
+    :came_back(name) => "{name} came back into the cave."
     :went_out(name) => "{name}'s light went out."
     :dropped(name, kind) => "The {kind.title} fell where {name} stood."
     :brought_home(name, kind) => "{name} brought the {kind.title} home, for {kind.gold} gold."

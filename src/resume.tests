@@ -1,0 +1,180 @@
+// Players who come back to seed 7's cave, played by the keys and read from the screen.
+import io
+import random
+import system { FakeDisk }
+import tasks
+import ./app { App }
+import ./cave_file
+import ./grid { Cell, entrance }
+import ./journal
+import ./ledger { Name }
+import ./player
+import ./seed_seven {
+  beacon_at, create_still_cave, crown, hauler_at, join, message, news, place, scores, screen, tile,
+  walk,
+}
+import ./sketches { at, cave_with_cups }
+import ./terminals { screen_after }
+import ./wording
+
+with Fs, Disk, FileInfo, FileControl = FakeDisk.new()
+
+fn resume(name: Name) -> App {
+  App.new(player.enter("cave", name, random.new(1), resume: true))
+}
+
+fn explorer_at(name: Name, cell: Cell) -> App {
+  var game = join(name)
+  walk(edit game, cell)
+  game
+}
+
+// Quitting is the same as being killed, and nobody has noticed yet.
+fn leave(take _game: App) {}
+
+test "a player comes back where they left, as a newcomer in every other way" {
+  create_still_cave()
+  var ann = explorer_at("ann", place(13, 5))
+  _ = tasks.sleep(1m)
+  expect screen_after(edit ann, "-").contains("Oil [=======   ] low")
+  expect screen(edit ann).contains("░░")
+  leave(ann)
+  leave(join("bob"))
+
+  ann = resume("ann")
+  expect ann.sight().at() == place(13, 5) and tile(edit ann, place(13, 5)) == "@ "
+  expect screen(edit ann).starts_with("Oil [==========] bright")
+  expect news(edit ann)[1] == "ann came back into the cave."
+  expect not screen(edit ann).contains("░░") and not screen(edit ann).contains("::")
+}
+
+test "a killed hauler comes back with empty hands, and their beacon loses nothing" {
+  create_still_cave()
+  var ann = hauler_at("ann", crown)
+  _bob = beacon_at("bob", place(27, 11))
+  walk(edit ann, entrance, 20)
+  expect screen_after(edit ann, "c").contains("@!")
+  leave(ann)
+
+  ann = resume("ann")
+  expect tile(edit ann, place(20, 11)) == "@ "
+  expect message(edit ann) == "The moon crown lies here, worth 70 gold. Press g to lift it."
+  _ = screen_after(edit ann, "g")
+  walk(edit ann, entrance)
+  expect scores(ann) == [("ann", 70), ("bob", 36)]
+}
+
+fn kill_ann_on_the_way_home() {
+  var ann = hauler_at("ann", crown)
+  walk(edit ann, place(20, 11))
+  leave(ann)
+}
+
+test "a player who comes back can be the first to notice their own death" {
+  create_still_cave()
+  kill_ann_on_the_way_home()
+  ann = resume("ann")
+  expect ann.sight().at() == place(20, 11)
+  expect ann.sight().cave.ledger.news.last_items(3).map(item => wording.news(item)) == [
+    "ann's light went out.",
+    "The moon crown fell where ann stood.",
+    "ann came back into the cave.",
+  ]
+}
+
+test "what a player dropped stays wherever it is by then" {
+  create_still_cave()
+  kill_ann_on_the_way_home()
+  var dee = hauler_at("dee", place(20, 11))
+  walk(edit dee, entrance)
+  ann = resume("ann")
+  expect ann.sight().at() == place(20, 11) and ann.sight().load() is none
+  expect scores(ann) == [("dee", 70)]
+}
+
+test "someone who has never played starts at the entrance" {
+  create_still_cave()
+  var cy = resume("cy")
+  expect cy.sight().at() == entrance and news(edit cy).has("cy came into the cave.")
+}
+
+test "entering uses a place up, and a living player gives none" {
+  create_still_cave()
+  leave(explorer_at("ann", place(13, 5)))
+  var first = join("ann")
+  expect first.sight().at() == entrance
+  walk(edit first, place(7, 5))
+  second = resume("ann")
+  expect second.sight().at() == entrance
+  expect tile(edit first, place(7, 5)) == "@ " and first.failure is none
+}
+
+test "of two who are killed together, a third comes back where the later one was" {
+  create_still_cave()
+  first = explorer_at("ann", place(13, 5))
+  leave(explorer_at("ann", place(7, 5)))
+  leave(first)
+  expect resume("ann").sight().at() == place(7, 5)
+}
+
+// As the last version wrote it, after bob had quit at (13, 5) and ann was killed at (7, 5).
+const older_ledger = """
+  \{"explorers":[[1,\{"name":"ann","at":202}]],"next_id":2,"treasures":[
+  \{"kind":"crown","place":\{"lying":543},"tally":\{"steps":0,"credits":\{}}}],"hoards_cleared":0,
+  "scores":\{},"news":[\{"entered":"bob"},\{"went_out":"bob"},\{"entered":"ann"}]}
+  """
+
+test "an older cave only has places for the lights that nobody had noticed" {
+  create_still_cave()
+  var contents = copy io.read("cave")[..journal.start]
+  contents[contents.find('3') else panic("the title has no version")] = '2'
+  io.save("cave", contents + journal.first_bytes(older_ledger))
+
+  ann = resume("ann")
+  bob = resume("bob")
+  expect ann.sight().at() == place(7, 5) and bob.sight().at() == entrance
+}
+
+test "a place lasts through a year and a new hoard" {
+  cave_file.create("cave", cave_with_cups([".".repeat(32)], [at(1, 0)]))
+  leave(explorer_at("ann", at(9, 0)))
+  var bob = hauler_at("bob", at(1, 0))
+  expect screen_after(edit bob, "h").contains("Hoard 2")
+  _ = tasks.sleep(365 * 24h)
+  expect resume("ann").sight().at() == at(9, 0)
+}
+
+fn rest_until_open(edit game: App, cell: Cell) {
+  while not game.sight().cave.terrain.is_open(cell) {
+    _ = tasks.sleep(1s)
+    game.perform(:rest)
+  }
+}
+
+// The only shift that's possible trades the rubble at (2, 0) for the passage at (2, 2), and back.
+test "a place can shift, and nobody comes back under rubble" {
+  cave_file.create("cave", cave_with_cups(["..%.", "#.#.", "#.,."], [at(3, 0)]))
+  leave(explorer_at("ann", at(2, 2)))
+  var bob = join("bob")
+  bob.perform(:set_flame(:ember))
+  rest_until_open(edit bob, at(2, 0))
+  has_reopened = each(false, true)
+  if has_reopened { rest_until_open(edit bob, at(2, 2)) }
+
+  var ann = resume("ann")
+  expect ann.sight().at() == if has_reopened { at(2, 2) } else { entrance }
+  expect news(edit ann)[1].contains("came back") == has_reopened
+  expect ann.sight().cave.terrain == bob.sight().cave.terrain
+  expect not ann.sight().cave.ledger.last_places.has("ann")
+}
+
+test "while another program's lock hides a death, it leaves no place" {
+  create_still_cave()
+  leave(explorer_at("ann", place(13, 5)))
+  other = io.open("cave")
+  expect Disk.lock(other.handle, cave_file.offset_of(place(0, 13)), 1 << 61, :shared) == :done
+  second = resume("ann")
+  expect second.sight().at() == entrance
+  _ = take other
+  expect resume("ann").sight().at() == place(13, 5) and second.sight().at() == entrance
+}
