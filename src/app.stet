@@ -25,6 +25,7 @@ pub type App {
   // Keys wait while turns follow straight after each other. This is when the latest run began.
   busy_since: MonotonicTime,
   last_turn_ended: MonotonicTime,
+  has_had_a_key: Bool = false,
   pub readonly memory: Memory,
   pub readonly notice: Notice? = none,
   // Why the game can't go on.
@@ -45,6 +46,11 @@ pub fn App.new(take player: Player) -> App {
 }
 
 pub fn App.sight(self) -> read Sight { @player.sight }
+
+pub fn App.note_key(edit self) { @has_had_a_key = true }
+
+// This isn't kept as a notice, since it outlasts a stall, and ends even at a key that does nothing.
+pub fn App.tells_of_no_place(self) -> Bool { @player.had_no_place and not @has_had_a_key }
 
 // Looks at what the others have done, unless a turn has just shown that. In a busy cave, each look
 // holds this player's keys up for a round of turns.

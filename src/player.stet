@@ -73,6 +73,8 @@ pub type Player {
   rng: Rng,
   last_turn: MonotonicTime,
   pub readonly sight: Sight,
+  // They asked to resume, and had nowhere to go back to.
+  pub readonly had_no_place: Bool,
 }
 
 const patience_to_enter = 5s
@@ -116,17 +118,25 @@ pub fn enter(path: Path, name: Name, take rng: Rng, resume: Bool = false) -> Pla
 
   hands = Hands.new(file)
   var light = Light.new(second_file)
-  sight = hands.in_turn(:exclusive, patience_to_enter, () => {
+  (sight, had_place) = hands.in_turn(:exclusive, patience_to_enter, () => {
     before = cave_file.load(hands.file)
     var cave = copy before.cave
     deaths.snuff_out_the_dead(hands, edit cave)
+    has_place = cave.place_to_resume(name) is not none
     id = cave.enter(name, resume)
     light.show_alive(id)
     cave_file.save(hands.file, before, none, cave)
-    look_around(hands, edit light, id, cave, Lantern.new())
+    (look_around(hands, edit light, id, cave, Lantern.new()), has_place)
   })
 
-  Player { hands, light, rng, last_turn: Clock.monotonic(), sight }
+  Player {
+    hands,
+    light,
+    rng,
+    last_turn: Clock.monotonic(),
+    sight,
+    had_no_place: resume and not had_place,
+  }
 }
 
 // Fails with Stalled, having done nothing, if someone else's turn outlasts `patience`.

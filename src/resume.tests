@@ -8,6 +8,7 @@ import ./cave_file
 import ./grid { Cell, entrance }
 import ./journal
 import ./ledger { Name }
+import ./locks { Hands }
 import ./player
 import ./seed_seven {
   beacon_at, create_still_cave, crown, hauler_at, join, message, news, place, scores, screen, tile,
@@ -29,6 +30,8 @@ fn explorer_at(name: Name, cell: Cell) -> App {
   game
 }
 
+const no_place = "You start at the entrance."
+
 // Quitting is the same as being killed, and nobody has noticed yet.
 fn leave(take _game: App) {}
 
@@ -44,7 +47,7 @@ test "a player comes back where they left, as a newcomer in every other way" {
   ann = resume("ann")
   expect ann.sight().at() == place(13, 5) and tile(edit ann, place(13, 5)) == "@ "
   expect screen(edit ann).starts_with("Oil [==========] bright")
-  expect news(edit ann)[1] == "ann came back into the cave."
+  expect news(edit ann)[1] == "ann came back into the cave." and message(edit ann) != no_place
   expect not screen(edit ann).contains("░░") and not screen(edit ann).contains("::")
 }
 
@@ -96,16 +99,37 @@ test "someone who has never played starts at the entrance" {
   create_still_cave()
   var cy = resume("cy")
   expect cy.sight().at() == entrance and news(edit cy).has("cy came into the cave.")
+  expect message(edit cy) == no_place
+}
+
+test "that message lasts until the first key, whichever it is" {
+  create_still_cave()
+  var cy = resume("cy"), ann = hauler_at("ann", crown)
+  _ = screen_after(edit ann, "c")
+  Hands.new(io.open_to_write("cave")).in_turn(:exclusive, 0s, () => {
+    expect message(edit cy).starts_with("Another process is holding the cave still.")
+  })
+
+  expect message(edit cy) == no_place
+  _ = screen_after(edit cy, each("l", " ", "-", "x", "\r", "\t"))
+  expect message(edit cy) == "ann calls for a beacon, at the !"
+}
+
+test "a place on the entrance is a place like any other" {
+  create_still_cave()
+  leave(join("bob"))
+  var bob = resume("bob")
+  expect news(edit bob)[1] == "bob came back into the cave." and message(edit bob) != no_place
 }
 
 test "entering uses a place up, and a living player gives none" {
   create_still_cave()
   leave(explorer_at("ann", place(13, 5)))
   var first = join("ann")
-  expect first.sight().at() == entrance
+  expect first.sight().at() == entrance and message(edit first) != no_place
   walk(edit first, place(7, 5))
-  second = resume("ann")
-  expect second.sight().at() == entrance
+  var second = resume("ann")
+  expect second.sight().at() == entrance and message(edit second) == no_place
   expect tile(edit first, place(7, 5)) == "@ " and first.failure is none
 }
 
@@ -131,8 +155,9 @@ test "an older cave only has places for the lights that nobody had noticed" {
   io.save("cave", contents + journal.first_bytes(older_ledger))
 
   ann = resume("ann")
-  bob = resume("bob")
+  var bob = resume("bob")
   expect ann.sight().at() == place(7, 5) and bob.sight().at() == entrance
+  expect message(edit bob) == no_place
 }
 
 test "a place lasts through a year and a new hoard" {
@@ -164,6 +189,7 @@ test "a place can shift, and nobody comes back under rubble" {
   var ann = resume("ann")
   expect ann.sight().at() == if has_reopened { at(2, 2) } else { entrance }
   expect news(edit ann)[1].contains("came back") == has_reopened
+  expect (message(edit ann) == no_place) == not has_reopened
   expect ann.sight().cave.terrain == bob.sight().cave.terrain
   expect not ann.sight().cave.ledger.last_places.has("ann")
 }

@@ -16,14 +16,16 @@ pub fn show(edit game: App) {
   way_home = trail.seen_in(sight)
   ui.label(status(sight), style: Style { bold: true })
   ui.canvas((edit frame) => picture.draw(edit frame, sight, game.memory, way_home?.cells else []))
-  ui.label(
-    if game.notice is some(notice) { wording.notice(notice) } else { situation(sight, way_home) },
-    style: Style { color: :yellow },
-  )
+  ui.label(message(game, way_home), style: Style { color: :yellow })
   for item in sight.cave.ledger.news.last_items(2) { ui.label(wording.news(item)) }
   ui.label(key_help, style: Style { dim: true })
 
-  if pressed_action(sight) is some(action) { game.perform(action) }
+  ui.intercept_keys(_ => {
+    game.note_key()
+    false
+  })
+
+  if pressed_action(game.sight()) is some(action) { game.perform(action) }
   if ui.every("refresh", refresh_period(game.sight())) { game.refresh() }
   if ui.is_pressed(:char('q')) or game.failure is not none { ui.quit() }
 }
@@ -65,6 +67,12 @@ fn status(sight: Sight) -> Text {
   gauge = "=".repeat(filled).pad_end(gauge_width)
   gold = ledger.scores.get(sight.name()) else 0
   "Oil [{gauge}] {sight.lantern.flame.name.pad_end(6)}   {wording.progress(ledger)}   Gold {gold}   {ledger.explorers.size} in the cave"
+}
+
+fn message(game: App, way_home: Trail?) -> Text {
+  if game.notice is some(notice) { return wording.notice(notice) }
+  if game.tells_of_no_place() { return "You start at the entrance." }
+  situation(game.sight(), way_home)
 }
 
 fn situation(sight: Sight, way_home: Trail?) -> Text {
