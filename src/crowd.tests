@@ -17,9 +17,10 @@ import ./sketches { at, cave_with_cups }
 const two_bridges: [Str] = ["......,..", ".%.%.##.#", "......,.."]
 
 // A simulation can pause another player for longer than `enter` will wait.
-fn enter_patiently() -> player.Player {
+fn enter_patiently(resume: Bool = false) -> player.Player {
   loop {
-    return player.enter("cave", "bot", random.new(Random.below(1000))) catch Stalled(_) { continue }
+    rng = random.new(Random.below(1000))
+    return player.enter("cave", "bot", rng, resume) catch Stalled(_) { continue }
   }
 }
 
@@ -83,6 +84,23 @@ fn print_accounts() {
   )
 }
 
+// The bot has died while hauling a cup, three steps in, and nobody has noticed.
+fn create_with_a_death() {
+  var cave = cave_with_cups(["....."], [at(3, 0)])
+  id = cave.enter("bot")
+  for _ in 0..3 { _ = cave.step(id, :east) }
+  _ = cave.lift_or_put_down(id)
+  cave_file.create("cave", cave)
+}
+
+// Comes back, prints where, and stays for a while.
+fn come_back(stay: Duration) {
+  me = enter_patiently(resume: true)
+  Console.print("column {grid.column(me.sight.at())}")
+  _ = tasks.sleep(stay)
+  _ = take me
+}
+
 fn bot() -> u8 {
   {
     match Env.args()[0] {
@@ -90,6 +108,9 @@ fn bot() -> u8 {
       "credit" => create_with_credits()
       "deliver" => deliver()
       "accounts" => print_accounts()
+      "death" => create_with_a_death()
+      "resume" => come_back(0s)
+      "stay" => come_back(1h)
       "haul" => haul_and_shift()
       "shift" => shift_with_seed(Env.args()[1].to_int() else panic("that's no seed"))
       else => inspect()
@@ -170,5 +191,24 @@ test "players who race to bring one treasure home get its wages paid once" with 
     expect run_command("credit").exit_code == 0
     codes = simulate(only: [], () => tasks.map_index(3, _ => run_command("deliver").exit_code))
     expect codes == [0, 0, 0] and run_command("accounts").stdout == all_paid
+  })
+}
+
+test "a kill, a disk error or a power cut on the way back in doesn't lose the place"
+    with scenarios {
+  scenarios.run(bot, autostart: false, () => {
+    expect run_command("death").exit_code == 0
+    if each(false, true) { expect run_command("inspect").exit_code == 0 }
+    simulate(only: [:crash, :power_loss, :error], () => _ = run_command("resume"))
+    expect run_command("resume").stdout == "column 3\n"
+    expect run_command("inspect").stdout.lines()[1] == "{[Place.lying(at(3, 0))]}"
+  })
+}
+
+test "of players who race to come back under one name, just one gets the place" with scenarios {
+  scenarios.run(bot, autostart: false, () => {
+    expect run_command("death").exit_code == 0
+    starts = simulate(only: [], () => tasks.map_index(3, _ => run_command("stay").stdout))
+    expect starts.sorted() == ["column 0\n", "column 0\n", "column 3\n"]
   })
 }

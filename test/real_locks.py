@@ -92,11 +92,11 @@ def wait_until(condition):
 class Player:
     everyone = []
 
-    def __init__(self, name, path="cave", stderr=None):
+    def __init__(self, name, path="cave", stderr=None, options=()):
         self.name, self.screen = name, b""
         self.keyboard, terminal = pty.openpty()
         fcntl.ioctl(terminal, termios.TIOCSWINSZ, struct.pack("4H", 24, 80, 0, 0))
-        command = [PROGRAM, "play", path, "--name", name]
+        command = [PROGRAM, "play", path, "--name", name, *options]
         self.process = subprocess.Popen(command, stdin=terminal, stdout=terminal, stderr=stderr)
         Player.everyone.append(self)
         os.close(terminal)
@@ -188,6 +188,28 @@ def a_suspended_beacon_earns_and_a_killed_one_does_not():
     dee.kill()
 
 
+def a_player_comes_back_where_they_were_cut_off():
+    fay = Player("fay", options=["--resume"])
+    fay.wait_for("You start at the entrance.")
+    assert Snapshot().explorers["fay"] == ENTRANCE
+    for treasure, ending in ((1, signal.SIGHUP), (3, signal.SIGKILL)):
+        place = Snapshot().places[treasure]["lying"]
+        fay.walk_to(place)
+        fay.press("g")
+        wait_until(lambda: "carried" in Snapshot().places[treasure])
+        fay.process.send_signal(ending)
+        fay.process.wait(30)
+        before = Snapshot()
+
+        fay = Player("fay", options=["--resume"])
+        fay.wait_for("fay came back into the cave.")
+        now = Snapshot()
+        assert now.explorers == {"fay": place} and place in now.lit
+        assert now.places[treasure] == {"lying": place} and now.ground == before.ground
+        assert now.ledger["scores"] == before.ledger["scores"]
+    fay.kill()
+
+
 def lit_cells_hold_while_a_crowd_shifts_the_rest():
     beacon = Player("beacon")
     beacon.walk_to(ENTRANCE + 21)
@@ -273,6 +295,7 @@ def a_cave_that_is_gone_gets_one_line():
 try:
     a_killed_hauler_drops_the_treasure_once()
     a_suspended_beacon_earns_and_a_killed_one_does_not()
+    a_player_comes_back_where_they_were_cut_off()
     lit_cells_hold_while_a_crowd_shifts_the_rest()
     a_stalled_cave_says_so_and_recovers()
     a_player_stopped_in_line_behind_a_backup_stalls_nobody()

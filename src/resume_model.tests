@@ -1,0 +1,79 @@
+// Players who share two names come, go and come back in a cave that shifts, beside a plain model of
+// their places. The model reads the ground from the file's bytes.
+import io
+import random
+import system { FakeDisk }
+import ./cave_file
+import ./grid { Cell, Direction, entrance }
+import ./ledger { Ledger, Name, News }
+import ./player { Action, Player }
+import ./sketches { at, cave_with_cups }
+
+with Fs, Disk, FileInfo, FileControl = FakeDisk.new()
+
+type Visitor { name: Name, at: Cell, player: Player? }
+
+// `visitors` is in the order of entering, and has the dead until they're found out.
+type Model { visitors: List<Visitor> = [], places: Map<Name, Cell> = Map() }
+
+fn Model.find_out_the_dead(edit self) {
+  for visitor in @visitors {
+    if visitor.player is none { @places[visitor.name] = visitor.at }
+  }
+
+  @visitors.retain(visitor => visitor.player is not none)
+}
+
+fn ledger_on_disk() -> Ledger { cave_file.load(io.open("cave")).cave.ledger }
+
+fn Model.enter(edit self, name: Name, resume: Bool, seed: Int) {
+  @find_out_the_dead()
+  place = @places.swap_remove(name)
+  ground = io.read("cave")[40..800]
+  is_back = resume and place is some(cell) and ground[cell + cell / 39] is '.' | ','
+  start = if is_back and place is some(back) { back } else { entrance }
+
+  was = ledger_on_disk()
+  var joined = player.enter("cave", name, random.new(seed), resume)
+  now = ledger_on_disk()
+  expect joined.sight.at() == start and joined.sight.load() is none
+  expect joined.had_no_place == (resume and not is_back)
+  expect now.news.last() == if is_back { News.came_back(name) } else { News.entered(name) }
+  expect now.scores == was.scores and io.read("cave")[40..800] == ground
+  expect now.treasures.map(treasure => treasure.tally) == was.treasures.map(before => before.tally)
+
+  // In the dark, places are soon buried.
+  _ = joined.take_turn(:set_flame(:ember), 1s)
+  @visitors.push(Visitor { name, at: start, player: joined })
+}
+
+fn Model.wander(edit self, seat: Int, actions: [Action]) {
+  edit visitor = @visitors[seat]
+  edit walker = visitor.player else return
+  for action in actions { _ = walker.take_turn(action, 1s) }
+  visitor.at = walker.sight.at()
+  @find_out_the_dead()
+}
+
+test "everyone starts where the model has them" (seed: Int) {
+  set_time_limit(120s)
+  rows: [Str] = ["..,.%.", "#%#,#,", "#.,.,.", "#,#%#,", "#.%.,."]
+  cave_file.create("cave", cave_with_cups(rows, [at(1, 0), at(1, 0), at(3, 0), at(5, 4)]))
+  var rng = random.new(seed), model = Model {}
+  for _ in 0..40 {
+    if model.visitors.is_empty() or (model.visitors.size < 5 and rng.chance(0.3)) {
+      model.enter(if rng.chance(0.6) { "ann" } else { "bob" }, rng.chance(0.8), rng.below(1000))
+    } else if rng.chance(0.4) {
+      model.visitors[rng.below(model.visitors.size)].player = none
+    } else {
+      way = Direction.all[rng.below(4)]
+      actions: List<Action> = [:step(:east), :step(way), :lift_or_put_down, :rest, :step(way)]
+      model.wander(rng.below(model.visitors.size), actions[rng.below(3)..])
+    }
+
+    ledger = ledger_on_disk()
+    expect ledger.last_places == model.places
+    expect ledger.explorers.entry_list().sorted_by(entry => entry.key).map(entry => entry.value.at)
+      == model.visitors.map(visitor => visitor.at)
+  }
+}
