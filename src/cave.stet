@@ -14,6 +14,10 @@ pub type Cave { pub readonly terrain: Terrain, pub readonly ledger: Ledger }
   claim every method except [restock] { treasures_move_fairly((old self).ledger, @ledger) }
   claim every method except [restock, step] { counts_stay((old self).ledger, @ledger) }
   claim every method { scores_are_earned((old self).ledger, @ledger) }
+  claim every method except [enter, keep_places] {
+    identical(@ledger.last_places, (old self).ledger.last_places)
+  }
+
   claim every method except [shift] { @terrain == (old self).terrain }
 
 // Everyone and everything is on open ground, and no treasure has vanished with an explorer.
@@ -71,7 +75,7 @@ spec fn treasures_move_fairly(was: Ledger, now: Ledger) -> Bool {
   }
 }
 
-spec fn counts_stay(was: Ledger, now: Ledger) -> Bool {
+pub spec fn counts_stay(was: Ledger, now: Ledger) -> Bool {
   every index, before in was.treasures { now.treasures.get(index)?.tally == before.tally }
 }
 
@@ -147,9 +151,17 @@ pub fn Cave.place_to_resume(self, name: Name) -> Cell? {
 
 pub fn Cave.enter(edit self, name: Name, resume: Bool = false) -> Id {
   claim not (old self).has(result) and @has(result) and result == (old self).ledger.next_id
-  claim @explorer(result) == Explorer { name, at: start_of(old self, name, resume) }
+  claim @explorer(result)
+    == Explorer { name, at: start_of(@terrain, (old self).ledger.last_places.get(name), resume) }
   claim others_stay((old self).ledger, @ledger, result)
   claim @ledger.treasures == (old self).ledger.treasures
+  claim identical(@ledger.scores, (old self).ledger.scores)
+
+  // This name's place is used up, and no other is touched.
+  claim every other: Name {
+    @ledger.last_places.get(other)
+      == if other == name { none } else { (old self).ledger.last_places.get(other) }
+  }
 
   place = if resume { @place_to_resume(name) } else { none }
   id = @ledger.next_id
@@ -161,12 +173,8 @@ pub fn Cave.enter(edit self, name: Name, resume: Bool = false) -> Id {
 }
 
 // Only someone who asks to resume, and whose name has a place that's open, starts there.
-pub spec fn start_of(cave: Cave, name: Name, resume: Bool) -> Cell {
-  if resume and cave.ledger.last_places.get(name) is some(cell) and cave.terrain.is_open(cell) {
-    cell
-  } else {
-    entrance
-  }
+pub spec fn start_of(ground: Terrain, place: Cell?, resume: Bool) -> Cell {
+  if resume and place is some(cell) and ground.is_open(cell) { cell } else { entrance }
 }
 
 // Every explorer but this one is as they were.
@@ -406,8 +414,34 @@ pub fn Cave.snuff_out(edit self, id: Id) {
 
 // Records where these lights went out. Of two with one name, the one who entered later counts.
 pub fn Cave.keep_places(edit self, dead: Map<Id, Explorer>) {
+  spec was = (old self).ledger
+
+  claim identical(@ledger, Ledger { ..was, last_places: @ledger.last_places })
+  claim every id, explorer in dead {
+    if is_last_of_name(dead, id) { @ledger.last_places.get(explorer.name) == explorer.at }
+  }
+
+  claim every name: Name {
+    @ledger.last_places.get(name) == was.last_places.get(name)
+      or any _, explorer in dead { explorer.name == name }
+  }
+
   // Ids are given out in the order of entering, which a Map's order loses when someone leaves.
-  for id in dead.keys().sorted() { @ledger.last_places[dead[id].name] = dead[id].at }
+  ids = dead.keys().sorted()
+  for done, id in ids {
+    invariant identical(@ledger, Ledger { ..was, last_places: @ledger.last_places })
+    invariant every earlier in ids[..done] {
+      if is_last_of_name(dead, earlier) {
+        @ledger.last_places.get(dead[earlier].name) == dead[earlier].at
+      }
+    }
+
+    @ledger.last_places[dead[id].name] = dead[id].at
+  }
+}
+
+spec fn is_last_of_name(dead: Map<Id, Explorer>, id: Id) -> Bool {
+  every other_id, other in dead { other_id <= id or other.name != dead.get(id)?.name }
 }
 
 // Hides a new hoard, if all of the last one is home.

@@ -1,6 +1,7 @@
 // How the living notice the dead, and what becomes of what they hauled.
 import ./cave { Cave }
-import ./ledger { Explorer, Id, Ledger, Treasure }
+import ./grid { Cell }
+import ./ledger { Explorer, Id, Ledger, Name, Treasure }
 import ./locks { Hands }
 
 // The living notice the dead, by the lock that the kernel took from them.
@@ -8,6 +9,12 @@ pub fn snuff_out_the_dead(hands: Hands, edit cave: Cave) {
   claim before Cave.snuff_out(_, id) { Hands.is_alive(id: id) returned false }
   claim if succeeds { has_dropped_the_dead((old cave).ledger, cave.ledger) }
   claim cave.terrain == (old cave).terrain and cave.ledger.next_id == (old cave).ledger.next_id
+  claim identical(cave.ledger.scores, (old cave).ledger.scores)
+  claim if succeeds {
+    every name: Name {
+      is_last_place((old cave).ledger, cave.ledger, name, cave.ledger.last_places.get(name))
+    }
+  }
 
   ids = cave.ledger.explorers.keys()
   var dead = Map<Id, Explorer>()
@@ -23,6 +30,12 @@ pub fn snuff_out_the_dead(hands: Hands, edit cave: Cave) {
       }
     }
 
+    invariant identical(cave.ledger.scores, was.scores)
+    invariant identical(cave.ledger.last_places, was.last_places)
+    invariant every other: Id {
+      dead.get(other) == if cave.has(other) { none } else { was.explorers.get(other) }
+    }
+
     invariant cave.ledger.treasures.size == was.treasures.size
     invariant every index, before in was.treasures {
       cave.ledger.treasures[index] == left_by(was, cave.ledger, before)
@@ -34,6 +47,7 @@ pub fn snuff_out_the_dead(hands: Hands, edit cave: Cave) {
     }
   }
 
+  prove every id, explorer in dead { has_gone(was, cave.ledger, explorer.name, id) }
   cave.keep_places(dead)
 }
 
@@ -60,6 +74,22 @@ spec fn is_accounted_for(was: Ledger, now: Ledger, id: Id) -> Bool {
   } else {
     locks.is_seen_dead(id) or not was.explorers.has(id)
   }
+}
+
+// Whether this is the name's place, once the explorers who aren't in `now` have gone. It's where
+// the last of them to enter under that name stood, or if there's none, as it was.
+pub spec fn is_last_place(was: Ledger, now: Ledger, name: Name, place: Cell?) -> Bool {
+  (place == was.last_places.get(name) or any id: Id { has_gone(was, now, name, id) })
+    and every id, explorer in was.explorers {
+      if has_gone(was, now, name, id)
+          and every later: Id { later <= id or not has_gone(was, now, name, later) } {
+        place == explorer.at
+      }
+    }
+}
+
+spec fn has_gone(was: Ledger, now: Ledger, name: Name, id: Id) -> Bool {
+  was.explorers.get(id)?.name == name and not now.explorers.has(id)
 }
 
 // What becomes of a treasure, once the explorers who aren't in `now` have gone.

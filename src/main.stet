@@ -10,6 +10,7 @@ import ./app { App }
 import ./carving
 import ./cave { Cave }
 import ./cave_file
+import ./deaths
 import ./journal
 import ./ledger { Name }
 import ./lookout
@@ -22,6 +23,9 @@ claim never uses io.File.write_at except [create, player.enter, player.Player.ta
 // So a cave that's in use only changes by its methods, and the claims in cave.stet cover that.
 claim never uses Cave.of except [cave_file.load]
 claim never uses Cave.new except [create]
+
+// So only a death leaves a place.
+claim never uses Cave.keep_places except [deaths.snuff_out_the_dead]
 
 // So the claims on `save` cover every sync of one.
 claim never uses io.File.sync except [create, cave_file.save]

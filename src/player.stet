@@ -8,7 +8,7 @@ import ./cave_file
 import ./deaths
 import ./grid { Cell, Direction, entrance }
 import ./lantern { Flame, Lantern }
-import ./ledger { Id, Ledger, Name, Treasure }
+import ./ledger { Explorer, Id, Ledger, Name, Treasure }
 import ./locks { Hands, Light, Stalled }
 import ./terrain { Shift }
 import ./tremor
@@ -105,6 +105,16 @@ pub fn enter(path: Path, name: Name, take rng: Rng, resume: Bool = false) -> Pla
       )
   }
 
+  // They start at their name's place or the entrance, and no score or count changes.
+  claim resume or fails or result.sight.at() == entrance
+  claim before cave_file.save(_, stored, _, saved) { has_come_in(stored.cave, saved, name, resume) }
+
+  claim if succeeds {
+    any cave_file.save(_, stored, _, saved) returned _ {
+      identical(saved, result.sight.cave) and result.sight.id == stored.cave.ledger.next_id
+    }
+  }
+
   claim if succeeds {
     locks.has_shown_alive(result.light, result.sight.id) and cave_file.save returned _
   }
@@ -137,6 +147,19 @@ pub fn enter(path: Path, name: Name, take rng: Rng, resume: Bool = false) -> Pla
     sight,
     had_no_place: resume and not had_place,
   }
+}
+
+// The place may be from a death that's only noticed now.
+spec fn has_come_in(was: Cave, now: Cave, name: Name, resume: Bool) -> Bool {
+  identical(now.ledger.scores, was.ledger.scores)
+    and cave.counts_stay(was.ledger, now.ledger)
+    and now.terrain == was.terrain
+    and not now.ledger.last_places.has(name)
+    and any place: Cell? {
+      deaths.is_last_place(was.ledger, now.ledger, name, place)
+        and now.ledger.explorers.get(was.ledger.next_id)
+          == Explorer { name, at: cave.start_of(was.terrain, place, resume) }
+    }
 }
 
 // Fails with Stalled, having done nothing, if someone else's turn outlasts `patience`.
