@@ -3,10 +3,11 @@ A terminal game for people who share a Linux machine. There's no server, just on
 
     stet release -o out/lanterns
 
-    out/lanterns new cave       # carve a cave. --seed N carves the same one again
-    chmod a+w cave              # let others in, or use a group
-    out/lanterns play cave      # everyone runs this. --name NAME, if not $USER, up to 32 characters
-    out/lanterns look cave      # what's lit, who's there, and the scores
+    out/lanterns new cave            # carve a cave. --seed N carves the same one again
+    chmod a+w cave                   # let others in, or use a group
+    out/lanterns play cave           # everyone runs this. --name NAME, if not $USER, up to 32 characters
+    out/lanterns play cave --resume  # start where your light went out
+    out/lanterns look cave           # what's lit, who's there, and the scores
 
 Keep the cave in a folder that the others can enter, but not directly in one that everyone can write, such as /tmp. There the program refuses to write to another user's file. It wants a UTF-8 terminal, and shows the whole cave at 80 by 24.
 
@@ -37,6 +38,13 @@ Haul all seven treasures to the entrance, and a new hoard appears. The deeper on
 
 There's oil at the entrance. Everyone sees by everyone's light.
 
+### Coming back
+With `--resume`, you start on the cell where the last light of your name went out, whether you quit or were killed, and even if nobody has noticed yet. In every other way you're a newcomer, with empty hands, a full tank, a bright flame and no memory of the map. What you dropped stays wherever it is by then, and coming back isn't a move.
+
+Each name has one such place, which lasts however long you're away, and through new hoards. Entering under that name uses it up, with or without `--resume`. If two lights of one name are found out together, the place is that of the one who entered later. A living player of that name is left alone, and gives no place. So if a dropped connection has left your old game running, end that first.
+
+If there's no place to go back to, you read "You start at the entrance." until your first key. That also happens if your place is under rubble just then, since a passage can shift once your light has left it.
+
 ### Beacons
 A beacon is a living player whose flame is a beacon, drawn as `B^`. One who is suspended still counts, and one who has been killed doesn't. Another program's lock is light, but never a beacon.
 
@@ -48,7 +56,8 @@ A beacon is a living player whose flame is a beacon, drawn as `B^`. One who is s
 
 When the treasure comes home, its hauler gets its whole worth. On top of that, each credited name gets the worth times its steps, divided by all the steps, rounded down. So 30 of the crown's 58 steps earn 36 gold. The counts stay with a treasure that's put down, dropped or changes hands, and a name keeps its credit after its player leaves. A new hoard starts from nothing.
 
-Older caves open with their scores, and their treasures' counts start from nothing. Once this version has played in a cave, older ones say that it isn't a cave, and anyone who's still playing one there is stopped. So upgrade together.
+### Older caves
+Older caves open with their scores. They have no places for lights that were already noticed, and in those from before wages, the treasures' counts start from nothing. Once this version has played in a cave, older ones say that it isn't a cave, and anyone who's still playing one there is stopped. So upgrade together.
 
 ### The locks
 The locks are real. `grep OFDLCK /proc/locks` lists them, and `head -20 cave` shows the bytes that they're on, which spoils the map. Those on the title are the turn, and the line for it. Any program that takes a shared `fcntl` lock on a cell is a lantern too. Give that lock a length: one of 0 runs on past the file's end, and while it's held, nobody's death is noticed. A killed beacon then goes on counting if all of their light is still locked.
@@ -63,6 +72,7 @@ These take the kernel's locks on trust. Each is about one turn, or one call, tha
 - **You stay yourself.** Whatever the file holds by then, a turn that succeeds leaves you with the same name, and either where you were or one cell on, the way that you stepped.
 - **What's saved.** The cave that's read is the one in the file's bytes. The only cells that a turn writes are its shift's two, and the new way is synced before the old one closes or the new ledger is written. The ledger that goes to the journal is the new cave's, and is written clear of the last one. Between the two cells' writes, and after them, nobody is cut off or buried, with either ledger. This stops at the journal's checksums, and at what a disk keeps.
 - **Death.** Every turn that succeeds, and entering, asks the kernel about every other explorer. It saves a cave without those whose own byte nobody has locked, and with the rest as they were. What the dead hauled then lies where they stood, and removing them again changes nothing. A newcomer has their own lock before they're saved, on the same open file as their light.
+- **Coming back.** Whenever deaths are noticed, each of those names gets the place where the last of them to enter stood. Nothing else changes a place, except that entering uses up that name's. A player who asks to resume starts on their place if it's open, even if its death is only noticed as they enter, and anyone else starts at the entrance. Entering changes no ground, no score and no treasure's counts, and moves nobody else. That the option reaches this code, the fresh lantern and map, the news and the message are only tested.
 - **Treasure.** An explorer hauls one at a time, and a file that says otherwise is refused. A treasure is only lifted or left where its hauler stands, comes home just as its hauler steps onto the entrance, and then stays home. That pays its gold to that hauler's name and the wages to its beacons' names, and nothing else changes a score. A new hoard only comes when the last is all home. Nobody calls with empty hands.
 - **Wages.** Each step of a hauler is counted once, on their treasure. It's credited as above, among the beacons that were found, and the kernel said during that turn that each of those was alive. Nothing else changes the counts, and a new hoard has none. Each name gets exactly its share, and the shares add up to no more than the worth. Finding every living beacon is only tested.
 - **The trail.** A hauler has one just when they're in the light of a beacon that was found. It only crosses open, lit cells, each beside the last and one step nearer home, and it only stops at the entrance or before a dark cell. Its count of steps home is the shortest walk's. Its ties, and how it's drawn, are only tested.
@@ -73,6 +83,7 @@ These take the kernel's locks on trust. Each is about one turn, or one call, tha
 - That the journal reads back what it was given, and that the file holds a whole cave after a kill, a power cut or a disk error at any point of a turn, or after a run of them. A power cut may lose the last move that was made. This is tried on a simulated disk, which saves blocks of 4,096 bytes and never garbles a sector.
 - That the locks and the file stay right over many turns of several players, who come, go and race each other, and that your own light stops your own shifts.
 - That a kill, a disk error or a power cut pays a treasure's hauler and all of its beacons, or none of them, and nobody twice. They're paid in one ledger, so this rests on the journal.
+- That a kill, a disk error or a power cut on the way back in doesn't lose your place, and that of several who race for one, just one gets it. Places are also compared with a plain model, in a cave that shifts.
 - That a flame is saved as a beacon for just as long as it is one, and that a suspended beacon counts. Trails and wages are also compared with a plain model, in caves that shift.
 - That the game stops if a replaced file has changed your load, or the ground in your light, and that it prints one line if the cave is gone.
 - That shifts and new hoards do happen, and their odds and places. Carving, oil, the keys, the news, what `look` prints, and the rest of the screen.
