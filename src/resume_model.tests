@@ -57,8 +57,10 @@ fn Model.wander(edit self, seat: Int, actions: [Action]) {
 
 test "everyone starts where the model has them" (seed: Int) {
   set_time_limit(120s)
-  rows: [Str] = ["..,.%.", "#%#,#,", "#.,.,.", "#,#%#,", "#.%.,."]
-  cave_file.create("cave", cave_with_cups(rows, [at(1, 0), at(1, 0), at(3, 0), at(5, 4)]))
+
+  // Every way from the entrance can shift, so that many places are on a passage.
+  rows: [Str] = [".,.%.", ",#,#,", ".%.,."]
+  cave_file.create("cave", cave_with_cups(rows, [at(2, 0), at(0, 2), at(4, 0)]))
   var rng = random.new(seed), model = Model {}
   for _ in 0..40 {
     if model.visitors.is_empty() or (model.visitors.size < 5 and rng.chance(0.3)) {
@@ -67,8 +69,15 @@ test "everyone starts where the model has them" (seed: Int) {
       model.visitors[rng.below(model.visitors.size)].player = none
     } else {
       way = Direction.all[rng.below(4)]
-      actions: List<Action> = [:step(:east), :step(way), :lift_or_put_down, :rest, :step(way)]
-      model.wander(rng.below(model.visitors.size), actions[rng.below(3)..])
+      actions: List<Action> = [
+        :step(way),
+        :lift_or_put_down,
+        :step(:east),
+        :step(:south),
+        :step(way),
+      ]
+      rests = List.filled(4, Action.rest)
+      model.wander(rng.below(model.visitors.size), actions[rng.below(5)..] + rests)
     }
 
     ledger = ledger_on_disk()
