@@ -63,29 +63,37 @@ Older caves open with their scores. They have no places for lights that were alr
 The locks are real. `grep OFDLCK /proc/locks` lists them, and `head -20 cave` shows the bytes that they're on, which spoils the map. Those on the title are the turn, and the line for it. Any program that takes a shared `fcntl` lock on a cell is a lantern too. Give that lock a length: one of 0 runs on past the file's end, and while it's held, nobody's death is noticed. A killed beacon then goes on counting if all of their light is still locked.
 
 ## What's proved
-These take the kernel's locks on trust. Each is about one turn, or one call, that doesn't panic.
-- **Lit cells hold still.** A player only writes a cell while holding an exclusive lock on its byte.
-- **A lantern lights what it should.** Its flame reaches the player's own cell, and all around each cell that's a shorter walk away than its reach. Each turn that succeeds, and entering, ends with a shared lock on just those cells. The exception is a cell that the kernel refuses, as it does if another program has locked it exclusively. A cell that stays lit is never unlocked.
-- **The screen doesn't invent light.** A cell only gets a lit tile if the kernel said that it was locked, during the player's last turn, and it's then remembered as the ground that it really is. That every locked cell is shown, and that each tile has the right shape and place, is only tested.
-- **Nobody is cut off.** In every cave that the program works with, each explorer and each treasure on the ground has a walk to the entrance. That's checked on every shift and every read, by a search that's proved to pass all connected caves and no others. A player reads the file and saves their change within one exclusive turn, so two shifts can't overlap.
-- **Shifts and steps.** A shift turns one cell of rubble into a passage and one passage into rubble. Nothing else changes the ground, so rock and floor never change. A step moves its own explorer one cell that way, if that cell is open, and moves nobody else.
-- **You stay yourself.** Whatever the file holds by then, a turn that succeeds leaves you with the same name, and either where you were or one cell on, the way that you stepped.
-- **What's saved.** The cave that's read is the one in the file's bytes. The only cells that a turn writes are its shift's two, and the new way is synced before the old one closes or the new ledger is written. The ledger that goes to the journal is the new cave's, and is written clear of the last one. Between the two cells' writes, and after them, nobody is cut off or buried, with either ledger. This stops at the journal's checksums, and at what a disk keeps.
-- **Death.** Every turn that succeeds, and entering, asks the kernel about every other explorer. It saves a cave without those whose own byte nobody has locked, and with the rest as they were. What the dead hauled then lies where they stood, and removing them again changes nothing. A newcomer has their own lock before they're saved, on the same open file as their light.
-- **Coming back.** Whenever deaths are noticed, each of those names gets the place where the last of them to enter stood. Nothing else changes a place, except that entering uses up that name's. A player who asks to resume starts on their place if it's open, even if its death is only noticed as they enter, and anyone else starts at the entrance. Entering changes no ground, no score and no treasure's counts, and moves nobody else. That the option reaches this code, the fresh lantern and map, the news and the message are only tested.
-- **Treasure.** An explorer hauls one at a time, and a file that says otherwise is refused. A treasure is only lifted or left where its hauler stands, comes home just as its hauler steps onto the entrance, and then stays home. That pays its gold to that hauler's name and the wages to its beacons' names, and nothing else changes a score. A new hoard only comes when the last is all home. Nobody calls with empty hands.
-- **Wages.** Each step of a hauler is counted once, on their treasure. It's credited as above, among the beacons that were found, and the kernel said during that turn that each of those was alive. Nothing else changes the counts, and a new hoard has none. Each name gets exactly its share, and the shares add up to no more than the worth. Finding every living beacon is only tested.
-- **The trail.** A hauler has one just when they're in the light of a beacon that was found. It only crosses open, lit cells, each beside the last and one step nearer home, and it only stops at the entrance or before a dark cell. Its count of steps home is the shortest walk's. Its ties, and how it's drawn, are only tested.
-- **Names.** Nobody enters with a name of more than 32 characters. A friend's mark is a letter just when their name has one from A to Z with only ASCII before it. Which letter it is is only tested.
+The proofs take the kernel's locks on trust. Each is about a single turn that succeeds, or a part of one. A turn is one reading and saving of the cave, as when you enter, press a key, or your screen refreshes.
+
+These gaps are shared by the rules below, and are only tested:
+- That a turn succeeds, and does what your key or option asked for.
+- The figures: how far each flame reaches, and what each treasure is worth.
+- That the beacons who count, for wages and the trail, are all the living ones and no others.
+
+The rules:
+- **Lit cells hold still.** A player only changes a cell while holding an exclusive lock on it, which the kernel refuses if the cell is lit. That your own light stops your own shifts is only tested.
+- **Your lantern locks what it lights.** After each turn, it has a shared lock on just the cells that your flame reaches, apart from any that another program has locked exclusively. A cell that stays lit is never unlocked on the way.
+- **The screen doesn't invent light.** A cell is only drawn as lit if it was locked during your last turn, and you then remember its ground as it really is. That all light is shown, in the right shapes and places, is only tested.
+- **Nobody is cut off.** Every player, and every treasure on the ground, has a walk to the entrance. That's checked on every shift and every read, by a search that's proved to be right.
+- **Shifts never overlap.** A player reads the cave and saves it without giving up the turn.
+- **Shifts and steps.** A shift clears one cell of rubble and blocks one passage, and nothing else changes the ground. A step takes you one cell that way, onto open ground, and moves nobody else.
+- **You stay yourself.** Even if the file has been replaced, a turn never changes your name, and only your own step moves you.
+- **Saving.** The cave that's read is the one in the file. A shift's new way is synced before the old one closes, so nobody is cut off or buried halfway through. The ledger, which has the players, treasures and scores, is never written over its last copy. That the file survives a kill or a power cut is only tested.
+- **Death.** Every turn removes the players who have died, and leaves the others as they were. What the dead hauled drops where they stood, once. A player counts as dead when nobody holds their lock, so another program's lock can hide a death. A newcomer has their lock before anyone can see them.
+- **Coming back.** If you ask to resume, you start on your name's place if it's open, even if your death is only noticed as you enter. Otherwise you start at the entrance. Entering uses the place up, changes no ground, score or treasure's counts, and moves nobody else. Only a death gives a name a place: where its last light went out, or of two found together, the one who entered later. That other players' turns keep your place when they notice your death is only tested, as are the fresh lantern and map.
+- **Treasure.** You haul one at a time, lift it or leave it only where you stand, and can't call with empty hands. It comes home as you step onto the entrance, and stays there. That pays you its worth and its beacons their wages, and nothing else changes a score. A new hoard only comes when the last is all home.
+- **Wages.** Each step that a treasure is hauled is counted once, and credited as under "Beacons", never to someone who counts as dead. Nothing else changes the counts, and a new hoard has none. Each name gets exactly its share, and the shares add up to no more than the worth.
+- **The trail.** You have one just when you haul in a beacon's light. It follows a shortest walk home over open, lit cells, and only stops at the entrance or before a dark cell. Its count of steps home is right. Its ties, and how it's drawn, are only tested.
+- **Names.** Nobody enters with a name of more than 32 characters. A friend is drawn as a letter just when their name has one from A to Z with only ASCII before it. Which letter it is is only tested.
 
 ## What's only tested
 - That players share the turns, lose no key to a busy cave, and pass someone who's stopped in line, and that a cave that's held still says so. This is tried on a simulated disk, with syncs of 10 to 300 ms.
 - That the journal reads back what it was given, and that the file holds a whole cave after a kill, a power cut or a disk error at any point of a turn, or after a run of them. A power cut may lose the last move that was made. This is tried on a simulated disk, which saves blocks of 4,096 bytes and never garbles a sector.
-- That the locks and the file stay right over many turns of several players, who come, go and race each other, and that your own light stops your own shifts.
+- That the locks and the file stay right over many turns of several players, who come, go and race each other.
 - That a kill, a disk error or a power cut pays a treasure's hauler and all of its beacons, or none of them, and nobody twice. They're paid in one ledger, so this rests on the journal.
 - That a kill, a disk error or a power cut on the way back in doesn't lose your place, and that of several who race for one, just one gets it. Places are also compared with a plain model, in a cave that shifts.
 - That a flame is saved as a beacon for just as long as it is one, and that a suspended beacon counts. Trails and wages are also compared with a plain model, in caves that shift.
-- That the game stops if a replaced file has changed your load, or the ground in your light, and that it prints one line if the cave is gone.
+- That the game stops if a replaced file has changed your load, or the ground in your light, and that it prints one line if the cave is gone. It doesn't notice that while the old file still has another name (see REVIEWS.md).
 - That shifts and new hoards do happen, and their odds and places. Carving, oil, the keys, the news, what `look` prints, and the rest of the screen.
 - The kernel's side of it. test/real_locks.py plays the built program on real terminals, kills players, and watches the file and its locks from outside.
 
