@@ -28,3 +28,31 @@ All of it was with the built program, on real terminals and locks. Power cuts, a
 
 ### What's called proved
 In a scratch copy, every claim still held with four slips at once: a turn ignored steps north, a turn removed the dead without keeping their places, a bright flame reached 5 steps, and the crown was worth 60. The program has none of these faults, but README.md's list of what's proved shouldn't read as if it ruled them out.
+
+## 2027-01-09, a second review, at 9131c35
+One bug, which takes a heavy load. Places are (column, row), from 0.
+
+### Bug: many `look`s at once cost the players their keys, and the cave is said to be held still
+**Input.** On four cores, `lanterns new cave --seed 7`. Ten players enter, and all but ann press `b`. Start 16 of `while :; do lanterns look cave >/dev/null; done &`. Ann presses east or west, along open ground, once every two seconds.
+
+**Right answer.** Every step happens, if late, and nobody sees a notice. NOTES.md says "While turns keep finishing, the cave is only busy: keys wait, and `play` and `look` don't give up", and rule 6 says that I'm never told that a busy cave is being held still. Nobody was stopped, and no other program had a lock. About 2,000 `look`s finished each second, and the longest took 51 ms.
+
+**What it did.** In four runs, 6 to 9 of her 10 steps never happened, and all ten players read "Another process is holding the cave still." With 24 loops, she lost all 10, and a newcomer's `play` gave up after five seconds, with exit code 1. Draft and release builds did the same.
+
+It takes fewer loops as more of the cave is lit. With players spread about and no beacons, keys were lost at 10 players and 12 loops, at 20 and 8, and at 40 and 4. None was lost at 2 players and 32 loops, or at 40 and 40 when each loop slept for 0.1 seconds.
+
+### For the owner to decide
+Each of these was seen, and none is ruled out.
+1. **Ctrl-Z on `look` can hold the cave still.** On a loop of `look`, it did so in 2 of 80 presses. Keys were then dropped, and a newcomer's `play` gave up, until `fg`. NOTES.md says that the Ctrl-Z key never does this, but only of players.
+2. **Oil burns while the cave is held still.** After a backup's lock of 185 seconds, a beacon at (13, 5) was out of oil, though no key could have dimmed the flame.
+3. **A flame can go out on the entrance, where oil is free.** After that lock, or 185 seconds of Ctrl-Z, a beacon there was an ember with a full tank. One who kept running for as long still stood.
+4. **A notice outlasts its cause.** Bob presses `g` just before ann puts the crown down in his cell. Three seconds later he still reads "There's nothing here to lift.", and his `@` hides the crown.
+5. **Of two treasures on a cell, only the cheaper can be lifted.** Ann puts the crown down on the tin cup. The message names only the cup, and `g` only lifts and drops the cup, so it has to be hauled aside first.
+
+### What was tried, and was right
+All of it was with the built program. Players who are different users still weren't tried, since the reviewer may not change user.
+- **Power cuts:** the real writes of two hauls, with resumes and 14 shifts, were replayed with random choices of the unsynced 512-byte sectors. All 1,240 files opened, none lost more than the last move, and hauler and beacon were paid together.
+- **Screens and wages:** four players in each of six shifting caves, with kills and resumes, beside a separate model. The locks, about 13,000 screens, over 800 trails and the pay for 234 treasures all agreed with it.
+- **Odds:** in 300 caves, rubble beside an ember gave after 11 rests on average, and 68 at worst. README.md says about ten.
+- **Keys and terminals:** arrow keys that arrive in two pieces or in a burst, in a quiet cave and one with syncs of 30 ms. Ctrl-Z under a wrapper script, and with no shell. Closed or full standard streams, `TERM=dumb`, and the C locale.
+- **Commands and files:** 14 odd values of $USER, seeds 1 to 5,000 and the largest and smallest, 20 racing to carve one cave, odd paths, `look cave >> cave`, another user's cave in a sticky folder, and 100,000 names with scores and places (`look` took 44 ms).
