@@ -1,7 +1,7 @@
 # Notes
 
 ## Open questions
-- Where should `--resume` start a player whose place has turned to rubble? Nobody may be buried (rule 2), so it counts as no place: they start at the entrance, and it's used up. If it has opened again by then, it's as good as ever. They could start beside it instead. Or a place could hold its passage open, but then every name that ever left might freeze a passage for good.
+None.
 
 ## Rules that must always hold
 1. A lit cell never changes shape, whoever's light it is.
@@ -19,13 +19,17 @@
 ## Other rules
 - A move is a step or a rest. Walking into rock, rubble or the way out gives a message that says which, and isn't one, or holding a key down in the dark would tunnel through the cave.
 - Quitting is the same as being killed. Either leaves a place for `--resume`, once it's noticed, in place of any that the name had.
+- A game that was resumed too soon, while the old one still ran or its death was hidden, leaves a place of its own like any other.
+- A place that's under rubble when its name enters counts as no place, and is used up. If it has opened again by then, it's as good as ever.
 - A place on the entrance is a place like any other, so the news says "came back", and there's no message.
 - Any key ends "You start at the entrance.", even one that does nothing. Until then it comes before every other message, except that the cave is held still.
 - A dead player's treasure drops at the next turn of any living player, or when the next one enters. Until then its cell can't close.
-- A suspended player (Ctrl-Z) is alive, and keeps their light and their treasure. The oil is charged when they go on.
+- A suspended player (Ctrl-Z) is alive, and keeps their light and their treasure. The oil is charged when they go on, so a suspended beacon stands until then.
+- Oil burns while a player is suspended or the cave is held still, so a flame can then go out even on the entrance.
 - A shift clears one cell of rubble and blocks one passage, most likely near the player who moved. About three moves in ten try one. It never cuts off any open cell, even an empty one, or closes the cell that the step leads to.
 - A player can rest once in 0.4 seconds, and faster presses are ignored. A press that had to wait behind turns counts from the earliest that it can have been made, so late rests may run closer together.
 - Explorers can share a cell, and each hauls one treasure at a time. A file in which someone hauls two counts as damaged.
+- Of several treasures on a cell, the cheapest is lifted first.
 - A cell that another program has locked exclusively can't shift, and is shown as lit. A lantern takes its own lock on it at the first turn after that one ends, and until then it can shift.
 - A beacon's light is all that their flame reaches, rim included. A hauler who shares a name with a beacon, or stood as one for that treasure, gets the wage as well as the worth.
 - Your own `@` is drawn over any friend in your cell, even a caller. The map that `look` prints has no `!`, `^` or trail.
@@ -43,6 +47,6 @@
 - A player who is stopped during their turn (SIGSTOP, `kill -TSTP` or a debugger, but never the Ctrl-Z key) holds the cave still. The others are told so, and can't move until that process goes on or dies.
 - Players are trusted. Anyone who may play may also edit the file, and a cheat isn't noticed.
 - An explorer counts as alive while anyone locks their byte, far past the file's end. A lock that runs from a cell to the end does that, and so does a suspended player of a cave that's since been copied over. The treasure drops when that lock ends, and only then do they leave a place.
-- A killed beacon counts while another program's lock hides their death and covers all of their light. If it leaves any of their light dark, they don't.
+- A killed beacon counts while another program's lock hides their death and all of their light is locked, whoever's locks those are. If any of it is dark, they don't.
 - Garbled sectors needn't be survived. A cave is refused for good if a sector with its map or both its ledgers is garbled. If only the newest ledger is, the last move is lost. A changed cell that cuts nothing off passes.
 - A kill or a disk error in the middle of a shift may leave the new way open and the old one too. Nothing puts that rubble back.
