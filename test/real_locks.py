@@ -275,21 +275,35 @@ def carve(path):
     return path
 
 
-def replace(path):
-    os.rename(carve("another"), path)
-
-
-def a_cave_that_is_gone_gets_one_line():
-    for take_away in (os.remove, replace):
-        path = carve(take_away.__name__)
+def a_cave_that_is_swapped_gets_one_line():
+    swaps = [
+        "rm cave",
+        "mv cave old",
+        'mv cave old; "$PROGRAM" new cave --seed 8',
+        "cp cave backup; mv backup cave",
+        "cp cave backup; mv -b backup cave",
+        "ln cave other; rm cave",
+        "ln cave other; cp cave backup; mv backup cave",
+        "cp cave backup; ln -sf backup link",
+        "mv cave old; ln -s link cave",
+        'mv "$PWD" "$PWD.old"',
+    ]
+    for number, swap in enumerate(swaps):
+        folder = f"swap{number}"
+        os.mkdir(folder)
+        path = carve(f"{folder}/cave")
+        if "link" in swap:
+            os.symlink("cave", path := f"{folder}/link")
         ann = Player("ann", path, stderr=subprocess.PIPE)
+        harmless = "ln cave other; rm other; mv cave old; mv old cave"
+        subprocess.run(harmless, shell=True, cwd=folder, check=True)
         ann.press("ll")
         ann.wait_for("Rubble can shift")
-        take_away(path)
+        subprocess.run(swap, shell=True, cwd=folder, check=True)
         ann.press("h")
         assert ann.process.wait(30) == 1
         errors = ann.process.stderr.read().decode()
-        assert errors == f'lanterns: "{path}": no such file or folder\n', errors
+        assert errors == "lanterns: the cave has been moved, removed or replaced\n", (swap, errors)
 
 
 try:
@@ -299,7 +313,7 @@ try:
     lit_cells_hold_while_a_crowd_shifts_the_rest()
     a_stalled_cave_says_so_and_recovers()
     a_player_stopped_in_line_behind_a_backup_stalls_nobody()
-    a_cave_that_is_gone_gets_one_line()
+    a_cave_that_is_swapped_gets_one_line()
 finally:
     for player in Player.everyone:
         player.process.kill()
