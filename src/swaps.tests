@@ -7,6 +7,7 @@ import ./app { App }
 import ./cave_file
 import ./grid
 import ./ledger { Name }
+import ./locks { Hands }
 import ./player
 import ./seed_seven { create_still_cave, crown, hauler_at, join, message, place, walk }
 import ./sketches { at, cave_with_cups }
@@ -81,4 +82,69 @@ test "links and passing names do no harm, until the path leads to another file" 
   make_symlink("backup", "link")
   ann.perform(:step(:east))
   expect is_stopped(ann)
+}
+
+type Label = cave | other | old
+
+type Change =
+  | move(Label, Label)
+  | remove(Label)
+  | put_copy(Label, Label)
+  | hard_link(Label, Label)
+  | symlink(Label, Label)
+
+fn path_of(label: Label) -> Path {
+  match label {
+    :cave => "cave"
+    :other => "other"
+    :old => "old"
+  }
+}
+
+fn make(change: Change) {
+  match change {
+    :move(from, to) => io.rename(path_of(from), path_of(to))
+    :remove(label) => io.remove(path_of(label))
+    :put_copy(from, to) => {
+      io.copy_file(path_of(from), "copy")
+      io.rename("copy", path_of(to))
+    }
+    :hard_link(from, to) => make_hard_link(path_of(from), path_of(to))
+    :symlink(from, to) => make_symlink(path_of(from), path_of(to))
+  }
+}
+
+// Only the file that a player is in has their lock, so this needn't compare files as the game does.
+fn would_a_newcomer_meet(game: App, path: Path) -> Bool {
+  file = io.open(path) catch io.Error { reason: :missing | :invalid, .. } { return false }
+  Hands.new(file).is_alive(game.sight().id)
+}
+
+test "whatever becomes of the names, I play on just while my path would lead a newcomer to me" (
+  rounds: List<List<Change>>,
+  is_through_link: Bool,
+) {
+  cave_file.create("cave", cave_with_cups(["..."], [at(2, 0)]))
+  if is_through_link { make_symlink("cave", "other") }
+  path = path_of(if is_through_link { :other } else { :cave })
+  own_file = io.open(path)
+  var ann = join_at(path, "ann")
+  for round, changes in rounds {
+    // Like the shell's commands, a change fails if the names don't allow it.
+    for change in changes {
+      make(change) catch io.Error(_) {}
+    }
+
+    before = own_file.read_all()
+    ann.perform(:watch)
+    expect ann.failure is none
+
+    ann.perform(:step(if round % 2 == 0 { :east } else { :west }))
+    if not would_a_newcomer_meet(ann, path) {
+      expect is_stopped(ann) and own_file.read_all() == before
+      return
+    }
+
+    expect ann.failure is none and cave_file.load(io.open(path)).cave == ann.sight().cave
+  }
 }
