@@ -15,6 +15,7 @@ None.
 9. A trail only crosses open, lit cells, and each is one step nearer home.
 10. Coming back changes no score and no treasure's counts, and moves nobody else.
 11. Without `--resume`, a player starts at the entrance.
+12. I never play on in a cave that my path no longer leads to.
 
 ## Other rules
 - A move is a step or a rest. Walking into rock, rubble or the way out gives a message that says which, and isn't one, or holding a key down in the dark would tunnel through the cave.
@@ -42,7 +43,9 @@ None.
 - While turns keep finishing, the cave is only busy: keys wait, and `play` and `look` don't give up. Players who wait share the turns. One who is killed or stopped while only waiting stalls nobody, though a stopped one can add 8 ms to each turn.
 - The cave is held still when one turn, or another program's lock on it, keeps a player waiting for a second. Their key is then dropped, with a notice, and so is each later one after 10 ms, until the turn changes hands. `play` and `look` give up on starting after five seconds of that.
 - A backup can take a shared lock on the whole file. That holds the cave still, but not for `look`.
-- `new` never replaces a file. `play` exits with 1 if the cave is damaged or the disk fails, or at the next turn with something to save if it's removed or another file is renamed over it. If that happened between moves, it prints only its own line.
+- `new` never replaces a file. `play` exits with 1 if the cave is damaged or the disk fails.
+- At a turn with something to save, if the path that `play` was given no longer leads to the file that it opened, it saves nothing and exits with 1. Its only line is "lanterns: the cave has been moved, removed or replaced". A second name or a symbolic link does no harm while the path leads to the same file. A loop of links, or a folder that the player may no longer enter, leads nowhere.
+- If the swap comes during a turn, that turn may still go into the old file. If it takes the file's last name just then, the runtime may print two warnings as well as that line.
 - `play` also exits with 1, and writes nothing, if the player's name, place, load (with its counts) or call, or the ground in their light, isn't as they left it. That happens when a backup or another cave is copied over the file, or the disk loses their last move.
 - A player who is stopped during their turn (SIGSTOP, `kill -TSTP` or a debugger, but never the Ctrl-Z key) holds the cave still. The others are told so, and can't move until that process goes on or dies.
 - Players are trusted. Anyone who may play may also edit the file, and a cheat isn't noticed.

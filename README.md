@@ -9,7 +9,7 @@ A terminal game for people who share a Linux machine. There's no server, just on
     out/lanterns play cave --resume  # start where your light went out
     out/lanterns look cave           # what's lit, who's there, and the scores
 
-Keep the cave in a folder that the others can enter, but not directly in one that everyone can write, such as /tmp. There the program refuses to write to another user's file. It wants a UTF-8 terminal, and shows the whole cave at 80 by 24.
+Keep the cave in a folder that the others can enter, but not directly in one that everyone can write, such as /tmp. There the program refuses to write to another user's file. If the cave is moved, removed or replaced while you play, your game stops at its next save, and you can `--resume` in the old file if it's still there. The game wants a UTF-8 terminal, and shows the whole cave at 80 by 24.
 
 ## Playing
 Haul all seven treasures to the entrance, and a new hoard appears. The deeper ones are worth more gold.
@@ -78,6 +78,7 @@ The rules:
 - **Shifts never overlap.** A player reads the cave and saves it without giving up the turn.
 - **Shifts and steps.** A shift clears one cell of rubble and blocks one passage, and nothing else changes the ground. A step takes you one cell that way, onto open ground, and moves nobody else.
 - **You stay yourself.** Even if the file has been replaced, a turn never changes your name, and only your own step moves you.
+- **You only save in the cave that you named.** Before a turn changes the file, it has seen that the path you gave still leads to that very file. That the game then stops if it doesn't, and goes on if it does, is only tested.
 - **Saving.** The cave that's read is the one in the file. A shift's new way is synced before the old one closes, so nobody is cut off or buried halfway through. The ledger, which has the players, treasures and scores, is never written over its last copy. That the file survives a kill or a power cut is only tested.
 - **Death.** Every turn removes the players who have died, and leaves the others as they were. What the dead hauled drops where they stood, once. A player counts as dead when nobody holds their lock, so another program's lock can hide a death. A newcomer has their lock before anyone can see them.
 - **Coming back.** If you ask to resume, you start on your name's place if it's open, even if your death is only noticed as you enter. Otherwise you start at the entrance. Entering uses the place up, changes no ground, score or treasure's counts, and moves nobody else. Only a death gives a name a place: where its last light went out, or of two found together, the one who entered later. That other players' turns keep your place when they notice your death is only tested, as are the fresh lantern and map.
@@ -93,7 +94,7 @@ The rules:
 - That a kill, a disk error or a power cut pays a treasure's hauler and all of its beacons, or none of them, and nobody twice. They're paid in one ledger, so this rests on the journal.
 - That a kill, a disk error or a power cut on the way back in doesn't lose your place, and that of several who race for one, just one gets it. Places are also compared with a plain model, in a cave that shifts.
 - That a flame is saved as a beacon for just as long as it is one, and that a suspended beacon counts. Trails and wages are also compared with a plain model, in caves that shift.
-- That the game stops if a replaced file has changed your load, or the ground in your light, and that it prints one line if the cave is gone. It doesn't notice that while the old file still has another name (see REVIEWS.md).
+- That the game stops if a replaced file has changed your load, or the ground in your light, and that it prints one line if the cave has been moved, removed or replaced.
 - That shifts and new hoards do happen, and their odds and places. Carving, oil, the keys, the news, what `look` prints, and the rest of the screen.
 - The kernel's side of it. test/real_locks.py plays the built program on real terminals, kills players, and watches the file and its locks from outside.
 

@@ -1,6 +1,5 @@
 // The cave file: a title line, a drawing with one byte for each cell, and a journal that holds the
 // ledger. The drawing is changed in place, so a lock on a cell is a lock on that very byte.
-import file_details
 import io
 import json
 import ./cave { Cave }
@@ -18,13 +17,14 @@ const known_titles: List<Text> = [
   title,
 ]
 
-pub type BadCave = not_a_cave | damaged
+pub type BadCave = not_a_cave | damaged | swapped
 
 pub BadCave is Shown {
   fn text(self) -> LogLine {
     match self {
       :not_a_cave => "that file isn't a cave"
       :damaged => "the cave file is damaged"
+      :swapped => "the cave has been moved, removed or replaced"
     }
   }
 }
@@ -103,7 +103,7 @@ fn parse(contents: [u8]) -> Stored? {
 // - The same sync saves the last turn's ledger, before the journal gives up the one before that.
 // - It does so even if an earlier sync has failed, since all that one could have lost is written
 //   again. The title stands in for the cells, which may be lit: a disk saves them in one block.
-pub fn save(file: io.File, before: Stored, shift: Shift?, after: Cave) {
+pub fn save(path: Path, file: io.File, before: Stored, shift: Shift?, after: Cave) {
   proved require is_one_turn(before.cave, shift, after)
 
   // The only cells that are written are the shift's two, and the new way is synced first.
@@ -123,10 +123,10 @@ pub fn save(file: io.File, before: Stored, shift: Shift?, after: Cave) {
       and if shift is some(made) { has_written(made.opens, :passage) }
   }
 
-  // If a removed file is synced, the runtime prints warnings that are no use to a player.
-  claim before io.File.sync(_) {
-    any file_details.metadata_of(_) returned found { found.links > 0 }
-  }
+  // Nothing is changed or synced in a file that the path no longer leads to.
+  claim before io.File.write_at(target, _, _) { is_seen_at(path, target) }
+  claim before io.File.resize(target, _) { is_seen_at(path, target) }
+  claim before io.File.sync(target) { is_seen_at(path, target) }
 
   claim before Journal.write_next(tail, _, body) {
     io.File.sync returned _ and identical(tail, before.journal) and json.spells(body, after.ledger)
@@ -143,16 +143,32 @@ pub fn save(file: io.File, before: Stored, shift: Shift?, after: Cave) {
 
   has_new_ledger = after.ledger != before.cave.ledger
   if shift is none and not has_new_ledger { return }
-  if file_details.metadata_of(file).links < 1 { fail file.error(:missing) }
+  if not leads_to(path, file) { fail BadCave.swapped }
 
   body = json.encode(after.ledger)
   file.write_at(0, title)
   before.journal.rewrite_last(file)
   if has_new_ledger { before.journal.make_room(file, body.size) }
   if shift is some(made) { write_cell(file, made.opens, :passage) }
-  file.sync()
+
+  // A sync fails in this way if the file has been removed since the turn began.
+  file.sync() catch io.Error { reason: :missing, .. } { fail BadCave.swapped }
   if shift is some(made) { write_cell(file, made.closes, :rubble) }
   if has_new_ledger { before.journal.write_next(file, body) }
+}
+
+// A path leads nowhere if its links form a loop, or a folder on the way can't be entered.
+fn leads_to(path: Path, file: io.File) -> Bool {
+  found = io.stat(path) catch io.Error { reason: :invalid | :denied, .. } { return false }
+  found is some(there) and there.is_same_file(file.stat())
+}
+
+pub spec fn is_seen_at(path: Path, file: io.File) -> Bool {
+  any io.stat(asked) returned found {
+    identical(asked, path) and found is some(there) and any io.File.stat(opened) returned own {
+      identical(opened, file) and there.device == own.device and there.inode == own.inode
+    }
+  }
 }
 
 fn write_cell(file: io.File, cell: Cell, ground: Ground) {

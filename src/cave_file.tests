@@ -15,7 +15,7 @@ fn take_a_turn(file: io.File) -> Cave {
   shift = cave.shift([at(2, 0), at(2, 2)])
   ann = cave.enter("ann")
   expect shift is not none and cave.step(ann, :east) and cave.step(ann, :east)
-  save(file, before, shift, cave)
+  save("cave", file, before, shift, cave)
   cave
 }
 
@@ -70,7 +70,7 @@ fn shift_and_enter(name_size: Size) -> Cave {
   var cave = before.cave
   shift = cave.shift([at(2, 0), at(2, 2)])
   _ = cave.enter("x".repeat(name_size))
-  save(file, before, shift, cave)
+  save("cave", file, before, shift, cave)
   cave
 }
 

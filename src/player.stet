@@ -68,6 +68,7 @@ spec fn is_lit_truly(sight: Sight) -> Bool {
 }
 
 pub type Player {
+  path: Path,
   hands: Hands,
   light: Light,
   rng: Rng,
@@ -94,11 +95,15 @@ pub fn enter(path: Path, name: Name, take rng: Rng, resume: Bool = false) -> Pla
   }
 
   claim before cave_file.load(_) { Hands.begin_turn(mode: :exclusive) returned _ }
-  claim before cave_file.save(_, stored, _, _) { is_fresh(stored) }
+  claim before cave_file.save(_, _, stored, _, _) { is_fresh(stored) }
   claim never uses io.File.write_at except [cave_file.save]
 
+  // Each save, now and in later turns, is checked against the path that was given.
+  claim before cave_file.save(checked, _, _, _, _) { identical(checked, path) }
+  claim if succeeds { identical(result.path, path) }
+
   // A newcomer notices the dead too, and can't be taken for one of them.
-  claim before cave_file.save(_, stored, _, saved) {
+  claim before cave_file.save(_, _, stored, _, saved) {
     Light.show_alive(id: stored.cave.ledger.next_id) returned _
       and deaths.only_the_dead_are_gone(
         stored.cave.ledger, saved.ledger, stored.cave.ledger.next_id,
@@ -107,10 +112,12 @@ pub fn enter(path: Path, name: Name, take rng: Rng, resume: Bool = false) -> Pla
 
   // They start at their name's place or the entrance, and no score or count changes.
   claim resume or fails or result.sight.at() == entrance
-  claim before cave_file.save(_, stored, _, saved) { has_come_in(stored.cave, saved, name, resume) }
+  claim before cave_file.save(_, _, stored, _, saved) {
+    has_come_in(stored.cave, saved, name, resume)
+  }
 
   claim if succeeds {
-    any cave_file.save(_, stored, _, saved) returned _ {
+    any cave_file.save(_, _, stored, _, saved) returned _ {
       identical(saved, result.sight.cave) and result.sight.id == stored.cave.ledger.next_id
     }
   }
@@ -124,7 +131,7 @@ pub fn enter(path: Path, name: Name, take rng: Rng, resume: Bool = false) -> Pla
 
   file = io.open_to_write(path, create: false)
   second_file = io.open_to_write(path, create: false)
-  if not file.stat().is_same_file(second_file.stat()) { fail Replaced {} }
+  if not file.stat().is_same_file(second_file.stat()) { fail cave_file.BadCave.swapped }
 
   hands = Hands.new(file)
   var light = Light.new(second_file)
@@ -135,11 +142,12 @@ pub fn enter(path: Path, name: Name, take rng: Rng, resume: Bool = false) -> Pla
     has_place = cave.place_to_resume(name) is not none
     id = cave.enter(name, resume)
     light.show_alive(id)
-    cave_file.save(hands.file, before, none, cave)
+    cave_file.save(path, hands.file, before, none, cave)
     (look_around(hands, edit light, id, cave, Lantern.new()), has_place)
   })
 
   Player {
+    path,
     hands,
     light,
     rng,
@@ -164,7 +172,7 @@ spec fn has_come_in(was: Cave, now: Cave, name: Name, resume: Bool) -> Bool {
 
 // Fails with Stalled, having done nothing, if someone else's turn outlasts `patience`.
 pub fn Player.take_turn(edit self, action: Action, patience: Duration) -> Outcome {
-  claim @sight.id == (old self).sight.id
+  claim @sight.id == (old self).sight.id and identical(@path, (old self).path)
   claim if fails Stalled(_) { identical(@sight, (old self).sight) }
 
   // Whatever the file holds by now, the player is who they were, and only their step moves them.
@@ -184,8 +192,8 @@ pub fn Player.take_turn(edit self, action: Action, patience: Duration) -> Outcom
 
   // The cave is read and saved within one exclusive turn.
   claim before cave_file.load(_) { Hands.begin_turn(mode: :exclusive) returned _ }
-  claim before cave_file.save(file, stored, _, _) {
-    identical(file, (old self).hands.file) and is_fresh(stored)
+  claim before cave_file.save(path, file, stored, _, _) {
+    identical(path, (old self).path) and identical(file, (old self).hands.file) and is_fresh(stored)
   }
 
   claim cave_file.save.calls.size <= 1
@@ -193,10 +201,10 @@ pub fn Player.take_turn(edit self, action: Action, patience: Duration) -> Outcom
 
   // Every turn saves the cave that the player then sees, with every death in it.
   claim if succeeds {
-    any cave_file.save(_, _, _, saved) returned _ { identical(saved, @sight.cave) }
+    any cave_file.save(_, _, _, _, saved) returned _ { identical(saved, @sight.cave) }
   }
 
-  claim before cave_file.save(_, stored, _, saved) {
+  claim before cave_file.save(_, _, stored, _, saved) {
     deaths.only_the_dead_are_gone(stored.cave.ledger, saved.ledger, (old self).sight.id)
   }
 
@@ -248,7 +256,7 @@ pub fn Player.take_turn(edit self, action: Action, patience: Duration) -> Outcom
     deaths.snuff_out_the_dead(@hands, edit cave)
     cave.restock(edit @rng)
 
-    cave_file.save(@hands.file, before, shift, cave)
+    cave_file.save(@path, @hands.file, before, shift, cave)
     @hands.release_cells()
     @sight = look_around(@hands, edit @light, id, cave, lantern)
     Outcome { refusal, shift }

@@ -148,3 +148,11 @@ test "whatever becomes of the names, I play on just while my path would lead a n
     expect ann.failure is none and cave_file.load(io.open(path)).cave == ann.sight().cave
   }
 }
+
+test "a cave that's removed during a turn stops the player in the same words" {
+  create_still_cave()
+  var ann = join("ann")
+  Disk.sync_yielding.answer_next(:failed(:missing))
+  ann.perform(:step(:east))
+  expect is_stopped(ann)
+}
