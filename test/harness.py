@@ -94,19 +94,18 @@ def wait_until(condition):
         time.sleep(0.005)
 
 
-class Player:
+class Terminal:
     everyone = []
 
-    def __init__(self, name, path="cave", stderr=None, options=()):
-        self.name, self.screen = name, b""
+    def __init__(self, command, **options):
+        self.screen = b""
         self.keyboard, terminal = pty.openpty()
         fcntl.ioctl(terminal, termios.TIOCSWINSZ, struct.pack("4H", 24, 80, 0, 0))
-        command = [PROGRAM, "play", path, "--name", name, *options]
-        self.process = subprocess.Popen(command, stdin=terminal, stdout=terminal, stderr=stderr)
-        Player.everyone.append(self)
+        options.setdefault("stderr", terminal)
+        self.process = subprocess.Popen(command, stdin=terminal, stdout=terminal, **options)
+        Terminal.everyone.append(self)
         os.close(terminal)
         threading.Thread(target=self.read_screen, daemon=True).start()
-        wait_until(lambda: b"Oil" in self.screen)
 
     def read_screen(self):
         with contextlib.suppress(OSError):  # This is how Linux says that the program has ended.
@@ -115,6 +114,13 @@ class Player:
 
     def press(self, keys):
         os.write(self.keyboard, keys.encode())
+
+
+class Player(Terminal):
+    def __init__(self, name, path="cave", stderr=None, options=()):
+        super().__init__([PROGRAM, "play", path, "--name", name, *options], stderr=stderr)
+        self.name = name
+        wait_until(lambda: b"Oil" in self.screen)
 
     def wait_for(self, text):
         """Ctrl-L has the game draw its whole screen, on which it moves the cursor over spaces."""
