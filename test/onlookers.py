@@ -1,12 +1,15 @@
 #!/usr/bin/env python3
 """People who only look, beside real players, in seed 7's cave."""
+import fcntl
+import glob
 import os
 import random
 import re
 import signal
+import subprocess
 import time
 
-from harness import ENTRANCE, Player, Snapshot, Terminal, carve, wait_until
+from harness import ENTRANCE, PROGRAM, Player, Snapshot, Terminal, carve, cave, offset, wait_until
 
 WHOLE_ANSWER = re.compile(r"([ .#%@$]+\n)+\nHoard 1: 0 of 7 home\n(\w+ (is|stands) .*\.\n)+")
 chance = random.Random(1)
@@ -72,8 +75,71 @@ def ctrl_z_on_a_loop_of_looks_stalls_nobody():
     bob.kill()
 
 
+def locked_offsets(pid):
+    """Where each of this process's locks begins."""
+    infos = "".join(open(path).read() for path in glob.glob(f"/proc/{pid}/fdinfo/*"))
+    return [int(line.split()[-2]) for line in infos.splitlines() if line.startswith("lock:")]
+
+
+def ctrl_z_leaves_a_player_nothing_but_their_light():
+    shell = Shell()
+    shell.run('"$PROGRAM" play cave --name ann')
+    pid = os.tcgetpgrp(shell.keyboard)
+    for _ in range(30):
+        wait_until(lambda: b"Oil" in shell.screen)
+        shell.press("lh" * chance.randrange(3))
+        time.sleep(chance.uniform(0, 0.005))
+        shell.suspend()
+        assert min(locked_offsets(pid)) >= offset(0)
+        shell.run("fg")
+    os.kill(pid, signal.SIGKILL)
+
+
+def suspend_a_look(delay):
+    """Returns the look, or None if it was over by then."""
+    look = subprocess.Popen([PROGRAM, "look", "cave"], stdout=subprocess.PIPE, process_group=0)
+    time.sleep(delay)
+    os.killpg(look.pid, signal.SIGTSTP)
+    state = os.waitid(os.P_PID, look.pid, os.WSTOPPED | os.WEXITED | os.WNOWAIT)
+    if state.si_code == os.CLD_STOPPED:
+        return look
+    finish(look)
+
+
+def finish(look):
+    look.send_signal(signal.SIGCONT)
+    answer = look.communicate(timeout=30)[0].decode()
+    assert look.returncode == 0 and WHOLE_ANSWER.fullmatch(answer), answer
+
+
+def ctrl_z_at_any_moment_leaves_a_look_no_lock():
+    ann = Player("ann")
+    suspended = 0
+    while suspended < 300:
+        ann.press(chance.choice(["", "lh"]))
+        if look := suspend_a_look(chance.uniform(0, 0.005)):
+            offsets = locked_offsets(look.pid)
+            finish(look)
+            assert offsets == [], offsets
+            suspended += 1
+
+    # This one is still waiting for its turn, and is suspended for longer than it would wait.
+    fcntl.lockf(cave(), fcntl.LOCK_EX, 1, 0)
+    look = suspend_a_look(0.5)
+    offsets = locked_offsets(look.pid)
+    time.sleep(5)
+    look.send_signal(signal.SIGCONT)
+    time.sleep(0.3)
+    fcntl.lockf(cave(), fcntl.LOCK_UN)
+    finish(look)
+    assert offsets == [], offsets
+    ann.kill()
+
+
 carve("cave")
 try:
+    ctrl_z_leaves_a_player_nothing_but_their_light()
+    ctrl_z_at_any_moment_leaves_a_look_no_lock()
     ctrl_z_on_a_loop_of_looks_stalls_nobody()
 finally:
     for terminal in Terminal.everyone:
