@@ -16,6 +16,7 @@ None.
 10. Coming back changes no score and no treasure's counts, and moves nobody else.
 11. Without `--resume`, a player starts at the entrance.
 12. I never play on in a cave that my path no longer leads to.
+13. The Ctrl-Z key never holds the cave still, on `play` or on `look`.
 
 ## Other rules
 - A move is a step or a rest. Walking into rock, rubble or the way out gives a message that says which, and isn't one, or holding a key down in the dark would tunnel through the cave.
@@ -48,6 +49,7 @@ None.
 - If the swap comes during a turn, that turn may still go into the old file. If it takes the file's last name just then, the runtime may print two warnings as well as that line.
 - `play` also exits with 1, and writes nothing, if the player's name, place, load (with its counts) or call, or the ground in their light, isn't as they left it. That happens when a backup or another cave is copied over the file, or the disk loses their last move.
 - A player who is stopped during their turn (SIGSTOP, `kill -TSTP` or a debugger, but never the Ctrl-Z key) holds the cave still. The others are told so, and can't move until that process goes on or dies.
+- Ctrl-Z suspends `look` once it has let go of its turn, or of its place in line. If it hadn't begun to print, it looks afresh after `fg`. SIGSTOP or a debugger can still stop it during its turn, and hold the cave still.
 - Players are trusted. Anyone who may play may also edit the file, and a cheat isn't noticed.
 - An explorer counts as alive while anyone locks their byte, far past the file's end. A lock that runs from a cell to the end does that, and so does a suspended player of a cave that's since been copied over. The treasure drops when that lock ends, and only then do they leave a place.
 - A killed beacon counts while another program's lock hides their death and all of their light is locked, whoever's locks those are. If any of it is dark, they don't.

@@ -89,6 +89,7 @@ The rules:
 
 ## What's only tested
 - That players share the turns, lose no key to a busy cave, and pass someone who's stopped in line, and that a cave that's held still says so. This is tried on a simulated disk, with syncs of 10 to 300 ms.
+- That Ctrl-Z suspends `play` and `look`, and never while they have a turn or a place in line. test/onlookers.py presses it at drawn moments.
 - That the journal reads back what it was given, and that the file holds a whole cave after a kill, a power cut or a disk error at any point of a turn, or after a run of them. A power cut may lose the last move that was made. This is tried on a simulated disk, which saves blocks of 4,096 bytes and never garbles a sector.
 - That the locks and the file stay right over many turns of several players, who come, go and race each other.
 - That a kill, a disk error or a power cut pays a treasure's hauler and all of its beacons, or none of them, and nobody twice. They're paid in one ledger, so this rests on the journal.

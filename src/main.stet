@@ -10,6 +10,7 @@ import ./app { App }
 import ./carving
 import ./cave { Cave }
 import ./cave_file
+import ./ctrl_z
 import ./deaths
 import ./journal
 import ./ledger { Name }
@@ -112,7 +113,7 @@ fn run(command: Command) -> u8 {
   match command {
     :new(cave, options) => create(cave.path(), options)
     :play(cave, options) => return play(cave.path(), options)
-    :look(cave) => io.write_stdout(lookout.look(cave.path()))
+    :look(cave) => io.write_stdout(ctrl_z.suspend_outside(() => lookout.look(cave.path())))
   }
 
   0
