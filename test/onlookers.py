@@ -1,5 +1,6 @@
 #!/usr/bin/env python3
 """People who only look, beside real players, in seed 7's cave."""
+import contextlib
 import fcntl
 import glob
 import os
@@ -136,11 +137,64 @@ def ctrl_z_at_any_moment_leaves_a_look_no_lock():
     ann.kill()
 
 
+@contextlib.contextmanager
+def tight_loops_of_looks(count):
+    open("looking", "w").close()
+    logs = [f"log{number}" for number in range(count)]
+    loops = [subprocess.Popen(["bash", "-c", loop_of_looks(log)]) for log in logs]
+    try:
+        wait_until(lambda: all(os.path.exists(log) and os.path.getsize(log) for log in logs))
+        yield
+        end_loops(logs)
+    finally:
+        for loop in loops:
+            loop.kill()
+
+
+def many_looks_cost_nobody_a_key():
+    ann, beacons = Player("ann"), [Player(f"p{number}") for number in range(9)]
+    for beacon in beacons:
+        beacon.press("b")
+    with tight_loops_of_looks(24):
+        for _ in range(10):
+            due = time.monotonic() + 2
+            step_east_or_west(ann)
+            time.sleep(max(due - time.monotonic(), 0))
+        newcomer = Player("cy")
+    for player in [ann, newcomer, *beacons]:
+        assert not was_told_of_a_stall(player)
+        player.kill()
+
+
+def a_backup_holds_the_cave_still_for_players_and_not_for_looks():
+    ann = Player("ann")
+    os.chmod("cave", 0o444)
+    with tight_loops_of_looks(1):
+        fcntl.lockf(cave(), fcntl.LOCK_SH)
+        answered, pressed = os.path.getsize("log0"), time.monotonic()
+        ann.press("l")
+        wait_until(lambda: was_told_of_a_stall(ann))
+        assert time.monotonic() - pressed < 2
+        assert open("log0").read()[answered:].count("exit 0") > 5
+        ann.wait_for("Another process is holding the cave still. Nobody can move till it lets go.")
+
+        # The key may be waiting behind a refresh, and has to be dropped before the lock ends.
+        time.sleep(0.5)
+        ann.screen = b""
+        fcntl.lockf(cave(), fcntl.LOCK_UN)
+        ann.wait_for("Treasure glints")
+        step_east_or_west(ann)
+    os.chmod("cave", 0o644)
+    ann.kill()
+
+
 carve("cave")
 try:
     ctrl_z_leaves_a_player_nothing_but_their_light()
     ctrl_z_at_any_moment_leaves_a_look_no_lock()
     ctrl_z_on_a_loop_of_looks_stalls_nobody()
+    many_looks_cost_nobody_a_key()
+    a_backup_holds_the_cave_still_for_players_and_not_for_looks()
 finally:
     for terminal in Terminal.everyone:
         terminal.process.send_signal(signal.SIGHUP)
