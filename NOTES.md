@@ -16,7 +16,8 @@ None.
 10. Coming back changes no score and no treasure's counts, and moves nobody else.
 11. Without `--resume`, a player starts at the entrance.
 12. I never play on in a cave that my path no longer leads to.
-13. The Ctrl-Z key never holds the cave still, on `play` or on `look`.
+13. People who only look, however many, and even if they press Ctrl-Z, never cost me a key.
+14. The Ctrl-Z key never holds the cave still, on `play` or on `look`.
 
 ## Other rules
 - A move is a step or a rest. Walking into rock, rubble or the way out gives a message that says which, and isn't one, or holding a key down in the dark would tunnel through the cave.
@@ -41,9 +42,10 @@ None.
 - Scores go by name and last as long as the file. Nothing checks whose a name is, and two players may use the same one.
 - A `--name` of more than 32 code points is refused with exit code 2, and a longer $USER counts as no name. Longer names that a cave already has are kept, with their scores.
 - A friend is drawn as the first letter from A to Z in their name, or as & if there's none or a character outside ASCII comes before it.
-- While turns keep finishing, the cave is only busy: keys wait, and `play` and `look` don't give up. Players who wait share the turns. One who is killed or stopped while only waiting stalls nobody, though a stopped one can add 8 ms to each turn.
+- While turns keep finishing, the cave is only busy: keys wait, and `play` and `look` don't give up. Players and `look`s wait in one line, and share the turns. One who is killed or stopped while only waiting stalls nobody, though a stopped one can add 8 ms to each turn.
 - The cave is held still when one turn, or another program's lock on it, keeps a player waiting for a second. Their key is then dropped, with a notice, and so is each later one after 10 ms, until the turn changes hands. `play` and `look` give up on starting after five seconds of that.
-- A backup can take a shared lock on the whole file. That holds the cave still, but not for `look`.
+- A backup can take a shared lock on the whole file. That holds the cave still, but not for `look`. Nor does a stopped `look`, or a shared lock on just the turn, though `look` waits a second for those.
+- `look` needs only to read the cave, and shows it as it was at one moment.
 - `new` never replaces a file. `play` exits with 1 if the cave is damaged or the disk fails.
 - At a turn with something to save, if the path that `play` was given no longer leads to the file that it opened, it saves nothing and exits with 1. Its only line is "lanterns: the cave has been moved, removed or replaced". A second name or a symbolic link does no harm while the path leads to the same file. A loop of links, or a folder that the player may no longer enter, leads nowhere.
 - If the swap comes during a turn, that turn may still go into the old file. If it takes the file's last name just then, the runtime may print two warnings as well as that line.

@@ -89,6 +89,7 @@ The rules:
 
 ## What's only tested
 - That players share the turns, lose no key to a busy cave, and pass someone who's stopped in line, and that a cave that's held still says so. This is tried on a simulated disk, with syncs of 10 to 300 ms.
+- That `look`s share the turns too, cost nobody a key, and neither hide a backup's lock nor wait for it. This is tried on drawn crowds, and with 24 real loops of `look`.
 - That Ctrl-Z suspends `play` and `look`, and never while they have a turn or a place in line. test/onlookers.py presses it at drawn moments.
 - That the journal reads back what it was given, and that the file holds a whole cave after a kill, a power cut or a disk error at any point of a turn, or after a run of them. A power cut may lose the last move that was made. This is tried on a simulated disk, which saves blocks of 4,096 bytes and never garbles a sector.
 - That the locks and the file stay right over many turns of several players, who come, go and race each other.
@@ -102,3 +103,5 @@ The rules:
 Each move syncs the file, so the disk sets the pace. With syncs of 1 to 2 ms, 40 players who each pressed five keys a second had a key answered in about 5 ms.
 
 When keys come faster than the disk can take them, players share the turns, and whoever has waited longest goes next, give or take a few places. Your share is about one move for each round of syncs: with eight players moving and syncs of 30 ms, that's four a second. Press faster than that, and your own keys run late, in order, `q` among them. None is lost, and everyone else still gets their share. A single sync of over a second can't be told from a frozen player, and counts as holding the cave still.
+
+Each `look` waits in the same line, for a short turn of its own. On four cores, with ten players of whom nine were beacons, a step took about 30 ms beside 24 tight loops of `look`, and up to 7 seconds beside 400 or 1,000. None was lost. But a `look` that gets no processor time for a whole second of its turn can't be told from a frozen one either.

@@ -8,7 +8,7 @@ import ./terrain { Ground }
 const rest_time = 400ms
 
 // While the cave is stalled, keys fail quickly, so that they don't pile up ahead of a q.
-const patience = 1s
+const patience = locks.longest_turn
 const patience_when_stalled = 10ms
 
 // An event that's handled this soon after a turn may have been waiting for it to end.

@@ -4,6 +4,7 @@
 // - An exclusive lock on a cell's byte lets its holder shift that cell.
 // - A lock on `turn_offset` is a turn: exclusive to change the cave, or shared to read it.
 // - A shared lock on one of the next bytes is a rank in the line for a turn.
+// - A shared lock on the byte after those marks a guest, who reads during someone else's turn.
 // - Shared locks on the rest of the title are the badge of the turn that's under way.
 // - A shared lock on an explorer's own byte, far past the file's end, says that they're alive.
 //
@@ -28,10 +29,13 @@ type Rank = Int where 0 <= it < rank_count
 
 fn rank_offset(rank: Rank) -> Int { turn_offset + 1 + rank }
 
+const guest_offset = turn_offset + 1 + rank_count
+
 // A badge is a random number, with a locked byte for each bit that's set. It tells those who wait
-// that a new turn has begun. Whoever only reads the cave has none.
-const badge_bits = 15
-const badge_offset = turn_offset + 1 + rank_count
+// that a new turn has begun. Its top bit is never set, so a lock there is on the whole file.
+const badge_bits = 14
+const badge_offset = guest_offset + 1
+const top_bit_offset = badge_offset + badge_bits - 1
 pub type Badge = u16
 
 fn life_offset(id: Id) -> Int { (1 << 40) + id }
@@ -39,7 +43,10 @@ fn life_offset(id: Id) -> Int { (1 << 40) + id }
 // No lock can be taken for another cell's, another explorer's, or one of another kind.
 pub proof fn locks_are_apart(cell: Cell, other_cell: Cell, id: Id, other_id: Id) {
   claim turn_offset < offset_of(cell) < life_offset(id)
-  claim every rank: Rank { turn_offset < rank_offset(rank) < badge_offset }
+  claim every rank: Rank {
+    turn_offset < rank_offset(rank) < guest_offset < badge_offset
+  }
+
   claim badge_offset + badge_bits <= offset_of(cell)
   claim if cell != other_cell { offset_of(cell) != offset_of(other_cell) }
   claim if id != other_id { life_offset(id) != life_offset(other_id) }
@@ -101,25 +108,33 @@ fn Hands.begin_turn(self, mode: Lock, patience: Duration) {
 
   var wait = Wait.new(patience)
   loop {
-    // A reader is quick, and can share a backup's turn, so it gives way to nobody.
-    may_try = wait.is_next(@file) or mode is :shared
-    if may_try and try_lock(@file, turn_offset, 1, mode) { break }
+    // Readers wait in line too, or a run of them that overlapped would never leave the turn free.
+    if wait.is_next(@file) and try_lock(@file, turn_offset, 1, mode) {
+      return show_new_badge(@file)
+    }
+
+    // A guest shows no badge, since that would hide the stall.
+    if mode is :shared and wait.may_be_guest(@file) and try_lock(@file, turn_offset, 1, mode) {
+      _ = try_lock(@file, guest_offset, 1, :shared)
+      return
+    }
+
     wait.move_up(@file)
     wait.fail_if_stalled(@file)
-    if tasks.sleep(wait.nap(@file)) is not :woke { fail Stalled { holder: read_badge(@file) } }
+    if tasks.sleep(wait.nap(@file, mode)) is not :woke {
+      fail Stalled { holder: read_badge(@file) }
+    }
   }
-
-  if mode is :exclusive { show_new_badge(@file) }
 }
 
 // Nothing has been unlocked but ranks in the line, so no turn and no cell has been given up.
 pub spec fn has_only_left_ranks() -> Bool {
   every Disk.lock(_, at, count, mode) returned _ {
-    mode is not :unlock or (turn_offset < at and at + count <= badge_offset)
+    mode is not :unlock or (turn_offset < at and at + count <= guest_offset)
   }
 }
 
-// This also gives up the rank and the badge.
+// This also gives up the rank, and the badge or the guest's mark.
 fn Hands.end_turn(self) {
   claim if succeeds {
     any Disk.lock(_, at, count, mode) returned :done {

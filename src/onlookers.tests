@@ -68,15 +68,18 @@ test "a line of onlookers that takes longer than anyone's patience is no stall" 
   play_beside(List.filled_by(40, index => Onlooker { reads_for: 150 + index, rests_for: none }))
 }
 
-// A lock on just the turn is also what a look has if it's been stopped.
-test "onlookers neither hide another program's lock nor are kept out by it" (
-  onlookers: Onlookers,
-  is_whole_file: Bool,
-) {
+// A lock on just the turn is much like that of a look which has been stopped.
+fn play_under_a_lock(onlookers: [Onlooker], is_whole_file: Bool) {
   var ann = join_new_cave()
   backup = io.open("cave")
   expect Disk.lock(backup.handle, 0, if is_whole_file { 1 << 61 } else { 1 }, :shared) is :done
-  beside(onlookers, if is_whole_file { 10ms } else { 1200ms + two_rounds(onlookers) }, () => {
+
+  // with no wait
+  if is_whole_file {
+    Hands.new(io.open("cave")).in_turn(:shared, 0s, () => {})
+  }
+
+  beside(onlookers, 1200ms + two_rounds(onlookers), () => {
     for _ in 0..3 {
       began = Clock.monotonic()
       ann.perform(:step(:east))
@@ -89,4 +92,16 @@ test "onlookers neither hide another program's lock nor are kept out by it" (
     ann.perform(:step(:east))
     expect ann.notice is none and ann.sight().at() == at(1, 0)
   })
+}
+
+test "onlookers neither hide another program's lock nor are kept out by it" (
+  onlookers: Onlookers,
+  is_whole_file: Bool,
+) {
+  play_under_a_lock(onlookers, is_whole_file)
+}
+
+test "onlookers who shared another program's lock don't keep the cave still after it ends" {
+  staggered = List.filled_by(20, index => Onlooker { reads_for: 200, rests_for: 1 + 10 * index })
+  play_under_a_lock(staggered, each(false, true))
 }

@@ -7,27 +7,32 @@ part of locks
 
 const shortest_nap = 100us
 const longest_nap = 4ms
+const longest_doze = 400ms
 
 // How long a free turn is left for each rank ahead. Whoever misses it has probably been stopped.
 const time_to_step_up = 8ms
 
 const time_between_badge_readings = 100ms
 
+// A turn that has lasted this long holds the cave still.
+pub const longest_turn = 1s
+
 type Wait {
   began: MonotonicTime,
   patience: Duration,
   next_badge_reading: MonotonicTime,
+  nap_ends: MonotonicTime,
   rank: Rank? = none,
   free_since: MonotonicTime? = none,
   holder: Holder? = none,
 }
 
-// Whoever has the turn, and when they'll have had it for too long.
-type Holder { badge: Badge, deadline: MonotonicTime }
+// Whoever has the turn, and when they were first seen with it.
+type Holder { badge: Badge, since: MonotonicTime }
 
 fn Wait.new(patience: Duration) -> Wait {
   now = Clock.monotonic()
-  Wait { began: now, patience, next_badge_reading: now }
+  Wait { began: now, patience, next_badge_reading: now, nap_ends: now }
 }
 
 // Whether the turn is free, and everyone ahead has had time to take it.
@@ -74,10 +79,17 @@ fn Wait.move_up(edit self, file: io.File) {
 }
 
 // The cave is idle until the first in line wakes, so their nap is a small part of their wait.
-fn Wait.nap(self, file: io.File) -> Duration {
+fn Wait.nap(edit self, file: io.File, mode: Lock) -> Duration {
   waited = Clock.monotonic() - @began
-  if is_anyone_above(file, rank_after(waited)) { return longest_nap }
-  min(shortest_nap + waited / 256, longest_nap)
+  is_behind = is_anyone_above(file, rank_after(waited))
+  var nap = if is_behind { longest_nap } else { min(shortest_nap + waited / 256, longest_nap) }
+
+  // Hundreds of readers in line could starve whoever has the turn. So one who has overslept,
+  // which is the sign of an overloaded machine, dozes for longer.
+  now = Clock.monotonic()
+  if mode is :shared and now - @nap_ends > longest_nap { nap = min(waited / 4, longest_doze) }
+  @nap_ends = now + nap
+  nap
 }
 
 // A stall is one badge that's seen twice, `patience` apart. The clock is read after the first
@@ -90,17 +102,26 @@ fn Wait.fail_if_stalled(edit self, file: io.File) {
   holder = if @holder is some(known) and known.badge == badge {
     known
   } else {
-    Holder { badge, deadline: Clock.monotonic() + @patience }
+    Holder { badge, since: Clock.monotonic() }
   }
 
-  if now >= holder.deadline { fail Stalled { holder: badge } }
+  deadline = holder.since + @patience
+  if now >= deadline { fail Stalled { holder: badge } }
   @holder = holder
-  @next_badge_reading = min(now + time_between_badge_readings, holder.deadline)
+  @next_badge_reading = min(now + time_between_badge_readings, deadline)
 }
 
-// It's never all clear or all set, which is how a reader's lock and a backup's look.
+// A reader may share a backup's turn, or one that holds the cave still. Guests of the second kind
+// go in one by one, or they could keep that turn going for ever.
+fn Wait.may_be_guest(self, file: io.File) -> Bool {
+  if is_locked(file, top_bit_offset, 1) { return true }
+  holder = @holder else return false
+  Clock.monotonic() - holder.since >= longest_turn and not is_locked(file, guest_offset, 1)
+}
+
+// It's never all clear, which is how another program's lock on just the turn looks.
 fn show_new_badge(file: io.File) {
-  badge = 1 + Random.below((1 << badge_bits) - 2)
+  badge = 1 + Random.below((1 << (badge_bits - 1)) - 1)
   for bit in 0..badge_bits {
     if (badge >> bit) & 1 == 1 { _ = try_lock(file, badge_offset + bit, 1, :shared) }
   }
