@@ -1,6 +1,14 @@
 // A notice that says why a key did nothing, and what ends it.
+import io
+import random
 import system { FakeDisk }
+import tasks
+import ./app { App }
+import ./cave_file
+import ./grid { Direction }
+import ./player { Action }
 import ./seed_seven { create_still_cave, crown, hauler_at, join, message, place, walk }
+import ./sketches { at, cave_with_cups }
 import ./terminals { screen_after }
 
 with Fs, Disk, FileInfo, FileControl = FakeDisk.new()
@@ -30,4 +38,61 @@ test "so does one that falls there, even in the turn of my own key" {
   _ = take ann
   if is_key_first { bob.perform(:watch) } else { bob.perform(:lift_or_put_down) }
   expect screen_after(edit bob, "").contains(crown_at_feet)
+}
+
+// Whether the file and the lantern bear out a refusal of this key.
+fn is_true(game: App, key: Action) -> Bool {
+  cave = cave_file.load(io.open("cave")).cave
+  sight = game.sight()
+  match key {
+    :lift_or_put_down => cave.ledger.treasures.all(cup => cup.place != :lying(sight.at()))
+    :step(way) => cave.destination(sight.id, way) is none
+    :set_flame(_) => sight.lantern.oil == 0s or sight.load() is not none
+    :call => sight.load() is none
+    :watch | :rest => false
+  }
+}
+
+test "whatever a friend does, a refusal is shown until it's untrue, and never after" (seed: Int) {
+  cave_file.create("cave", cave_with_cups([".%.", ".#.", ".,."], [at(0, 1), at(0, 2), at(2, 0)]))
+  var rng = random.new(seed), ann = join("ann"), bob = join("bob")
+  others: List<Action> = [:lift_or_put_down, :lift_or_put_down, :rest, :call, :set_flame(:ember)]
+  friendly = others + Direction.all.map(way => Action.step(way))
+  keys = friendly + [:set_flame(:low)]
+  for _ in 0..60 {
+    if rng.chance(0.2) { _ = tasks.sleep(10m) }
+    key = keys[rng.below(keys.size)]
+    _ = tasks.sleep(1s)
+    ann.perform(key)
+    var is_shown = ann.notice is some(:refused(_))
+    expect not is_shown or is_true(ann, key)
+    for _ in 0..8 {
+      bob.perform(friendly[rng.below(friendly.size)])
+      ann.perform(:watch)
+      is_shown = is_shown and is_true(ann, key)
+      expect (ann.notice is some(:refused(_))) == is_shown
+    }
+  }
+}
+
+test "the way isn't said to be blocked once a friend's move has cleared it" {
+  cave_file.create("cave", cave_with_cups([".%.", ".#.", ".,."], [at(2, 0)]))
+  var ann = join("ann"), bob = join("bob")
+  _ = (screen_after(edit ann, "--l"), screen_after(edit bob, "--"))
+  while ann.sight().cave.terrain.cells[at(1, 0)] is :rubble {
+    expect message(edit ann).starts_with("The way is blocked.")
+    _ = tasks.sleep(1s)
+    bob.perform(:rest)
+    ann.perform(:watch)
+  }
+
+  expect message(edit ann) == "You feel your way. Rest beside rubble, and it may give."
+}
+
+test "nobody whose tank has just been filled is said to be out of oil" {
+  create_still_cave()
+  var ann = join("ann")
+  _ = tasks.sleep(3m)
+  screen = screen_after(edit ann, "b")
+  expect screen.contains("Oil [==========] ember") and not screen.contains("out of oil")
 }
