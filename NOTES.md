@@ -25,6 +25,7 @@ None.
 - A game that was resumed too soon, while the old one still ran or its death was hidden, leaves a place of its own like any other.
 - A place that's under rubble when its name enters counts as no place, and is used up. If it has opened again by then, it's as good as ever.
 - A place on the entrance is a place like any other, so the news says "came back", and there's no message.
+- A notice of why a key did nothing lasts until the next action, or until the screen learns that it's untrue: a treasure lies at your feet, the rubble has given, or the tank has been filled. It doesn't come back.
 - Any key ends "You start at the entrance.", even one that does nothing. Until then it comes before every other message, except that the cave is held still.
 - A dead player's treasure drops at the next turn of any living player, or when the next one enters. Until then its cell can't close.
 - A suspended player (Ctrl-Z) is alive, and keeps their light and their treasure. The oil is charged when they go on, so a suspended beacon stands until then.

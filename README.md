@@ -97,6 +97,7 @@ The rules:
 - That a kill, a disk error or a power cut on the way back in doesn't lose your place, and that of several who race for one, just one gets it. Places are also compared with a plain model, in a cave that shifts.
 - That a flame is saved as a beacon for just as long as it is one, and that a suspended beacon counts. Trails and wages are also compared with a plain model, in caves that shift.
 - That the game stops if a replaced file has changed your load, or the ground in your light, and that it prints one line if the cave has been moved, removed or replaced.
+- That a notice of why a key did nothing ends once it's untrue.
 - That shifts and new hoards do happen, and their odds and places. Carving, oil, the keys, the news, what `look` prints, and the rest of the screen.
 - The kernel's side of it. test/real_locks.py plays the built program on real terminals, kills players, and watches the file and its locks from outside.
 

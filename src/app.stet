@@ -95,6 +95,7 @@ fn App.take_turn(edit self, action: Action) {
 
   remember(edit @memory, @player.sight)
   if was_stalled or action is not :watch { @notice = notice_of(outcome, @sight().at()) }
+  if @notice is some(:refused(refusal)) and not @sight().bears_out(refusal) { @notice = none }
 }
 
 const earshot = 3

@@ -15,7 +15,7 @@ import ./tremor
 
 pub type Action = watch | rest | step(Direction) | lift_or_put_down | set_flame(Flame) | call
 
-pub type Obstacle = rock | rubble | way_out
+pub type Obstacle = rock | rubble(Cell) | way_out
 
 pub type Refusal = blocked(Obstacle) | nothing_to_lift | no_oil | hands_full | not_hauling
 
@@ -44,6 +44,18 @@ pub fn Sight.name(self) -> Name { @cave.explorer(@id).name }
 pub fn Sight.at(self) -> Cell { @cave.explorer(@id).at }
 
 pub fn Sight.load(self) -> Treasure? { @cave.load(@id) }
+
+// Whether the reason for a refusal is true of the cave as it was last seen.
+pub fn Sight.bears_out(self, refusal: Refusal) -> Bool {
+  match refusal {
+    :blocked(:rock | :way_out) => true
+    :blocked(:rubble(cell)) => @cave.terrain.cells[cell] is :rubble
+    :nothing_to_lift => @cave.ledger.treasure_at(@at()) is none
+    :no_oil => @lantern.oil == 0s
+    :hands_full => @load() is not none
+    :not_hauling => @load() is none
+  }
+}
 
 // Other players' turns can't change this explorer, their load or the ground in their light. The id
 // alone says nothing, since every cave gives out the same ones. The flame is left out, since each
@@ -336,7 +348,7 @@ fn act(
 fn obstacle(cave: Cave, id: Id, direction: Direction) -> Obstacle {
   here = cave.explorer(id).at
   next = grid.neighbor(here, direction) else return if here == entrance { :way_out } else { :rock }
-  if cave.terrain.cells[next] is :rubble { :rubble } else { :rock }
+  if cave.terrain.cells[next] is :rubble { :rubble(next) } else { :rock }
 }
 
 // The other explorers haven't moved, and have what they had.

@@ -15,15 +15,15 @@ pub fn news(item: News) -> Text {
 }
 
 pub table notice(notice: Notice) -> Str {
-  :refused(:blocked(:rock))    => "Solid rock. It will never shift."
-  :refused(:blocked(:way_out)) => "That's the way out. Press q to leave."
-  :refused(:blocked(:rubble))  => "The way is blocked. Rubble can shift, if you rest with no light on it."
-  :refused(:nothing_to_lift)   => "There's nothing here to lift."
-  :refused(:no_oil)            => "You're out of oil. There's more at the entrance."
-  :refused(:hands_full)        => "You can't hold the lantern up while you haul. Call for a beacon."
-  :refused(:not_hauling)       => "Only a hauler can call for a beacon."
-  :rumble_nearby               => "Stone grinds in the dark, close by."
-  :stalled(_)                  => "Another process is holding the cave still. Nobody can move till it lets go."
+  :refused(:blocked(:rock))      => "Solid rock. It will never shift."
+  :refused(:blocked(:way_out))   => "That's the way out. Press q to leave."
+  :refused(:blocked(:rubble(_))) => "The way is blocked. Rubble can shift, if you rest with no light on it."
+  :refused(:nothing_to_lift)     => "There's nothing here to lift."
+  :refused(:no_oil)              => "You're out of oil. There's more at the entrance."
+  :refused(:hands_full)          => "You can't hold the lantern up while you haul. Call for a beacon."
+  :refused(:not_hauling)         => "Only a hauler can call for a beacon."
+  :rumble_nearby                 => "Stone grinds in the dark, close by."
+  :stalled(_)                    => "Another process is holding the cave still. Nobody can move till it lets go."
 }
 
 pub fn progress(ledger: Ledger) -> Text {
