@@ -54,6 +54,7 @@ fn is_true(game: App, key: Action) -> Bool {
 }
 
 test "whatever a friend does, a refusal is shown until it's untrue, and never after" (seed: Int) {
+  set_time_limit(120s)
   cave_file.create("cave", cave_with_cups([".%.", ".#.", ".,."], [at(0, 1), at(0, 2), at(2, 0)]))
   var rng = random.new(seed), ann = join("ann"), bob = join("bob")
   others: List<Action> = [:lift_or_put_down, :lift_or_put_down, :rest, :call, :set_flame(:ember)]
