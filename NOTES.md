@@ -45,7 +45,7 @@ None.
 - A friend is drawn as the first letter from A to Z in their name, or as & if there's none or a character outside ASCII comes before it.
 - While turns keep finishing, the cave is only busy: keys wait, and `play` and `look` don't give up. Players and `look`s wait in one line, and share the turns. One who is killed or stopped while only waiting stalls nobody, though a stopped one can add 8 ms to each turn.
 - The cave is held still when one turn, or another program's lock on it, keeps a player waiting for a second. Their key is then dropped, with a notice, and so is each later one after 10 ms, until the turn changes hands. `play` and `look` give up on starting after five seconds of that.
-- A backup can take a shared lock on the whole file. That holds the cave still, but not for `look`. Nor does a stopped `look`, or a shared lock on just the turn, though `look` waits a second for those.
+- A backup can take a shared lock on the whole file. That holds the cave still, but not for `look`. So does a stopped `look`, or a shared lock on just the turn, though `look` waits a second before it reads past those.
 - `look` needs only to read the cave, and shows it as it was at one moment.
 - `new` never replaces a file. `play` exits with 1 if the cave is damaged or the disk fails.
 - At a turn with something to save, if the path that `play` was given no longer leads to the file that it opened, it saves nothing and exits with 1. Its only line is "lanterns: the cave has been moved, removed or replaced". A second name or a symbolic link does no harm while the path leads to the same file. A loop of links, or a folder that the player may no longer enter, leads nowhere.

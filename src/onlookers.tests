@@ -74,7 +74,7 @@ fn play_under_a_lock(onlookers: [Onlooker], is_whole_file: Bool) {
   backup = io.open("cave")
   expect Disk.lock(backup.handle, 0, if is_whole_file { 1 << 61 } else { 1 }, :shared) is :done
 
-  // with no wait
+  // Under a backup's lock, a look needs no patience at all.
   if is_whole_file {
     Hands.new(io.open("cave")).in_turn(:shared, 0s, () => {})
   }
