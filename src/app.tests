@@ -1,17 +1,17 @@
 import io
-import random
 import system { FakeDisk }
 import tasks
 import ./cave_file
 import ./locks { Hands }
-import ./sketches { at, cave_with_cups }
+import ./testing/games { join }
+import ./testing/sketches { at, cave_with_cups }
 
 with Fs, Disk, FileInfo, FileControl = FakeDisk.new()
 
 // The player stands in the dark, beside rubble that can shift.
 fn beside_rubble() -> App {
   cave_file.create("cave", cave_with_cups(["..%.", "#.#.", "#.,."], [at(3, 0)]))
-  var game = App.new(player.enter("cave", "ann", random.new(1)))
+  var game = join("ann")
   game.perform(:step(:east))
   game.perform(:set_flame(:ember))
   game

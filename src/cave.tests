@@ -1,4 +1,4 @@
-import ./sketches { at, cave_with_cups, sketch }
+import ./testing/sketches { at, cave_with_cups, sketch }
 
 test "an explorer walks on open ground only" {
   var cave = cave_with_cups(["..,.%"], [])

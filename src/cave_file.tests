@@ -1,5 +1,5 @@
 import system { FakeDisk }
-import ./sketches { at, cave_with_cups }
+import ./testing/sketches { at, cave_with_cups }
 
 with Fs, Disk, FileInfo, FileControl = FakeDisk.new()
 

@@ -11,7 +11,7 @@ import ./grid
 import ./ledger { Explorer, Name, Place }
 import ./locks { Stalled }
 import ./player { Action }
-import ./sketches { at, cave_with_cups }
+import ./testing/sketches { at, cave_with_cups }
 
 // Either passage can close, but if both did, the cup in the east would be cut off.
 const two_bridges: [Str] = ["......,..", ".%.%.##.#", "......,.."]

@@ -8,25 +8,19 @@ import ./grid { Cell, entrance }
 import ./journal
 import ./locks { Light }
 import ./lookout
-import ./seed_seven {
-  beacon_at, create_still_cave, crown, hauler_at, join, message, news, place, scores, screen, tile,
-  walk,
-}
 import ./tally { Tally }
-import ./terminals { screen_after }
+import ./testing/games { beacon_at, hauler_at, join, scores, walk }
+import ./testing/screens { message, news, screen, screen_after, tile, tiles }
+import ./testing/seed_seven { bell, create_still_cave, crown, cup, harp, place }
 import ./trail
 
 with Fs, Disk, FileInfo, FileControl = FakeDisk.new()
 
-const bell = place(17, 11)
-const harp = place(18, 5)
-const cup = place(11, 12)
-
 // The cells that the screen marks with an o.
 fn marked(edit game: App) -> List<Cell> {
-  rows = screen(edit game).lines()[1..].map(row => row.pad_end(80).char_list())
+  drawn = tiles(edit game)
   cells = List.filled_by(grid.cell_count, index => Cell(index))
-  cells.filter(cell => rows[grid.row(cell)][1 + 2 * grid.column(cell)] == 'o')
+  cells.filter(cell => drawn[cell].starts_with("o"))
 }
 
 test "only a hauler can call, and the others hear of the richest" {

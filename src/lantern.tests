@@ -2,7 +2,7 @@ import random
 import ./carving
 import ./cave { Cave }
 import ./grid { entrance }
-import ./sketches { at, sketch }
+import ./testing/sketches { at, sketch }
 
 test "light turns corners and falls on rubble, but doesn't pass through it" {
   lit = lit_cells(sketch(["..%.", "#.#.", "#..."]), entrance, :low)

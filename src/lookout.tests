@@ -2,7 +2,7 @@ import random
 import system { FakeDisk }
 import ./ledger { Name }
 import ./player { Action, Player }
-import ./sketches { at, cave_with_cups }
+import ./testing/sketches { at, cave_with_cups }
 
 with Fs, Disk, FileInfo, FileControl = FakeDisk.new()
 

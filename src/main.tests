@@ -2,8 +2,8 @@
 import server/scenarios {
   main_host, read_file, read_file_bytes, run_command, start_command, write_file,
 }
-import ./sketches { at, cave_with_cups }
-import ./terminals { wait_for }
+import ./testing/sketches { at, cave_with_cups }
+import ./testing/terminals { wait_for }
 
 test "a seed always carves the same cave" with scenarios {
   scenarios.run(main, autostart: false, () => {

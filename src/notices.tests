@@ -7,9 +7,10 @@ import ./app { App }
 import ./cave_file
 import ./grid { Direction }
 import ./player { Action }
-import ./seed_seven { create_still_cave, crown, hauler_at, join, message, place, walk }
-import ./sketches { at, cave_with_cups }
-import ./terminals { screen_after }
+import ./testing/games { hauler_at, join, walk }
+import ./testing/screens { message, screen_after }
+import ./testing/seed_seven { create_still_cave, crown, place }
+import ./testing/sketches { at, cave_with_cups }
 
 with Fs, Disk, FileInfo, FileControl = FakeDisk.new()
 
@@ -45,7 +46,7 @@ fn is_true(game: App, key: Action) -> Bool {
   cave = cave_file.load(io.open("cave")).cave
   sight = game.sight()
   match key {
-    :lift_or_put_down => cave.ledger.treasures.all(cup => cup.place != :lying(sight.at()))
+    :lift_or_put_down => cave.ledger.treasures.all(treasure => treasure.place != :lying(sight.at()))
     :step(way) => cave.destination(sight.id, way) is none
     :set_flame(_) => sight.lantern.oil == 0s or sight.load() is not none
     :call => sight.load() is none

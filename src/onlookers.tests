@@ -1,15 +1,14 @@
 // A player beside any number of people who only look. A simulated look would take no time, so these
 // onlookers sleep during their turns.
 import io
-import random
 import system { FakeDisk }
 import tasks
 import ./app { App }
 import ./cave_file
 import ./grid { Direction }
 import ./locks { Hands }
-import ./player
-import ./sketches { at, cave_with_cups }
+import ./testing/games { join }
+import ./testing/sketches { at, cave_with_cups }
 
 with Fs, Disk, FileInfo, FileControl = FakeDisk.new()
 
@@ -19,7 +18,7 @@ type Onlookers = List<Onlooker> where 1 <= it.size <= 12
 
 fn join_new_cave() -> App {
   cave_file.create("cave", cave_with_cups(["..."], [at(2, 0)]))
-  App.new(player.enter("cave", "ann", random.new(1)))
+  join("ann")
 }
 
 // Runs `play` while they all look again and again. No look may give up, or wait for over `most`.
@@ -54,7 +53,7 @@ fn play_beside(onlookers: [Onlooker]) {
       expect Clock.monotonic() - began <= most
     }
 
-    _ = player.enter("cave", "bob", random.new(1))
+    _ = join("bob")
   })
 }
 

@@ -1,6 +1,6 @@
 import system { FakeDisk }
 import tasks
-import ./sketches { at, cave_with_cups }
+import ./testing/sketches { at, cave_with_cups }
 
 with Fs, Disk, FileInfo, FileControl = FakeDisk.new()
 

@@ -1,34 +1,19 @@
 // Players who come back to seed 7's cave, played by the keys and read from the screen.
 import io
-import random
 import system { FakeDisk }
 import tasks
 import ./app { App }
 import ./cave_file
 import ./grid { Cell, entrance }
 import ./journal
-import ./ledger { Name }
 import ./locks { Hands }
-import ./player
-import ./seed_seven {
-  beacon_at, create_still_cave, crown, hauler_at, join, message, news, place, scores, screen, tile,
-  walk,
-}
-import ./sketches { at, cave_with_cups }
-import ./terminals { screen_after }
+import ./testing/games { beacon_at, explorer_at, hauler_at, join, scores, walk }
+import ./testing/screens { message, news, screen, screen_after, tile }
+import ./testing/seed_seven { create_still_cave, crown, place }
+import ./testing/sketches { at, cave_with_cups }
 import ./wording
 
 with Fs, Disk, FileInfo, FileControl = FakeDisk.new()
-
-fn resume(name: Name) -> App {
-  App.new(player.enter("cave", name, random.new(1), resume: true))
-}
-
-fn explorer_at(name: Name, cell: Cell) -> App {
-  var game = join(name)
-  walk(edit game, cell)
-  game
-}
 
 const no_place = "You start at the entrance."
 
@@ -44,7 +29,7 @@ test "a player comes back where they left, as a newcomer in every other way" {
   leave(ann)
   leave(join("bob"))
 
-  ann = resume("ann")
+  ann = join("ann", resume: true)
   expect ann.sight().at() == place(13, 5) and tile(edit ann, place(13, 5)) == "@ "
   expect screen(edit ann).starts_with("Oil [==========] bright")
   expect news(edit ann)[1] == "ann came back into the cave." and message(edit ann) != no_place
@@ -59,7 +44,7 @@ test "a killed hauler comes back with empty hands, and their beacon loses nothin
   expect screen_after(edit ann, "c").contains("@!")
   leave(ann)
 
-  ann = resume("ann")
+  ann = join("ann", resume: true)
   expect tile(edit ann, place(20, 11)) == "@ "
   expect message(edit ann) == "The moon crown lies here, worth 70 gold. Press g to lift it."
   _ = screen_after(edit ann, "g")
@@ -76,7 +61,7 @@ fn kill_ann_on_the_way_home() {
 test "a player who comes back can be the first to notice their own death" {
   create_still_cave()
   kill_ann_on_the_way_home()
-  ann = resume("ann")
+  ann = join("ann", resume: true)
   expect ann.sight().at() == place(20, 11)
   expect ann.sight().cave.ledger.news.last_items(3).map(item => wording.news(item)) == [
     "ann's light went out.",
@@ -90,21 +75,21 @@ test "what a player dropped stays wherever it is by then" {
   kill_ann_on_the_way_home()
   var dee = hauler_at("dee", place(20, 11))
   walk(edit dee, entrance)
-  ann = resume("ann")
+  ann = join("ann", resume: true)
   expect ann.sight().at() == place(20, 11) and ann.sight().load() is none
   expect scores(ann) == [("dee", 70)]
 }
 
 test "someone who has never played starts at the entrance" {
   create_still_cave()
-  var cy = resume("cy")
+  var cy = join("cy", resume: true)
   expect cy.sight().at() == entrance and news(edit cy).has("cy came into the cave.")
   expect message(edit cy) == no_place
 }
 
 test "that message lasts until the first key, whichever it is" {
   create_still_cave()
-  var cy = resume("cy"), ann = hauler_at("ann", crown)
+  var cy = join("cy", resume: true), ann = hauler_at("ann", crown)
   _ = screen_after(edit ann, "c")
   Hands.new(io.open_to_write("cave")).in_turn(:exclusive, 0s, () => {
     expect message(edit cy).starts_with("Another process is holding the cave still.")
@@ -118,7 +103,7 @@ test "that message lasts until the first key, whichever it is" {
 test "a place on the entrance is a place like any other" {
   create_still_cave()
   leave(join("bob"))
-  var bob = resume("bob")
+  var bob = join("bob", resume: true)
   expect news(edit bob)[1] == "bob came back into the cave." and message(edit bob) != no_place
 }
 
@@ -128,7 +113,7 @@ test "entering uses a place up, and a living player gives none" {
   var first = join("ann")
   expect first.sight().at() == entrance and message(edit first) != no_place
   walk(edit first, place(7, 5))
-  var second = resume("ann")
+  var second = join("ann", resume: true)
   expect second.sight().at() == entrance and message(edit second) == no_place
   expect tile(edit first, place(7, 5)) == "@ " and first.failure is none
 }
@@ -138,7 +123,7 @@ test "of two who are killed together, a third comes back where the later one was
   first = explorer_at("ann", place(13, 5))
   leave(explorer_at("ann", place(7, 5)))
   leave(first)
-  expect resume("ann").sight().at() == place(7, 5)
+  expect join("ann", resume: true).sight().at() == place(7, 5)
 }
 
 // As the last version wrote it, after bob had quit at (13, 5) and ann was killed at (7, 5).
@@ -154,8 +139,8 @@ test "an older cave only has places for the lights that nobody had noticed" {
   contents[contents.find('3') else panic("the title has no version")] = '2'
   io.save("cave", contents + journal.first_bytes(older_ledger))
 
-  ann = resume("ann")
-  var bob = resume("bob")
+  ann = join("ann", resume: true)
+  var bob = join("bob", resume: true)
   expect ann.sight().at() == place(7, 5) and bob.sight().at() == entrance
   expect message(edit bob) == no_place
 }
@@ -166,7 +151,7 @@ test "a place lasts through a year and a new hoard" {
   var bob = hauler_at("bob", at(1, 0))
   expect screen_after(edit bob, "h").contains("Hoard 2")
   _ = tasks.sleep(365 * 24h)
-  expect resume("ann").sight().at() == at(9, 0)
+  expect join("ann", resume: true).sight().at() == at(9, 0)
 }
 
 fn rest_until_open(edit game: App, cell: Cell) {
@@ -186,7 +171,7 @@ test "a place can shift, and nobody comes back under rubble" {
   has_reopened = each(false, true)
   if has_reopened { rest_until_open(edit bob, at(2, 2)) }
 
-  var ann = resume("ann")
+  var ann = join("ann", resume: true)
   expect ann.sight().at() == if has_reopened { at(2, 2) } else { entrance }
   expect news(edit ann)[1].contains("came back") == has_reopened
   expect (message(edit ann) == no_place) == not has_reopened
@@ -199,8 +184,8 @@ test "while another program's lock hides a death, it leaves no place" {
   leave(explorer_at("ann", place(13, 5)))
   other = io.open("cave")
   expect Disk.lock(other.handle, cave_file.offset_of(place(0, 13)), 1 << 61, :shared) == :done
-  second = resume("ann")
+  second = join("ann", resume: true)
   expect second.sight().at() == entrance
   _ = take other
-  expect resume("ann").sight().at() == place(13, 5) and second.sight().at() == entrance
+  expect join("ann", resume: true).sight().at() == place(13, 5) and second.sight().at() == entrance
 }

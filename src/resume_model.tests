@@ -7,7 +7,7 @@ import ./cave_file
 import ./grid { Cell, Direction, entrance }
 import ./ledger { Ledger, Name, News }
 import ./player { Action, Player }
-import ./sketches { at, cave_with_cups }
+import ./testing/sketches { at, cave_with_cups }
 
 with Fs, Disk, FileInfo, FileControl = FakeDisk.new()
 

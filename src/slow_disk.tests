@@ -8,18 +8,12 @@ import ./grid { Cell, entrance }
 import ./journal { Journal }
 import ./ledger { Ledger }
 import ./main
-import ./terminals { wait_for }
+import ./testing/terminals { start_player, wait_for }
 
 // In this cave, the cell to the east of the entrance is open.
 fn create_slow_cave() {
   expect run_command("new cave --seed 7").exit_code == 0
   set_disk_fault(:slow(30ms))
-}
-
-fn join(name: Str) -> HostProcess {
-  process = start_command("play cave --name {name}", has_terminal: true)
-  wait_for(process, "in the cave")
-  process
 }
 
 fn cave_bytes() -> List<u8> { read_file_bytes("cave") else panic("there's no cave") }
@@ -73,12 +67,12 @@ fn stroll(ann: HostProcess) {
 test "friends who hold their keys down cost nobody a step, a look or their way in" with scenarios {
   scenarios.run(main.main, autostart: false, () => {
     create_slow_cave()
-    (ann, bob, cy) = (join("ann"), join("bob"), join("cy"))
+    (ann, bob, cy) = (start_player("ann"), start_player("bob"), start_player("cy"))
     _ = tasks.all(
       () => {
         stroll(ann)
         expect run_command("look cave").stdout.contains("cy is exploring")
-        wait_for(join("dee"), "4 in the cave")
+        wait_for(start_player("dee"), "4 in the cave")
       },
       () => pace([bob, cy], 120, 33ms),
     )
@@ -91,7 +85,7 @@ test "eight players who outrun the disk lose no step" with scenarios {
   scenarios.run(main.main, autostart: false, () => {
     create_slow_cave()
     names = List.filled_by(8, index => "p{index}")
-    crowd = names.map(name => join(name))
+    crowd = names.map(name => start_player(name))
     before = ledgers_saved()
     pace(crowd, 40, 200ms)
     expect happens_within(5s, () => ledgers_saved() == before + 320)
@@ -116,8 +110,8 @@ test "whatever the disk and the crowd, every key counts, and waits only for its 
 ) with scenarios {
   scenarios.run(main.main, autostart: false, () => {
     create_slow_cave()
-    ann = join("ann")
-    friends = List.filled_by(friend_count, index => join("p{index}"))
+    ann = start_player("ann")
+    friends = List.filled_by(friend_count, index => start_player("p{index}"))
     _lantern = if has_endless_lantern { lock_to_the_end(cave_file.offset_of(0)) } else { none }
     before = ledgers_saved()
     sync = Duration.from_ms(sync_ms)
@@ -139,7 +133,7 @@ test "a player who is stopped or killed in line stalls nobody, and the rest stil
     with scenarios {
   scenarios.run(main.main, autostart: false, () => {
     create_slow_cave()
-    (ann, bob, cy) = (join("ann"), join("bob"), join("cy"))
+    (ann, bob, cy) = (start_player("ann"), start_player("bob"), start_player("cy"))
     {
       _backup = lock_to_the_end(0)
       bob.type_text("l")
@@ -156,7 +150,7 @@ test "a player who is stopped or killed in line stalls nobody, and the rest stil
 test "a player who is stopped during their turn holds the cave still" with scenarios {
   scenarios.run(main.main, autostart: false, () => {
     create_slow_cave()
-    (ann, bob) = (join("ann"), join("bob"))
+    (ann, bob) = (start_player("ann"), start_player("bob"))
     bob.type_text("l")
     _ = tasks.sleep(20ms)
     bob.signal(:stop)
@@ -175,7 +169,7 @@ test "a backup gets its lock on a busy cave, and once it lets go, no key is drop
     with scenarios {
   scenarios.run(main.main, autostart: false, () => {
     create_slow_cave()
-    (ann, bob, cy) = (join("ann"), join("bob"), join("cy"))
+    (ann, bob, cy) = (start_player("ann"), start_player("bob"), start_player("cy"))
     _ = tasks.all(
       () => {
         {

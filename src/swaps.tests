@@ -1,22 +1,17 @@
 // Caves that are moved, removed or replaced while someone plays in them.
 import file_details { make_hard_link, make_symlink }
 import io
-import random
 import system { FakeDisk }
 import ./app { App }
 import ./cave_file
 import ./grid
-import ./ledger { Name }
 import ./locks { Hands }
-import ./player
-import ./seed_seven { create_still_cave, crown, hauler_at, join, message, place, walk }
-import ./sketches { at, cave_with_cups }
+import ./testing/games { hauler_at, join, walk }
+import ./testing/screens { message }
+import ./testing/seed_seven { create_still_cave, crown, place }
+import ./testing/sketches { at, cave_with_cups }
 
 with Fs, Disk, FileInfo, FileControl = FakeDisk.new()
-
-fn join_at(path: Path, name: Name, resume: Bool = false) -> App {
-  App.new(player.enter(path, name, random.new(1), resume))
-}
 
 fn is_stopped(game: App) -> Bool {
   game.failure is some(reason) and "{reason}" == "the cave has been moved, removed or replaced"
@@ -41,7 +36,7 @@ test "a player is stopped in a cave that's moved aside, and changes neither file
 test "a second name doesn't hide that mine is gone, and whoever came in by it plays on" {
   create_still_cave()
   make_hard_link("cave", "other")
-  var ann = join("ann"), bob = join_at("other", "bob")
+  var ann = join("ann"), bob = join("bob", path: "other")
   io.copy_file("cave", "backup")
   if each(true, false) { io.remove("cave") } else { io.rename("backup", "cave") }
   ann.perform(:step(:east))
@@ -59,7 +54,7 @@ test "a hauler who was stopped can resume in the old file, with the treasure at 
     expect is_stopped(ann)
   }
 
-  var again = join_at("old", "ann", resume: true)
+  var again = join("ann", resume: true, path: "old")
   expect again.sight().at() == place(20, 11)
   expect message(edit again) == "The moon crown lies here, worth 70 gold. Press g to lift it."
 }
@@ -67,7 +62,7 @@ test "a hauler who was stopped can resume in the old file, with the treasure at 
 test "links and passing names do no harm, until the path leads to another file" {
   create_still_cave()
   make_symlink("cave", "link")
-  var ann = join_at("link", "ann")
+  var ann = join("ann", path: "link")
   ann.perform(:step(:east))
   make_hard_link("cave", "other")
   io.remove("other")
@@ -128,7 +123,7 @@ test "whatever becomes of the names, I play on just while my path would lead a n
   if is_through_link { make_symlink("cave", "other") }
   path = path_of(if is_through_link { :other } else { :cave })
   own_file = io.open(path)
-  var ann = join_at(path, "ann")
+  var ann = join("ann", path: path)
   for round, changes in rounds {
     // Like the shell's commands, a change fails if the names don't allow it.
     for change in changes {

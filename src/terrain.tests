@@ -1,4 +1,4 @@
-import ./sketches { at, sketch, try_sketch }
+import ./testing/sketches { at, sketch, try_sketch }
 
 test "a walk goes around rubble" {
   ring = sketch(["..%.", "#,#,", "#.,."])

@@ -1,4 +1,4 @@
-import ./sketches { at, sketch }
+import ./testing/sketches { at, sketch }
 
 const room: [Str] = ["....", "....", "...."]
 

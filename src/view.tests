@@ -4,18 +4,15 @@ import system { FakeDisk }
 import ./carving
 import ./cave { Cave }
 import ./cave_file
-import ./ledger { Name }
-import ./player
-import ./sketches { at, cave_with_cups }
-import ./terminals { screen_after }
+import ./testing/games { join }
+import ./testing/screens { screen_after, tiles }
+import ./testing/sketches { at, cave_with_cups }
 
 with Fs, Disk, FileInfo, FileControl = FakeDisk.new()
 
 fn create_tunnel() {
   cave_file.create("cave", cave_with_cups([".".repeat(39)], [at(2, 0), at(12, 0)]))
 }
-
-fn join(name: Name) -> App { App.new(player.enter("cave", name, random.new(1))) }
 
 test "treasure shines in the light, glints in the dark, and is hauled home" {
   create_tunnel()
@@ -57,14 +54,13 @@ test "the screen draws just the locked cells as lit, each in its place and as it
     _ = screen_after(edit bob, rng.choice(["ll", "jj", "kk", "b", "--", "+"]) else "")
     keys = rng.choice(["ll", "jj", "kk", "hh", "-", "+"]) else ""
     _ = screen_after(edit ann, keys)
-    ann.perform(:watch)
-    rows = screen_after(edit ann, "").lines()[1..].map(row => row.pad_end(80).char_list())
+    drawn = tiles(edit ann)
     file = io.open("cave")
     contents = file.read_all()
     for cell in 0..grid.cell_count {
       offset = cave_file.offset_of(cell)
       is_locked = Disk.is_locked(file.handle, offset, 1) == :locked
-      match rows[grid.row(cell)][1 + 2 * grid.column(cell)] {
+      match drawn[cell].char_list()[0] {
         '█' => expect is_locked and contents[offset] == '#'
         '▒' => expect is_locked and contents[offset] == '%'
         '·' | '$' | '@' | 'B' => expect is_locked and contents[offset] is '.' | ','

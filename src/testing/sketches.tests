@@ -1,8 +1,8 @@
 // Small caves for tests, drawn by hand.
-import ./cave { Cave }
-import ./grid { Cell }
-import ./ledger { Ledger, Treasure }
-import ./terrain { Terrain }
+import ../cave { Cave }
+import ../grid { Cell }
+import ../ledger { Ledger, Treasure }
+import ../terrain { Terrain }
 
 // The cell that's `x` to the east of the entrance and `y` to the south.
 pub fn at(x: Int, y: Int) -> Cell {
