@@ -1,16 +1,17 @@
 import io
 import system { FakeDisk }
 import tasks
-import ./cave_file
 import ./locks { Hands }
+import ./testing/caves { create_sketch }
 import ./testing/games { join }
-import ./testing/sketches { at, cave_with_cups }
+import ./testing/outsiders { while_held_still }
+import ./testing/sketches { at, ring }
 
 with Fs, Disk, FileInfo, FileControl = FakeDisk.new()
 
 // The player stands in the dark, beside rubble that can shift.
 fn beside_rubble() -> App {
-  cave_file.create("cave", cave_with_cups(["..%.", "#.#.", "#.,."], [at(3, 0)]))
+  create_sketch(ring, [at(3, 0)])
   var game = join("ann")
   game.perform(:step(:east))
   game.perform(:set_flame(:ember))
@@ -36,8 +37,7 @@ test "a rest takes time, and a player hears and feels the rubble give" {
 
 test "a stalled cave refuses moves without ending the game" {
   var game = beside_rubble()
-  frozen = Hands.new(io.open_to_write("cave"))
-  frozen.in_turn(:exclusive, 0s, () => {
+  while_held_still(() => {
     began = Clock.monotonic()
     for _ in 0..20 { game.perform(:step(:south)) }
     expect game.notice is some(:stalled(_)) and Clock.monotonic() - began < 2s

@@ -90,11 +90,11 @@ test "a new hoard is hidden once the last treasure is home, with the best of it 
   }
 }
 
-// Two ways lead from the entrance's side to the far side. The north one is blocked.
-const ring: [Str] = ["..%.", "#.#.", "#.,.,."]
+// The ring, with a passage at (4, 2) that's the only way to its tail.
+const tailed_ring: [Str] = ["..%.", "#.#.", "#.,.,."]
 
 test "a shift trades one way for another, but only if both are dark" {
-  var cave = cave_with_cups(ring, [])
+  var cave = cave_with_cups(tailed_ring, [])
   (north, south) = (at(2, 0), at(2, 2))
   expect cave.shift([north]) is none and cave.shift([south]) is none
   expect cave.shift([south, north]) == Shift { opens: north, closes: south }
@@ -102,16 +102,16 @@ test "a shift trades one way for another, but only if both are dark" {
 }
 
 test "a shift passes over a passage that's the only way somewhere" {
-  var cave = cave_with_cups(ring, [])
+  var cave = cave_with_cups(tailed_ring, [])
   expect cave.shift([at(2, 0), at(4, 2)]) is none
   expect cave.shift([at(2, 0), at(4, 2), at(2, 2)])?.closes == at(2, 2)
 }
 
 test "a shift buries no treasure and no explorer" {
-  var with_cup = cave_with_cups(ring, [at(2, 2)])
+  var with_cup = cave_with_cups(tailed_ring, [at(2, 2)])
   expect with_cup.shift([at(2, 0), at(2, 2)]) is none
 
-  var with_ann = cave_with_cups(ring, [])
+  var with_ann = cave_with_cups(tailed_ring, [])
   ann = with_ann.enter("ann")
   for direction in [Direction.east, :south, :south, :east] { expect with_ann.step(ann, direction) }
   expect with_ann.shift([at(2, 0), at(2, 2)]) is none

@@ -1,10 +1,11 @@
 import system { FakeDisk }
-import ./testing/sketches { at, cave_with_cups }
+import ./testing/caves { cave_on_disk, create_sketch }
+import ./testing/sketches { at, ring }
 
 with Fs, Disk, FileInfo, FileControl = FakeDisk.new()
 
 fn create_ring() -> io.File {
-  create("cave", cave_with_cups(["..%.", "#.#.", "#.,."], [at(3, 1)]))
+  create_sketch(ring, [at(3, 1)])
   io.open_to_write("cave")
 }
 
@@ -31,7 +32,7 @@ test "a power cut at any point of a turn leaves a whole cave" {
   Disk.power_loss_after = each(0..7)
   _ = take_a_turn(file) catch _ {}
   Disk.restart(each(0..10))
-  expect load(io.open("cave")).cave.ledger.treasure_at(at(3, 1)) is not none
+  expect cave_on_disk().ledger.treasure_at(at(3, 1)) is not none
 }
 
 test "other files and damaged caves are refused" {
@@ -80,7 +81,7 @@ test "a power cut in the turns after a failed sync leaves a whole cave, and lose
   set_time_limit(120s)
   _ = create_ring()
   name_size = each(1, 700, 3000)
-  var saved = load(io.open("cave")).cave.ledger.next_id
+  var saved = cave_on_disk().ledger.next_id
   for _ in 0..each(0..3) { saved = shift_and_enter(name_size).ledger.next_id }
   for _ in 0..each(1, 2) {
     Disk.failing_syncs = 1
@@ -93,7 +94,7 @@ test "a power cut in the turns after a failed sync leaves a whole cave, and lose
   }
 
   Disk.restart(each(0..6))
-  expect load(io.open("cave")).cave.ledger.next_id >= saved - 1
+  expect cave_on_disk().ledger.next_id >= saved - 1
 }
 
 type ChangeCount = Int where 0 <= it <= 10
@@ -124,6 +125,6 @@ test "no run of disk errors and power cuts spoils the cave" (turns: Turns) {
     synced = (shift_and_enter(name_size).ledger.next_id - 1) catch io.Error(_) { synced }
     if mishap is :power_cut(_, seed) { Disk.restart(seed) }
     Disk.failing_changes = []
-    expect load(io.open("cave")).cave.ledger.next_id >= synced
+    expect cave_on_disk().ledger.next_id >= synced
   }
 }

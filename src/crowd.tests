@@ -11,6 +11,7 @@ import ./grid
 import ./ledger { Explorer, Name, Place }
 import ./locks { Stalled }
 import ./player { Action }
+import ./testing/caves { cave_on_disk, create_sketch }
 import ./testing/sketches { at, cave_with_cups }
 
 // Either passage can close, but if both did, the cup in the east would be cut off.
@@ -78,7 +79,7 @@ fn deliver() {
 }
 
 fn print_accounts() {
-  ledger = cave_file.load(io.open("cave")).cave.ledger
+  ledger = cave_on_disk().ledger
   Console.print(
     "{ledger.home_count()} home: {ledger.scores.map((name, gold) => "{name} {gold}").sorted().join(", ")}"
   )
@@ -104,7 +105,7 @@ fn come_back(stay: Duration) {
 fn bot() -> u8 {
   {
     match Env.args()[0] {
-      "new" => cave_file.create("cave", cave_with_cups(two_bridges, [at(1, 0), at(8, 0)]))
+      "new" => create_sketch(two_bridges, [at(1, 0), at(8, 0)])
       "credit" => create_with_credits()
       "deliver" => deliver()
       "accounts" => print_accounts()

@@ -3,12 +3,10 @@
 import io
 import random { Rng }
 import system { FakeDisk }
-import ./carving
-import ./cave { Cave }
-import ./cave_file
 import ./grid { Direction }
 import ./ledger { Name }
 import ./player { Action, Player }
+import ./testing/caves { create_carved }
 import ./trail
 
 with Fs, Disk, FileInfo, FileControl = FakeDisk.new()
@@ -109,7 +107,7 @@ fn meddle(edit friends: List<Friend>, edit rng: Rng) {
 test "trails and wages are as the model has them" (seed: Int) {
   set_time_limit(120s)
   var rng = random.new(seed)
-  cave_file.create("cave", Cave.new(carving.carve(edit rng), edit rng))
+  create_carved(edit rng)
   var ann = player.enter("cave", "ann", random.new(seed))
   prize = copy ann.sight.cave.ledger.treasures[rng.below(4)]
   :lying(cell) = prize.place else panic("a new hoard lies on the ground")

@@ -9,7 +9,9 @@ import ./journal
 import ./locks { Light }
 import ./lookout
 import ./tally { Tally }
+import ./testing/caves { all_cells }
 import ./testing/games { beacon_at, hauler_at, join, scores, walk }
+import ./testing/outsiders { lock_to_the_end }
 import ./testing/screens { message, news, screen, screen_after, tile, tiles }
 import ./testing/seed_seven { bell, create_still_cave, crown, cup, harp, place }
 import ./trail
@@ -19,8 +21,7 @@ with Fs, Disk, FileInfo, FileControl = FakeDisk.new()
 // The cells that the screen marks with an o.
 fn marked(edit game: App) -> List<Cell> {
   drawn = tiles(edit game)
-  cells = List.filled_by(grid.cell_count, index => Cell(index))
-  cells.filter(cell => drawn[cell].starts_with("o"))
+  all_cells().filter(cell => drawn[cell].starts_with("o"))
 }
 
 test "only a hauler can call, and the others hear of the richest" {
@@ -152,7 +153,7 @@ test "another program's lock lights a trail, but isn't a beacon" {
   var ann = hauler_at("ann", crown), bob = join("bob")
   walk(edit bob, place(35, 13))
   var other = Light.new(io.open_to_write("cave"))
-  other.shine_on(Set.of(List.filled_by(grid.cell_count, index => Cell(index))))
+  other.shine_on(Set.of(all_cells()))
   expect message(edit ann) == no_trail
   _ = screen_after(edit bob, "b")
   expect message(edit ann) == "You're hauling the moon crown. Steps home: 58, of which 58 lit."
@@ -281,8 +282,7 @@ test "an older cave keeps its scores, and its counts start from nothing" {
 test "a lock that runs on past the file's end neither makes a beacon nor keeps a killed one" {
   create_still_cave()
   var ann = hauler_at("ann", crown)
-  other = io.open("cave")
-  expect Disk.lock(other.handle, cave_file.offset_of(place(0, 13)), 1 << 61, :shared) == :done
+  _other = lock_to_the_end(cave_file.offset_of(place(0, 13)))
   expect message(edit ann) == no_trail
   {
     _bob = beacon_at("bob", place(27, 11))

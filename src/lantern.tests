@@ -1,7 +1,6 @@
 import random
-import ./carving
-import ./cave { Cave }
 import ./grid { entrance }
+import ./testing/caves { all_cells, carve_cave }
 import ./testing/sketches { at, sketch }
 
 test "light turns corners and falls on rubble, but doesn't pass through it" {
@@ -28,9 +27,9 @@ test "a dimmer flame lasts longer, and a dry lantern is an ember until it's refi
 test "no shift in the dark changes what a lantern lights" (seed: Int, flame: Flame) {
   set_time_limit(120s)
   var rng = random.new(seed)
-  var cave = Cave.new(carving.carve(edit rng), edit rng)
+  var cave = carve_cave(edit rng)
   lit = lit_cells(cave.terrain, entrance, flame)
-  var dark = List.filled_by(cell_count, index => Cell(index)).filter(cell => not lit.has(cell))
+  var dark = all_cells().filter(cell => not lit.has(cell))
   for _ in 0..3 {
     rng.shuffle(edit dark)
     _ = cave.shift(dark)

@@ -2,7 +2,8 @@ import random
 import system { FakeDisk }
 import ./ledger { Name }
 import ./player { Action, Player }
-import ./testing/sketches { at, cave_with_cups }
+import ./testing/caves { create_sketch }
+import ./testing/sketches { at }
 
 with Fs, Disk, FileInfo, FileControl = FakeDisk.new()
 
@@ -13,10 +14,7 @@ fn join_and_play(name: Name, actions: [Action]) -> Player {
 }
 
 test "a look shows what's lit, who's there and the scores, and changes nothing" {
-  cave_file.create(
-    "cave",
-    cave_with_cups(["...%"], [at(1, 0), at(1, 0), at(1, 0), at(1, 0), at(2, 0)]),
-  )
+  create_sketch(["...%"], [at(1, 0), at(1, 0), at(1, 0), at(1, 0), at(2, 0)])
   fetch: List<Action> = [:step(:east), :lift_or_put_down, :step(:west)]
   _ = join_and_play("ann", fetch)
   {

@@ -2,6 +2,7 @@
 import server/scenarios {
   main_host, read_file, read_file_bytes, run_command, start_command, write_file,
 }
+import ./testing/caves { create_sketch }
 import ./testing/sketches { at, cave_with_cups }
 import ./testing/terminals { wait_for }
 
@@ -47,7 +48,7 @@ test "however a player leaves, the others see their light go out" with scenarios
 
 test "--resume brings a player back, however they left" with scenarios {
   scenarios.run(main, autostart: false, () => {
-    cave_file.create("cave", cave_with_cups(["..."], [at(2, 0)]))
+    create_sketch(["..."], [at(2, 0)])
     ann = start_command("play cave --name ann", has_terminal: true)
     ann.type_text("llg")
     wait_for(ann, "You're hauling")

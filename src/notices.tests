@@ -1,18 +1,20 @@
 // A notice that says why a key did nothing, and what ends it.
-import io
 import random
 import system { FakeDisk }
 import tasks
 import ./app { App }
-import ./cave_file
 import ./grid { Direction }
 import ./player { Action }
+import ./testing/caves { cave_on_disk, create_sketch }
 import ./testing/games { hauler_at, join, walk }
 import ./testing/screens { message, screen_after }
 import ./testing/seed_seven { create_still_cave, crown, place }
-import ./testing/sketches { at, cave_with_cups }
+import ./testing/sketches { at }
 
 with Fs, Disk, FileInfo, FileControl = FakeDisk.new()
+
+// Its rubble is right beside the entrance.
+const small_ring: [Str] = [".%.", ".#.", ".,."]
 
 const nothing_to_lift = "There's nothing here to lift."
 const crown_at_feet = "The moon crown lies here, worth 70 gold. Press g to lift it."
@@ -43,7 +45,7 @@ test "so does one that falls there, even in the turn of my own key" {
 
 // Whether the file and the lantern bear out a refusal of this key.
 fn is_true(game: App, key: Action) -> Bool {
-  cave = cave_file.load(io.open("cave")).cave
+  cave = cave_on_disk()
   sight = game.sight()
   match key {
     :lift_or_put_down => cave.ledger.treasures.all(treasure => treasure.place != :lying(sight.at()))
@@ -56,7 +58,7 @@ fn is_true(game: App, key: Action) -> Bool {
 
 test "whatever a friend does, a refusal is shown until it's untrue, and never after" (seed: Int) {
   set_time_limit(120s)
-  cave_file.create("cave", cave_with_cups([".%.", ".#.", ".,."], [at(0, 1), at(0, 2), at(2, 0)]))
+  create_sketch(small_ring, [at(0, 1), at(0, 2), at(2, 0)])
   var rng = random.new(seed), ann = join("ann"), bob = join("bob")
   others: List<Action> = [:lift_or_put_down, :lift_or_put_down, :rest, :call, :set_flame(:ember)]
   friendly = others + Direction.all.map(way => Action.step(way))
@@ -78,7 +80,7 @@ test "whatever a friend does, a refusal is shown until it's untrue, and never af
 }
 
 test "the way isn't said to be blocked once a friend's move has cleared it" {
-  cave_file.create("cave", cave_with_cups([".%.", ".#.", ".,."], [at(2, 0)]))
+  create_sketch(small_ring, [at(2, 0)])
   var ann = join("ann"), bob = join("bob")
   _ = (screen_after(edit ann, "--l"), screen_after(edit bob, "--"))
   while ann.sight().cave.terrain.cells[at(1, 0)] is :rubble {

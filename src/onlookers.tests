@@ -4,11 +4,12 @@ import io
 import system { FakeDisk }
 import tasks
 import ./app { App }
-import ./cave_file
 import ./grid { Direction }
 import ./locks { Hands }
+import ./testing/caves { create_sketch }
 import ./testing/games { join }
-import ./testing/sketches { at, cave_with_cups }
+import ./testing/outsiders { let_go, try_lock_to_the_end }
+import ./testing/sketches { at }
 
 with Fs, Disk, FileInfo, FileControl = FakeDisk.new()
 
@@ -17,7 +18,7 @@ type Onlooker { reads_for: Ms, rests_for: Ms? }
 type Onlookers = List<Onlooker> where 1 <= it.size <= 12
 
 fn join_new_cave() -> App {
-  cave_file.create("cave", cave_with_cups(["..."], [at(2, 0)]))
+  create_sketch(["..."], [at(2, 0)])
   join("ann")
 }
 
@@ -71,11 +72,13 @@ test "a line of onlookers that takes longer than anyone's patience is no stall" 
 fn play_under_a_lock(onlookers: [Onlooker], is_whole_file: Bool) {
   var ann = join_new_cave()
   backup = io.open("cave")
-  expect Disk.lock(backup.handle, 0, if is_whole_file { 1 << 61 } else { 1 }, :shared) is :done
-
-  // Under a backup's lock, a look needs no patience at all.
   if is_whole_file {
+    expect try_lock_to_the_end(backup, 0)
+
+    // Under a backup's lock, a look needs no patience at all.
     Hands.new(io.open("cave")).in_turn(:shared, 0s, () => {})
+  } else {
+    expect Disk.lock(backup.handle, 0, 1, :shared) is :done
   }
 
   beside(onlookers, 1200ms + two_rounds(onlookers), () => {
@@ -86,7 +89,7 @@ fn play_under_a_lock(onlookers: [Onlooker], is_whole_file: Bool) {
       _ = tasks.sleep(400ms)
     }
 
-    expect Disk.lock(backup.handle, 0, 1 << 61, :unlock) is :done
+    let_go(backup)
     _ = tasks.sleep(250ms)
     ann.perform(:step(:east))
     expect ann.notice is none and ann.sight().at() == at(1, 0)

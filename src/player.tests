@@ -1,13 +1,12 @@
 import system { FakeDisk }
 import tasks
-import ./testing/sketches { at, cave_with_cups }
+import ./testing/caves { all_cells, cave_on_disk, create_sketch }
+import ./testing/outsiders { copy_over }
+import ./testing/sketches { at, ring, shifted_ring }
 
 with Fs, Disk, FileInfo, FileControl = FakeDisk.new()
 
-// The only shift that's possible trades the rubble at (2, 0) for the passage at (2, 2), and back.
-fn create_ring() {
-  cave_file.create("cave", cave_with_cups(["..%.", "#.#.", "#.,."], [at(1, 1), at(3, 0)]))
-}
+fn create_ring() { create_sketch(ring, [at(1, 1), at(3, 0)]) }
 
 fn join(name: Name) -> Player { enter("cave", name, random.new(1)) }
 
@@ -136,7 +135,7 @@ test "a player stops if another cave is copied over theirs" {
   create_ring()
   backup = io.read("cave")
   var ann = join("ann")
-  io.open_to_write("cave").write_at(0, backup)
+  copy_over(backup)
   expect ann.take_turn(:rest, 1s) fails Replaced {}
 }
 
@@ -145,7 +144,7 @@ test "a backup that only lacks a player's flame doesn't stop them" {
   var ann = join("ann")
   backup = io.read("cave")
   ann.play([:set_flame(:beacon)])
-  io.open_to_write("cave").write_at(0, backup)
+  copy_over(backup)
   ann.play([:watch])
   expect cave_on_disk().explorer(ann.sight.id).signal == :beacon
 }
@@ -153,14 +152,14 @@ test "a backup that only lacks a player's flame doesn't stop them" {
 // Whoever leaves a cave last stays in its ledger, and the first visit to any cave has the same id.
 test "a player doesn't become the last visitor of a cave that's copied over theirs" {
   create_ring()
-  cave_file.create("other", cave_with_cups(["..."], [at(1, 0), at(2, 0)]))
+  create_sketch(["..."], [at(1, 0), at(2, 0)], "other")
   {
     var bob = enter("other", "bob", random.new(1))
     bob.play([:step(:east), :lift_or_put_down])
   }
 
   var ann = join("ann")
-  io.open_to_write("cave").write_at(0, io.read("other"))
+  copy_over(io.read("other"))
   expect ann.take_turn(:step(:west), 1s) fails Replaced {}
 }
 
@@ -168,8 +167,8 @@ type Visit { is_ann: Bool, is_north_open: Bool, seed: u8, actions: List<Action> 
 
 // Plays in a new ring. Returns the player, and a backup of the file from after each of their turns.
 fn visit_ring(path: Path, visit: Visit) -> (Player, List<List<u8>>) {
-  (north, south) = if visit.is_north_open { ("..,.", "#.%.") } else { ("..%.", "#.,.") }
-  cave_file.create(path, cave_with_cups([north, "#.#.", south], [at(1, 0), at(1, 1), at(3, 0)]))
+  rows = if visit.is_north_open { shifted_ring } else { ring }
+  create_sketch(rows, [at(1, 0), at(1, 1), at(3, 0)], path)
   var visitor = enter(path, if visit.is_ann { "ann" } else { "bob" }, random.new(visit.seed))
   var backups: List<List<u8>> = [io.read(path)]
   for action in [Action.step(:east)] + visit.actions {
@@ -189,7 +188,7 @@ test "whatever is copied over the cave, a player stops or finds things as they l
   current = io.read("cave")
   was = copy player.sight
   for backup in backups + other_backups {
-    io.open_to_write("cave").write_at(0, backup)
+    copy_over(backup)
     copied = io.read("cave")
     _ = player.take_turn(:watch, 1s) catch Replaced(_) {
       expect backup != current and io.read("cave") == copied
@@ -215,12 +214,10 @@ test "a cell that another program has locked exclusively stays dark until it let
   expect ann.sight.own_light.has(at(2, 0))
 }
 
-fn cave_on_disk() -> Cave { cave_file.load(io.open("cave")).cave }
-
 // Asks the kernel, and shares no code with a player's way of asking.
 fn locked_cells() -> Set<Cell> {
   file = io.open("cave")
-  cells = List.filled_by(grid.cell_count, index => Cell(index))
+  cells = all_cells()
   Set.of(cells.filter(cell => Disk.is_locked(file.handle, cave_file.offset_of(cell), 1) == :locked))
 }
 
@@ -229,7 +226,7 @@ test "among players who come and go, what's locked is the light of the living, a
   seed: Int,
 ) {
   rows: [Str] = ["..,.%.", "#%#,#,", "#.,.,.", "#,#%#,", "#.%.,."]
-  cave_file.create("cave", cave_with_cups(rows, [at(1, 0), at(1, 0), at(3, 0), at(5, 4)]))
+  create_sketch(rows, [at(1, 0), at(1, 0), at(3, 0), at(5, 4)])
   var rng = random.new(seed), players = [join("ann"), join("bob"), join("cy")]
   others: List<Action> = [
     :rest,

@@ -6,11 +6,12 @@ import ./app { App }
 import ./cave_file
 import ./grid { Cell, entrance }
 import ./journal
-import ./locks { Hands }
+import ./testing/caves { create_sketch }
 import ./testing/games { beacon_at, explorer_at, hauler_at, join, scores, walk }
+import ./testing/outsiders { let_go, lock_to_the_end, while_held_still }
 import ./testing/screens { message, news, screen, screen_after, tile }
 import ./testing/seed_seven { create_still_cave, crown, place }
-import ./testing/sketches { at, cave_with_cups }
+import ./testing/sketches { at, ring }
 import ./wording
 
 with Fs, Disk, FileInfo, FileControl = FakeDisk.new()
@@ -91,7 +92,7 @@ test "that message lasts until the first key, whichever it is" {
   create_still_cave()
   var cy = join("cy", resume: true), ann = hauler_at("ann", crown)
   _ = screen_after(edit ann, "c")
-  Hands.new(io.open_to_write("cave")).in_turn(:exclusive, 0s, () => {
+  while_held_still(() => {
     expect message(edit cy).starts_with("Another process is holding the cave still.")
   })
 
@@ -146,7 +147,7 @@ test "an older cave only has places for the lights that nobody had noticed" {
 }
 
 test "a place lasts through a year and a new hoard" {
-  cave_file.create("cave", cave_with_cups([".".repeat(32)], [at(1, 0)]))
+  create_sketch([".".repeat(32)], [at(1, 0)])
   leave(explorer_at("ann", at(9, 0)))
   var bob = hauler_at("bob", at(1, 0))
   expect screen_after(edit bob, "h").contains("Hoard 2")
@@ -161,9 +162,8 @@ fn rest_until_open(edit game: App, cell: Cell) {
   }
 }
 
-// The only shift that's possible trades the rubble at (2, 0) for the passage at (2, 2), and back.
 test "a place can shift, and nobody comes back under rubble" {
-  cave_file.create("cave", cave_with_cups(["..%.", "#.#.", "#.,."], [at(3, 0)]))
+  create_sketch(ring, [at(3, 0)])
   leave(explorer_at("ann", at(2, 2)))
   var bob = join("bob")
   bob.perform(:set_flame(:ember))
@@ -182,10 +182,9 @@ test "a place can shift, and nobody comes back under rubble" {
 test "while another program's lock hides a death, it leaves no place" {
   create_still_cave()
   leave(explorer_at("ann", place(13, 5)))
-  other = io.open("cave")
-  expect Disk.lock(other.handle, cave_file.offset_of(place(0, 13)), 1 << 61, :shared) == :done
+  other = lock_to_the_end(cave_file.offset_of(place(0, 13)))
   second = join("ann", resume: true)
   expect second.sight().at() == entrance
-  _ = take other
+  let_go(other)
   expect join("ann", resume: true).sight().at() == place(13, 5) and second.sight().at() == entrance
 }

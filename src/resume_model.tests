@@ -3,11 +3,11 @@
 import io
 import random
 import system { FakeDisk }
-import ./cave_file
 import ./grid { Cell, Direction, entrance }
-import ./ledger { Ledger, Name, News }
+import ./ledger { Name, News }
 import ./player { Action, Player }
-import ./testing/sketches { at, cave_with_cups }
+import ./testing/caves { cave_on_disk, create_sketch }
+import ./testing/sketches { at }
 
 with Fs, Disk, FileInfo, FileControl = FakeDisk.new()
 
@@ -24,8 +24,6 @@ fn Model.find_out_the_dead(edit self) {
   @visitors.retain(visitor => visitor.player is not none)
 }
 
-fn ledger_on_disk() -> Ledger { cave_file.load(io.open("cave")).cave.ledger }
-
 fn Model.enter(edit self, name: Name, resume: Bool, seed: Int) {
   @find_out_the_dead()
   place = @places.swap_remove(name)
@@ -33,9 +31,9 @@ fn Model.enter(edit self, name: Name, resume: Bool, seed: Int) {
   is_back = resume and place is some(cell) and ground[cell + cell / 39] is '.' | ','
   start = if is_back and place is some(back) { back } else { entrance }
 
-  was = ledger_on_disk()
+  was = cave_on_disk().ledger
   var joined = player.enter("cave", name, random.new(seed), resume)
-  now = ledger_on_disk()
+  now = cave_on_disk().ledger
   expect joined.sight.at() == start and joined.sight.load() is none
   expect joined.had_no_place == (resume and not is_back)
   expect now.news.last() == if is_back { News.came_back(name) } else { News.entered(name) }
@@ -60,7 +58,7 @@ test "everyone starts where the model has them" (seed: Int) {
 
   // Every way from the entrance can shift, so that many places are on a passage.
   rows: [Str] = [".,.%.", ",#,#,", ".%.,."]
-  cave_file.create("cave", cave_with_cups(rows, [at(2, 0), at(0, 2), at(4, 0)]))
+  create_sketch(rows, [at(2, 0), at(0, 2), at(4, 0)])
   var rng = random.new(seed), model = Model {}
   for _ in 0..40 {
     if model.visitors.is_empty() or (model.visitors.size < 5 and rng.chance(0.3)) {
@@ -80,7 +78,7 @@ test "everyone starts where the model has them" (seed: Int) {
       model.wander(rng.below(model.visitors.size), actions[rng.below(5)..] + rests)
     }
 
-    ledger = ledger_on_disk()
+    ledger = cave_on_disk().ledger
     expect ledger.last_places == model.places
     expect ledger.explorers.entry_list().sorted_by(entry => entry.key).map(entry => entry.value.at)
       == model.visitors.map(visitor => visitor.at)

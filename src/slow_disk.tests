@@ -8,6 +8,7 @@ import ./grid { Cell, entrance }
 import ./journal { Journal }
 import ./ledger { Ledger }
 import ./main
+import ./testing/outsiders { lock_to_the_end, try_lock_to_the_end }
 import ./testing/terminals { start_player, wait_for }
 
 // In this cave, the cell to the east of the entrance is open.
@@ -93,13 +94,6 @@ test "eight players who outrun the disk lose no step" with scenarios {
   })
 }
 
-// Another program's shared lock, which lasts until the file is dropped.
-fn lock_to_the_end(from: Size) -> io.File {
-  file = io.open("cave")
-  expect Disk.lock(file.handle, from, 1 << 61, :shared) is :done
-  file
-}
-
 type SyncMs = Int where 10 <= it <= 300
 type FriendCount = Int where 1 <= it <= 6
 
@@ -177,7 +171,7 @@ test "a backup gets its lock on a busy cave, and once it lets go, no key is drop
           for tries in 0..=1000 {
             expect tries < 1000
             _ = tasks.sleep(1ms)
-            if Disk.lock(backup.handle, 0, 1 << 61, :shared) is :done { break }
+            if try_lock_to_the_end(backup, 0) { break }
           }
 
           wait_for(ann, "holding the cave still")

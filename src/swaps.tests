@@ -3,13 +3,13 @@ import file_details { make_hard_link, make_symlink }
 import io
 import system { FakeDisk }
 import ./app { App }
-import ./cave_file
 import ./grid
 import ./locks { Hands }
+import ./testing/caves { cave_on_disk, create_sketch }
 import ./testing/games { hauler_at, join, walk }
 import ./testing/screens { message }
 import ./testing/seed_seven { create_still_cave, crown, place }
-import ./testing/sketches { at, cave_with_cups }
+import ./testing/sketches { at }
 
 with Fs, Disk, FileInfo, FileControl = FakeDisk.new()
 
@@ -23,7 +23,7 @@ test "a player is stopped in a cave that's moved aside, and changes neither file
   io.copy_file("cave", "backup")
   io.rename("cave", "old")
   match each("new", "restored", "nothing") {
-    "new" => cave_file.create("cave", cave_with_cups(["..."], [at(2, 0)]))
+    "new" => create_sketch(["..."], [at(2, 0)])
     "restored" => io.rename("backup", "cave")
     else => {}
   }
@@ -119,7 +119,7 @@ test "whatever becomes of the names, I play on just while my path would lead a n
   rounds: List<List<Change>>,
   is_through_link: Bool,
 ) {
-  cave_file.create("cave", cave_with_cups(["..."], [at(2, 0)]))
+  create_sketch(["..."], [at(2, 0)])
   if is_through_link { make_symlink("cave", "other") }
   path = path_of(if is_through_link { :other } else { :cave })
   own_file = io.open(path)
@@ -140,7 +140,7 @@ test "whatever becomes of the names, I play on just while my path would lead a n
       return
     }
 
-    expect ann.failure is none and cave_file.load(io.open(path)).cave == ann.sight().cave
+    expect ann.failure is none and cave_on_disk(path) == ann.sight().cave
   }
 }
 

@@ -1,10 +1,9 @@
+import ./testing/caves { all_cells }
 import ./testing/sketches { at, sketch }
 
 const room: [Str] = ["....", "....", "...."]
 
-fn lit_but(dark: [Cell]) -> Set<Cell> {
-  Set.of(List.filled_by(grid.cell_count, index => Cell(index)).filter(cell => not dark.has(cell)))
-}
+fn lit_but(dark: [Cell]) -> Set<Cell> { Set.of(all_cells().filter(cell => not dark.has(cell))) }
 
 test "where steps tie, the trail goes north, then south, west and east" {
   expect way_home(sketch(room), at(1, 1), lit_but([])).cells == [at(1, 0), entrance]

@@ -1,10 +1,9 @@
-import ./carving
-import ./cave { Cave }
+import ./testing/caves { carve_cave }
 
 // Rests in the dark beside each piece of rubble in turn, and counts the rests until it opens.
 test "a blocked way opens after about ten rests in the dark" {
   var rng = random.new(each(1, 2))
-  start = Cave.new(carving.carve(edit rng), edit rng)
+  start = carve_cave(edit rng)
   var ways = 0, rests = 0
   for blocked in 0..cell_count {
     if start.terrain.cells[blocked] is not :rubble or not start.terrain.is_open(blocked - 1) {

@@ -1,18 +1,15 @@
 import io
 import random
 import system { FakeDisk }
-import ./carving
-import ./cave { Cave }
 import ./cave_file
+import ./testing/caves { create_carved, create_sketch }
 import ./testing/games { join }
 import ./testing/screens { screen_after, tiles }
-import ./testing/sketches { at, cave_with_cups }
+import ./testing/sketches { at }
 
 with Fs, Disk, FileInfo, FileControl = FakeDisk.new()
 
-fn create_tunnel() {
-  cave_file.create("cave", cave_with_cups([".".repeat(39)], [at(2, 0), at(12, 0)]))
-}
+fn create_tunnel() { create_sketch([".".repeat(39)], [at(2, 0), at(12, 0)]) }
 
 test "treasure shines in the light, glints in the dark, and is hauled home" {
   create_tunnel()
@@ -48,7 +45,7 @@ test "a small screen follows the player" {
 
 test "the screen draws just the locked cells as lit, each in its place and as it is" (seed: Int) {
   var rng = random.new(seed)
-  cave_file.create("cave", Cave.new(carving.carve(edit rng), edit rng))
+  create_carved(edit rng)
   var ann = join("ann"), bob = join("bob")
   for _ in 0..8 {
     _ = screen_after(edit bob, rng.choice(["ll", "jj", "kk", "b", "--", "+"]) else "")
@@ -75,13 +72,9 @@ const rock_message = "Solid rock. It will never shift."
 const way_out_message = "That's the way out. Press q to leave."
 const rubble_message = "The way is blocked. Rubble can shift, if you rest with no light on it."
 
-fn create_carved(seed: Int) {
-  var rng = random.new(seed)
-  cave_file.create("cave", Cave.new(carving.carve(edit rng), edit rng))
-}
-
 test "the way out, rock and rubble each have their own message" {
-  create_carved(7)
+  var rng = random.new(7)
+  create_carved(edit rng)
   var ann = join("ann")
   expect screen_after(edit ann, "h").contains(way_out_message)
   expect screen_after(edit ann, "j").contains(rock_message)
@@ -92,7 +85,8 @@ test "a refused step says what the file has in the way, and isn't a move" (
   seed: Int,
   walk: List<Direction>,
 ) {
-  create_carved(seed)
+  var rng = random.new(seed)
+  create_carved(edit rng)
   var ann = join("ann")
   for direction in walk {
     before = io.read("cave")

@@ -1,10 +1,10 @@
 // Seed 7's cave, in which the tickets' cases are set.
 import random
-import ../carving
 import ../cave { Cave }
 import ../cave_file
 import ../grid { Cell }
 import ../terrain { Terrain }
+import ./caves { carve_cave }
 
 pub fn place(x: Int, y: Int) -> Cell { grid.cell_at(x, y) else panic("that's outside the cave") }
 
@@ -17,7 +17,7 @@ pub const crown = place(36, 13)
 // The passages are made floor, so that nothing shifts.
 pub fn create_still_cave() {
   var rng = random.new(7)
-  carved = Cave.new(carving.carve(edit rng), edit rng)
+  carved = carve_cave(edit rng)
   var cells = copy carved.terrain.cells
   for edit ground in cells {
     if ground is :passage { ground = :floor }

@@ -26,3 +26,7 @@ pub fn cave_with_cups(rows: [Str], cups: [Cell]) -> Cave {
   treasures = cups.map(cell => Treasure { kind: :cup, place: :lying(cell) })
   Cave.of(sketch(rows), Ledger { treasures }) else panic("a cup is inside the rock")
 }
+
+// The only shift that's possible trades the rubble at (2, 0) for the passage at (2, 2), and back.
+pub const ring: [Str] = ["..%.", "#.#.", "#.,."]
+pub const shifted_ring: [Str] = ["..,.", "#.#.", "#.%."]
