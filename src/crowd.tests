@@ -1,7 +1,6 @@
 // Players as separate processes on one simulated machine, paused and killed between any two of
 // their file operations.
 import io
-import random
 import sim
 import tasks
 import server/scenarios { run_command }
@@ -12,6 +11,7 @@ import ./ledger { Explorer, Name, Place }
 import ./locks { Stalled }
 import ./player { Action }
 import ./testing/caves { cave_on_disk, create_sketch }
+import ./testing/players { enter_as, kill }
 import ./testing/sketches { at, cave_with_cups }
 
 // Either passage can close, but if both did, the cup in the east would be cut off.
@@ -20,8 +20,7 @@ const two_bridges: [Str] = ["......,..", ".%.%.##.#", "......,.."]
 // A simulation can pause another player for longer than `enter` will wait.
 fn enter_patiently(resume: Bool = false) -> player.Player {
   loop {
-    rng = random.new(Random.below(1000))
-    return player.enter("cave", "bot", rng, resume) catch Stalled(_) { continue }
+    return enter_as("bot", resume, seed: Random.below(1000)) catch Stalled(_) { continue }
   }
 }
 
@@ -37,7 +36,7 @@ fn haul_and_shift() {
 
 // Rests in the dark until something shifts, and prints the row of the bridge that closed.
 fn shift_with_seed(seed: Int) {
-  var me = player.enter("cave", "bot", random.new(seed))
+  var me = enter_as("bot", seed: seed)
   _ = me.take_turn(:set_flame(:ember), 1h)
   for _ in 0..5 {
     if me.take_turn(:rest, 1h).shift is some(shift) {
@@ -48,7 +47,7 @@ fn shift_with_seed(seed: Int) {
 
 // Enters, which notices the dead, and prints what's left. It fails if anything is cut off.
 fn inspect() {
-  inspector = player.enter("cave", "inspector", random.new(1))
+  inspector = enter_as("inspector")
   cave = inspector.sight.cave
   Console.print("{cave.ledger.explorers.size} alive")
   Console.print("{cave.ledger.treasures.map(treasure => treasure.place)}")
@@ -99,7 +98,7 @@ fn come_back(stay: Duration) {
   me = enter_patiently(resume: true)
   Console.print("column {grid.column(me.sight.at())}")
   _ = tasks.sleep(stay)
-  _ = take me
+  kill(me)
 }
 
 fn bot() -> u8 {

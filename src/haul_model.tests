@@ -5,8 +5,9 @@ import random { Rng }
 import system { FakeDisk }
 import ./grid { Direction }
 import ./ledger { Name }
-import ./player { Action, Player }
+import ./player { Player }
 import ./testing/caves { create_carved }
+import ./testing/players { enter_as, kill, play }
 import ./trail
 
 with Fs, Disk, FileInfo, FileControl = FakeDisk.new()
@@ -61,10 +62,8 @@ type Friend { name: Name, player: Player, is_beacon: Bool }
 
 fn Player.spot(self) -> Spot { spot_of(@sight.at()) }
 
-fn Player.play(edit self, action: Action) { expect @take_turn(action, 1s).refusal is none }
-
 fn Player.walk(edit self, goal: Spot) {
-  while route(@spot(), goal).first() is some((way, _)) { @play(:step(way)) }
+  while route(@spot(), goal).first() is some((way, _)) { play(edit self, [:step(way)]) }
 }
 
 // The beacons who light this spot, each with their walk to it, in the order that they entered.
@@ -96,11 +95,11 @@ fn meddle(edit friends: List<Friend>, edit rng: Rng) {
   if friends.is_empty() or not rng.chance(0.15) { return }
   seat = rng.below(friends.size)
   if rng.chance(0.3) {
-    _ = friends.remove(seat)
+    kill(friends.remove(seat))
   } else {
     edit friend = friends[seat]
     friend.is_beacon = not friend.is_beacon
-    friend.player.play(:set_flame(if friend.is_beacon { :beacon } else { :bright }))
+    play(edit friend.player, [:set_flame(if friend.is_beacon { :beacon } else { :bright })])
   }
 }
 
@@ -108,26 +107,26 @@ test "trails and wages are as the model has them" (seed: Int) {
   set_time_limit(120s)
   var rng = random.new(seed)
   create_carved(edit rng)
-  var ann = player.enter("cave", "ann", random.new(seed))
+  var ann = enter_as("ann", seed: seed)
   prize = copy ann.sight.cave.ledger.treasures[rng.below(4)]
   :lying(cell) = prize.place else panic("a new hoard lies on the ground")
   ann.walk(spot_of(cell))
-  ann.play(:lift_or_put_down)
+  play(edit ann, [:lift_or_put_down])
 
   var friends = List<Friend>()
   names: List<Name> = ["cy", "bob", "ann", "cy"]
   for name in names {
-    var joined = player.enter("cave", name, random.new(1))
+    var joined = enter_as(name)
     way = route(home, ann.spot())
     for (step, _) in way[..rng.below(way.size)] { _ = joined.take_turn(:step(step), 1s) }
-    joined.play(:set_flame(:beacon))
+    play(edit joined, [:set_flame(:beacon)])
     friends.push(Friend { name, player: joined, is_beacon: true })
   }
 
   var steps = 0, credits = Map<Name, Int>()
   while route(ann.spot(), home).first() is some((way, next)) {
     meddle(edit friends, edit rng)
-    ann.play(:step(way))
+    play(edit ann, [:step(way)])
     steps += 1
     earners = beacons_over(next, friends).filter(((_, spot, _)) => spot != home)
     if earners.min_by(((_, _, walk)) => walk) is some((name, _, _)) { credits.increment(name) }

@@ -12,6 +12,7 @@ import ./tally { Tally }
 import ./testing/caves { all_cells }
 import ./testing/games { beacon_at, hauler_at, join, scores, walk }
 import ./testing/outsiders { lock_to_the_end }
+import ./testing/players { kill }
 import ./testing/screens { message, news, screen, screen_after, tile, tiles }
 import ./testing/seed_seven { bell, create_still_cave, crown, cup, harp, place }
 import ./trail
@@ -52,7 +53,7 @@ test "a call lasts until it's ended, or the treasure is put down, brought home o
     "end" => cy.perform(:call)
     "put down" => cy.perform(:lift_or_put_down)
     "bring home" => walk(edit cy, entrance)
-    else => cy = join("cy")
+    else => kill(cy)
   }
 
   expect not screen(edit bob).contains("!") and not lookout.look("cave").contains("calls")
@@ -96,7 +97,7 @@ test "a beacon is seen until their flame comes down, however that happens" {
       expect tile(edit ann, cup) == "B^"
       bob.perform(:watch)
     }
-    "die" => bob = join("bob")
+    "die" => kill(bob)
     key => _ = screen_after(edit bob, key)
   }
 
@@ -168,7 +169,7 @@ test "a step is credited to the nearest beacon, and then to the one who entered 
   _cy = beacon_at("cy", place(13, 5))
 
   // When the first to enter leaves, the last moves into their place in the ledger.
-  if each(false, true) { _ = take early }
+  if each(false, true) { kill(early) }
 
   walk(edit ann, entrance, 57)
   expect tally_of(ann).steps == 57
@@ -178,10 +179,9 @@ test "a step is credited to the nearest beacon, and then to the one who entered 
 test "the counts stay with a treasure that's put down and changes hands" {
   create_still_cave()
   var ann = hauler_at("ann", crown)
-  {
-    _bob = beacon_at("bob", place(27, 11))
-    walk(edit ann, entrance, 20)
-  }
+  bob = beacon_at("bob", place(27, 11))
+  walk(edit ann, entrance, 20)
+  kill(bob)
 
   // Neither a rest, a refused step nor a walk with empty hands counts.
   _ = screen_after(edit ann, " kgl")
@@ -214,10 +214,9 @@ test "two beacons share the steps, and a tie goes to the one who entered first" 
 test "a killed beacon keeps their credit, and gets no more though nobody has noticed" {
   create_still_cave()
   var ann = hauler_at("ann", crown)
-  {
-    _bob = beacon_at("bob", place(27, 11))
-    walk(edit ann, entrance, 10)
-  }
+  bob = beacon_at("bob", place(27, 11))
+  walk(edit ann, entrance, 10)
+  kill(bob)
 
   walk(edit ann, entrance)
   expect scores(ann) == [("ann", 70), ("bob", 12)]
@@ -229,7 +228,7 @@ test "a killed hauler gets nothing, and their beacon loses nothing" {
   _bob = beacon_at("bob", place(27, 11))
   walk(edit ann, entrance, 20)
   expect ann.sight().at() == place(20, 11)
-  _ = take ann
+  kill(ann)
 
   var dee = hauler_at("dee", place(20, 11))
   walk(edit dee, entrance)
@@ -284,10 +283,9 @@ test "a lock that runs on past the file's end neither makes a beacon nor keeps a
   var ann = hauler_at("ann", crown)
   _other = lock_to_the_end(cave_file.offset_of(place(0, 13)))
   expect message(edit ann) == no_trail
-  {
-    _bob = beacon_at("bob", place(27, 11))
-    walk(edit ann, entrance, 10)
-  }
+  bob = beacon_at("bob", place(27, 11))
+  walk(edit ann, entrance, 10)
+  kill(bob)
 
   expect message(edit ann) == no_trail and tile(edit ann, place(27, 11)) == "B "
   walk(edit ann, entrance)

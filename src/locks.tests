@@ -1,4 +1,5 @@
 import system { FakeDisk }
+import ./testing/players { kill }
 
 with Fs, Disk, FileInfo, FileControl = FakeDisk.new()
 
@@ -32,12 +33,11 @@ test "a seized cell stays dark until it's released" {
 
 test "light and life end when their file is closed" {
   hands = new_hands()
-  {
-    light = light_on([5])
-    light.show_alive(7)
-    expect hands.is_alive(7) and not hands.is_alive(8) and hands.lit_cells().has(5)
-  }
+  light = light_on([5])
+  light.show_alive(7)
+  expect hands.is_alive(7) and not hands.is_alive(8) and hands.lit_cells().has(5)
 
+  kill(light)
   expect not hands.is_alive(7) and hands.lit_cells().is_empty()
 }
 

@@ -7,6 +7,7 @@ import ./grid { Direction }
 import ./player { Action }
 import ./testing/caves { cave_on_disk, create_sketch }
 import ./testing/games { hauler_at, join, walk }
+import ./testing/players { kill }
 import ./testing/screens { message, screen_after }
 import ./testing/seed_seven { create_still_cave, crown, place }
 import ./testing/sketches { at }
@@ -38,7 +39,7 @@ test "so does one that falls there, even in the turn of my own key" {
   walk(edit bob, crown)
   is_key_first = each(true, false)
   if is_key_first { _ = screen_after(edit bob, "g") }
-  _ = take ann
+  kill(ann)
   if is_key_first { bob.perform(:watch) } else { bob.perform(:lift_or_put_down) }
   expect screen_after(edit bob, "").contains(crown_at_feet)
 }

@@ -9,6 +9,7 @@ import ./locks { Hands }
 import ./testing/caves { create_sketch }
 import ./testing/games { join }
 import ./testing/outsiders { let_go, try_lock_to_the_end }
+import ./testing/players { kill }
 import ./testing/sketches { at }
 
 with Fs, Disk, FileInfo, FileControl = FakeDisk.new()
@@ -54,7 +55,7 @@ fn play_beside(onlookers: [Onlooker]) {
       expect Clock.monotonic() - began <= most
     }
 
-    _ = join("bob")
+    kill(join("bob"))
   })
 }
 

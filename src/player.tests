@@ -2,17 +2,12 @@ import system { FakeDisk }
 import tasks
 import ./testing/caves { all_cells, cave_on_disk, create_sketch }
 import ./testing/outsiders { copy_over }
+import ./testing/players { enter_as, kill, play }
 import ./testing/sketches { at, ring, shifted_ring }
 
 with Fs, Disk, FileInfo, FileControl = FakeDisk.new()
 
 fn create_ring() { create_sketch(ring, [at(1, 1), at(3, 0)]) }
-
-fn join(name: Name) -> Player { enter("cave", name, random.new(1)) }
-
-fn Player.play(edit self, actions: [Action]) {
-  for action in actions { expect @take_turn(action, 1s).refusal is none }
-}
 
 fn Player.can_shift(edit self) -> Bool {
   for _ in 0..50 {
@@ -24,33 +19,32 @@ fn Player.can_shift(edit self) -> Bool {
 
 test "my own light holds the way as it is, until I dim it" {
   create_ring()
-  var ann = join("ann")
-  ann.play([:step(:east)])
+  var ann = enter_as("ann")
+  play(edit ann, [:step(:east)])
   expect not ann.can_shift()
-  ann.play([:set_flame(:ember)])
+  play(edit ann, [:set_flame(:ember)])
   expect ann.can_shift()
-  ann.play([:step(:east)])
+  play(edit ann, [:step(:east)])
   expect ann.sight.at() == at(2, 0)
 }
 
 test "a friend's light holds it too, until the friend is gone" {
   create_ring()
-  var ann = join("ann")
-  ann.play([:set_flame(:ember)])
-  {
-    bob = join("bob")
-    expect not ann.can_shift()
-    expect ann.sight.all_light == bob.sight.own_light
-  }
+  var ann = enter_as("ann")
+  play(edit ann, [:set_flame(:ember)])
+  bob = enter_as("bob")
+  expect not ann.can_shift()
+  expect ann.sight.all_light == bob.sight.own_light
 
+  kill(bob)
   expect ann.can_shift()
   expect ann.sight.all_light == Set.of([entrance])
 }
 
 test "walking into a wall shifts nothing" {
   create_ring()
-  var ann = join("ann")
-  ann.play([:set_flame(:ember)])
+  var ann = enter_as("ann")
+  play(edit ann, [:set_flame(:ember)])
   for _ in 0..50 {
     expect ann.take_turn(:step(:north), 1s) == Outcome { refusal: :blocked(:rock), shift: none }
   }
@@ -58,8 +52,8 @@ test "walking into a wall shifts nothing" {
 
 test "a call shifts nothing" {
   create_ring()
-  var ann = join("ann")
-  ann.play([:step(:east), :step(:south), :lift_or_put_down, :set_flame(:ember)])
+  var ann = enter_as("ann")
+  play(edit ann, [:step(:east), :step(:south), :lift_or_put_down, :set_flame(:ember)])
   for _ in 0..50 {
     expect ann.take_turn(:call, 1s) == Outcome { refusal: none, shift: none }
   }
@@ -67,85 +61,87 @@ test "a call shifts nothing" {
 
 test "a hauler's flame is low, and a beacon comes down at the first step" {
   create_ring()
-  var ann = join("ann")
-  ann.play([:set_flame(:beacon), :step(:east)])
+  var ann = enter_as("ann")
+  play(edit ann, [:set_flame(:beacon), :step(:east)])
   expect ann.sight.lantern.flame is :bright
-  ann.play([:step(:south), :lift_or_put_down])
+  play(edit ann, [:step(:south), :lift_or_put_down])
   expect ann.sight.lantern.flame is :low
   expect ann.take_turn(:set_flame(each(:bright, :beacon)), 1s).refusal == :hands_full
 }
 
 test "a lantern that runs dry lets go of its cells, and is refilled at the entrance" {
   create_ring()
-  var ann = join("ann")
-  ann.play([:step(:east)])
+  var ann = enter_as("ann")
+  play(edit ann, [:step(:east)])
   _ = tasks.sleep(3m)
   expect ann.take_turn(:set_flame(:low), 1s).refusal == :no_oil
   expect ann.sight.all_light == Set.of([at(1, 0)])
-  ann.play([:step(:west), :set_flame(:low)])
+  play(edit ann, [:step(:west), :set_flame(:low)])
 }
 
 test "the living drop a dead hauler's treasure once between them" {
   create_ring()
-  var ann = join("ann"), bob = join("bob")
-  {
-    var cy = join("cy")
-    cy.play([:step(:east), :step(:south), :lift_or_put_down, :step(:north)])
-    ann.play([:watch])
-    expect ann.sight.cave.ledger.treasure_at(at(1, 0)) is none
-  }
+  var ann = enter_as("ann"), bob = enter_as("bob"), cy = enter_as("cy")
+  play(edit cy, [:step(:east), :step(:south), :lift_or_put_down, :step(:north)])
+  play(edit ann, [:watch])
+  expect ann.sight.cave.ledger.treasure_at(at(1, 0)) is none
 
-  ann.play([:step(:east), :lift_or_put_down])
-  bob.play([:watch])
+  kill(cy)
+  play(edit ann, [:step(:east), :lift_or_put_down])
+  play(edit bob, [:watch])
   expect bob.sight.cave.ledger.treasures[0].place == :carried(ann.sight.id)
   expect bob.sight.cave.ledger.news.count(item => item is :dropped(_, _)) == 1
 }
 
 test "a name's place is where its last light went out, until that name enters again" {
   create_ring()
-  var bob = join("bob"), first = join("ann"), second = join("ann")
-  first.play([:step(:east)])
-  second.play([:step(:east), :step(:south)])
+  var bob = enter_as("bob"), first = enter_as("ann"), second = enter_as("ann")
+  play(edit first, [:step(:east)])
+  play(edit second, [:step(:east), :step(:south)])
   expect cave_on_disk().ledger.last_places.is_empty()
 
-  _ = take second
-  bob.play([:watch])
+  kill(second)
+  play(edit bob, [:watch])
   expect cave_on_disk().ledger.last_places == Map.of_pairs([("ann", at(1, 1))])
-  _ = take first
-  _cy = join("cy")
+  kill(first)
+  _cy = enter_as("cy")
   expect cave_on_disk().ledger.last_places == Map.of_pairs([("ann", at(1, 0))])
-  _third = join("ann")
+  _third = enter_as("ann")
   expect cave_on_disk().ledger.last_places.is_empty()
 }
 
 test "of two lights that are found out together, the place is that of the later to enter" {
   create_ring()
-  var bob = join("bob"), early = join("early"), first = join("ann"), second = join("ann")
+  var bob = enter_as("bob")
+  var early = enter_as("early")
+  var first = enter_as("ann")
+  var second = enter_as("ann")
 
   // When someone leaves, the last to enter moves ahead in the ledger.
-  if each(false, true) { _ = take early }
-  second.play([:step(:east), :step(:south)])
-  first.play([:step(:east)])
-  _ = (take first, take second)
-  bob.play([:watch])
+  if each(false, true) { kill(early) }
+  play(edit second, [:step(:east), :step(:south)])
+  play(edit first, [:step(:east)])
+  kill(first)
+  kill(second)
+  play(edit bob, [:watch])
   expect cave_on_disk().ledger.last_places.get("ann") == at(1, 1)
 }
 
 test "a player stops if another cave is copied over theirs" {
   create_ring()
   backup = io.read("cave")
-  var ann = join("ann")
+  var ann = enter_as("ann")
   copy_over(backup)
   expect ann.take_turn(:rest, 1s) fails Replaced {}
 }
 
 test "a backup that only lacks a player's flame doesn't stop them" {
   create_ring()
-  var ann = join("ann")
+  var ann = enter_as("ann")
   backup = io.read("cave")
-  ann.play([:set_flame(:beacon)])
+  play(edit ann, [:set_flame(:beacon)])
   copy_over(backup)
-  ann.play([:watch])
+  play(edit ann, [:watch])
   expect cave_on_disk().explorer(ann.sight.id).signal == :beacon
 }
 
@@ -153,12 +149,11 @@ test "a backup that only lacks a player's flame doesn't stop them" {
 test "a player doesn't become the last visitor of a cave that's copied over theirs" {
   create_ring()
   create_sketch(["..."], [at(1, 0), at(2, 0)], "other")
-  {
-    var bob = enter("other", "bob", random.new(1))
-    bob.play([:step(:east), :lift_or_put_down])
-  }
+  var bob = enter_as("bob", path: "other")
+  play(edit bob, [:step(:east), :lift_or_put_down])
+  kill(bob)
 
-  var ann = join("ann")
+  var ann = enter_as("ann")
   copy_over(io.read("other"))
   expect ann.take_turn(:step(:west), 1s) fails Replaced {}
 }
@@ -169,7 +164,7 @@ type Visit { is_ann: Bool, is_north_open: Bool, seed: u8, actions: List<Action> 
 fn visit_ring(path: Path, visit: Visit) -> (Player, List<List<u8>>) {
   rows = if visit.is_north_open { shifted_ring } else { ring }
   create_sketch(rows, [at(1, 0), at(1, 1), at(3, 0)], path)
-  var visitor = enter(path, if visit.is_ann { "ann" } else { "bob" }, random.new(visit.seed))
+  var visitor = enter_as(if visit.is_ann { "ann" } else { "bob" }, path: path, seed: visit.seed)
   var backups: List<List<u8>> = [io.read(path)]
   for action in [Action.step(:east)] + visit.actions {
     _ = visitor.take_turn(action, 1s)
@@ -207,10 +202,10 @@ test "a cell that another program has locked exclusively stays dark until it let
   create_ring()
   other = Hands.new(io.open_to_write("cave"))
   expect other.seize(at(2, 0))
-  var ann = join("ann")
+  var ann = enter_as("ann")
   expect not ann.sight.own_light.has(at(2, 0)) and ann.sight.own_light.has(at(1, 0))
   other.release_cells()
-  ann.play([:watch])
+  play(edit ann, [:watch])
   expect ann.sight.own_light.has(at(2, 0))
 }
 
@@ -227,7 +222,7 @@ test "among players who come and go, what's locked is the light of the living, a
 ) {
   rows: [Str] = ["..,.%.", "#%#,#,", "#.,.,.", "#,#%#,", "#.%.,."]
   create_sketch(rows, [at(1, 0), at(1, 0), at(3, 0), at(5, 4)])
-  var rng = random.new(seed), players = [join("ann"), join("bob"), join("cy")]
+  var rng = random.new(seed), players = [enter_as("ann"), enter_as("bob"), enter_as("cy")]
   others: List<Action> = [
     :rest,
     :rest,
@@ -244,8 +239,8 @@ test "among players who come and go, what's locked is the light of the living, a
     if rng.chance(0.1) {
       // The newcomer is in before the old player dies, and notices at their first turn.
       (dead, fell_at) = (players[seat].sight.id, players[seat].sight.at())
-      players[seat] = enter("cave", "newcomer", random.new(rng.below(1000)))
-      players[seat].play([:set_flame(:ember)])
+      kill(replace(edit players[seat], enter_as("newcomer", seed: rng.below(1000))))
+      play(edit players[seat], [:set_flame(:ember)])
       ledger = cave_on_disk().ledger
       expect ledger.explorers.size == players.size and not ledger.explorers.has(dead)
       if before.ledger.load_of(dead) is some(index) {

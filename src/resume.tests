@@ -9,6 +9,7 @@ import ./journal
 import ./testing/caves { create_sketch }
 import ./testing/games { beacon_at, explorer_at, hauler_at, join, scores, walk }
 import ./testing/outsiders { let_go, lock_to_the_end, while_held_still }
+import ./testing/players { kill }
 import ./testing/screens { message, news, screen, screen_after, tile }
 import ./testing/seed_seven { create_still_cave, crown, place }
 import ./testing/sketches { at, ring }
@@ -18,17 +19,14 @@ with Fs, Disk, FileInfo, FileControl = FakeDisk.new()
 
 const no_place = "You start at the entrance."
 
-// Quitting is the same as being killed, and nobody has noticed yet.
-fn leave(take _game: App) {}
-
 test "a player comes back where they left, as a newcomer in every other way" {
   create_still_cave()
   var ann = explorer_at("ann", place(13, 5))
   _ = tasks.sleep(1m)
   expect screen_after(edit ann, "-").contains("Oil [=======   ] low")
   expect screen(edit ann).contains("░░")
-  leave(ann)
-  leave(join("bob"))
+  kill(ann)
+  kill(join("bob"))
 
   ann = join("ann", resume: true)
   expect ann.sight().at() == place(13, 5) and tile(edit ann, place(13, 5)) == "@ "
@@ -43,7 +41,7 @@ test "a killed hauler comes back with empty hands, and their beacon loses nothin
   _bob = beacon_at("bob", place(27, 11))
   walk(edit ann, entrance, 20)
   expect screen_after(edit ann, "c").contains("@!")
-  leave(ann)
+  kill(ann)
 
   ann = join("ann", resume: true)
   expect tile(edit ann, place(20, 11)) == "@ "
@@ -56,7 +54,7 @@ test "a killed hauler comes back with empty hands, and their beacon loses nothin
 fn kill_ann_on_the_way_home() {
   var ann = hauler_at("ann", crown)
   walk(edit ann, place(20, 11))
-  leave(ann)
+  kill(ann)
 }
 
 test "a player who comes back can be the first to notice their own death" {
@@ -103,14 +101,14 @@ test "that message lasts until the first key, whichever it is" {
 
 test "a place on the entrance is a place like any other" {
   create_still_cave()
-  leave(join("bob"))
+  kill(join("bob"))
   var bob = join("bob", resume: true)
   expect news(edit bob)[1] == "bob came back into the cave." and message(edit bob) != no_place
 }
 
 test "entering uses a place up, and a living player gives none" {
   create_still_cave()
-  leave(explorer_at("ann", place(13, 5)))
+  kill(explorer_at("ann", place(13, 5)))
   var first = join("ann")
   expect first.sight().at() == entrance and message(edit first) != no_place
   walk(edit first, place(7, 5))
@@ -122,8 +120,8 @@ test "entering uses a place up, and a living player gives none" {
 test "of two who are killed together, a third comes back where the later one was" {
   create_still_cave()
   first = explorer_at("ann", place(13, 5))
-  leave(explorer_at("ann", place(7, 5)))
-  leave(first)
+  kill(explorer_at("ann", place(7, 5)))
+  kill(first)
   expect join("ann", resume: true).sight().at() == place(7, 5)
 }
 
@@ -148,7 +146,7 @@ test "an older cave only has places for the lights that nobody had noticed" {
 
 test "a place lasts through a year and a new hoard" {
   create_sketch([".".repeat(32)], [at(1, 0)])
-  leave(explorer_at("ann", at(9, 0)))
+  kill(explorer_at("ann", at(9, 0)))
   var bob = hauler_at("bob", at(1, 0))
   expect screen_after(edit bob, "h").contains("Hoard 2")
   _ = tasks.sleep(365 * 24h)
@@ -164,7 +162,7 @@ fn rest_until_open(edit game: App, cell: Cell) {
 
 test "a place can shift, and nobody comes back under rubble" {
   create_sketch(ring, [at(3, 0)])
-  leave(explorer_at("ann", at(2, 2)))
+  kill(explorer_at("ann", at(2, 2)))
   var bob = join("bob")
   bob.perform(:set_flame(:ember))
   rest_until_open(edit bob, at(2, 0))
@@ -181,7 +179,7 @@ test "a place can shift, and nobody comes back under rubble" {
 
 test "while another program's lock hides a death, it leaves no place" {
   create_still_cave()
-  leave(explorer_at("ann", place(13, 5)))
+  kill(explorer_at("ann", place(13, 5)))
   other = lock_to_the_end(cave_file.offset_of(place(0, 13)))
   second = join("ann", resume: true)
   expect second.sight().at() == entrance

@@ -7,6 +7,7 @@ import ./grid { Cell, Direction, entrance }
 import ./ledger { Name, News }
 import ./player { Action, Player }
 import ./testing/caves { cave_on_disk, create_sketch }
+import ./testing/players { enter_as, kill }
 import ./testing/sketches { at }
 
 with Fs, Disk, FileInfo, FileControl = FakeDisk.new()
@@ -32,7 +33,7 @@ fn Model.enter(edit self, name: Name, resume: Bool, seed: Int) {
   start = if is_back and place is some(back) { back } else { entrance }
 
   was = cave_on_disk().ledger
-  var joined = player.enter("cave", name, random.new(seed), resume)
+  var joined = enter_as(name, resume, seed: seed)
   now = cave_on_disk().ledger
   expect joined.sight.at() == start and joined.sight.load() is none
   expect joined.had_no_place == (resume and not is_back)
@@ -64,7 +65,7 @@ test "everyone starts where the model has them" (seed: Int) {
     if model.visitors.is_empty() or (model.visitors.size < 5 and rng.chance(0.3)) {
       model.enter(if rng.chance(0.6) { "ann" } else { "bob" }, rng.chance(0.8), rng.below(1000))
     } else if rng.chance(0.4) {
-      model.visitors[rng.below(model.visitors.size)].player = none
+      kill(model.visitors[rng.below(model.visitors.size)].player.take())
     } else {
       way = Direction.all[rng.below(4)]
       actions: List<Action> = [

@@ -8,7 +8,7 @@ import ./grid { Cell, entrance }
 import ./journal { Journal }
 import ./ledger { Ledger }
 import ./main
-import ./testing/outsiders { lock_to_the_end, try_lock_to_the_end }
+import ./testing/outsiders { let_go, lock_to_the_end, try_lock_to_the_end }
 import ./testing/terminals { start_player, wait_for }
 
 // In this cave, the cell to the east of the entrance is open.
@@ -128,12 +128,11 @@ test "a player who is stopped or killed in line stalls nobody, and the rest stil
   scenarios.run(main.main, autostart: false, () => {
     create_slow_cave()
     (ann, bob, cy) = (start_player("ann"), start_player("bob"), start_player("cy"))
-    {
-      _backup = lock_to_the_end(0)
-      bob.type_text("l")
-      _ = tasks.sleep(each(20ms, 800ms))
-      bob.signal(each(:stop, :kill))
-    }
+    backup = lock_to_the_end(0)
+    bob.type_text("l")
+    _ = tasks.sleep(each(20ms, 800ms))
+    bob.signal(each(:stop, :kill))
+    let_go(backup)
 
     cy.type_text("lh".repeat(40))
     stroll(ann)
@@ -166,17 +165,16 @@ test "a backup gets its lock on a busy cave, and once it lets go, no key is drop
     (ann, bob, cy) = (start_player("ann"), start_player("bob"), start_player("cy"))
     _ = tasks.all(
       () => {
-        {
-          backup = io.open("cave")
-          for tries in 0..=1000 {
-            expect tries < 1000
-            _ = tasks.sleep(1ms)
-            if try_lock_to_the_end(backup, 0) { break }
-          }
-
-          wait_for(ann, "holding the cave still")
-          expect start_command("look cave").wait_for_exit(100ms) == 0
+        backup = io.open("cave")
+        for tries in 0..=1000 {
+          expect tries < 1000
+          _ = tasks.sleep(1ms)
+          if try_lock_to_the_end(backup, 0) { break }
         }
+
+        wait_for(ann, "holding the cave still")
+        expect start_command("look cave").wait_for_exit(100ms) == 0
+        let_go(backup)
 
         // The notice is still up, and a friend has the first turn.
         _ = tasks.sleep(each(5ms, 20ms, 40ms))

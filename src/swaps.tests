@@ -7,6 +7,7 @@ import ./grid
 import ./locks { Hands }
 import ./testing/caves { cave_on_disk, create_sketch }
 import ./testing/games { hauler_at, join, walk }
+import ./testing/players { kill }
 import ./testing/screens { message }
 import ./testing/seed_seven { create_still_cave, crown, place }
 import ./testing/sketches { at }
@@ -46,13 +47,12 @@ test "a second name doesn't hide that mine is gone, and whoever came in by it pl
 
 test "a hauler who was stopped can resume in the old file, with the treasure at their feet" {
   create_still_cave()
-  {
-    var ann = hauler_at("ann", crown)
-    walk(edit ann, place(20, 11))
-    io.rename("cave", "old")
-    walk(edit ann, grid.entrance, most: 1)
-    expect is_stopped(ann)
-  }
+  var ann = hauler_at("ann", crown)
+  walk(edit ann, place(20, 11))
+  io.rename("cave", "old")
+  walk(edit ann, grid.entrance, most: 1)
+  expect is_stopped(ann)
+  kill(ann)
 
   var again = join("ann", resume: true, path: "old")
   expect again.sight().at() == place(20, 11)

@@ -1,14 +1,13 @@
 // Games without a terminal, in the file "cave", and ways to play them.
-import random
 import ../app { App }
 import ../grid { Cell, Direction }
 import ../ledger { Name }
-import ../player
 import ../terrain
+import ./players { enter_as }
 import ./screens { screen_after }
 
 pub fn join(name: Name, resume: Bool = false, path: Path = "cave") -> App {
-  App.new(player.enter(path, name, random.new(1), resume))
+  App.new(enter_as(name, resume, path))
 }
 
 // Takes the shortest walk, or its first few steps.
