@@ -291,3 +291,13 @@ test "a lock that runs on past the file's end neither makes a beacon nor keeps a
   walk(edit ann, entrance)
   expect scores(ann) == [("ann", 70), ("bob", 12)]
 }
+
+test "a hauler who puts the crown down on the cup is offered the cup, and lifts that" {
+  create_still_cave()
+  var ann = hauler_at("ann", crown)
+  walk(edit ann, cup)
+  _ = screen_after(edit ann, "g")
+  expect message(edit ann) == "The tin cup lies here, worth 5 gold. Press g to lift it."
+  _ = screen_after(edit ann, "g")
+  expect message(edit ann) == "You're hauling the tin cup. Take it to the entrance, <<."
+}

@@ -1,7 +1,11 @@
 import system { FakeDisk }
+import ./app { App }
+import ./ledger { Name }
 import ./player { Action }
 import ./testing/caves { create_sketch }
+import ./testing/games { join, walk }
 import ./testing/players { enter_as, kill, play }
+import ./testing/seed_seven { bell, create_still_cave, cup, harp }
 import ./testing/sketches { at }
 
 with Fs, Disk, FileInfo, FileControl = FakeDisk.new()
@@ -32,4 +36,33 @@ test "a look shows what's lit, who's there and the scores, and changes nothing" 
   before = io.read("cave")
   expect look("cave").starts_with("The cave is dark.\n\nHoard 1: 3 of 5 home\n\nGold")
   expect io.read("cave") == before
+}
+
+fn bring_home(name: Name, treasures: [Cell]) -> App {
+  var game = join(name)
+  for treasure in treasures {
+    walk(edit game, treasure)
+    game.perform(:lift_or_put_down)
+    walk(edit game, grid.entrance)
+  }
+
+  game
+}
+
+test "equal scores are listed in the order of their names' bytes" {
+  create_still_cave()
+  amy = bring_home("amy", [harp])
+  zed = bring_home("Zed", [cup, bell])
+  kill(amy)
+  kill(zed)
+  expect look("cave") == """
+    The cave is dark.
+
+    Hoard 1: 3 of 7 home
+
+    Gold brought home:
+        15  Zed
+        15  amy
+
+    """
 }

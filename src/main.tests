@@ -1,10 +1,11 @@
 // These tests run the real main, as processes on a simulated machine.
 import server/scenarios {
-  main_host, read_file, read_file_bytes, run_command, start_command, write_file,
+  CommandResult, main_host, read_file, read_file_bytes, run_command, start_command, write_file,
 }
 import ./testing/caves { create_sketch }
+import ./testing/outsiders { copy_over, while_held_still }
 import ./testing/sketches { at, cave_with_cups }
-import ./testing/terminals { wait_for }
+import ./testing/terminals { start_player, terminal_text, wait_for }
 
 test "a seed always carves the same cave" with scenarios {
   scenarios.run(main, autostart: false, () => {
@@ -142,5 +143,70 @@ test "a cave from before names had a limit still opens, with its scores" with sc
     ann.type_text("llq")
     expect ann.wait_for_exit(1s) == 0
     expect run_command("look cave").stdout.ends_with("5  {name}\n")
+  })
+}
+
+test "a new cave is dark, and has no treasure home" with scenarios {
+  scenarios.run(main, autostart: false, () => {
+    expect run_command("new cave --seed 7") == CommandResult {}
+    expect run_command("look cave")
+      == CommandResult { stdout: "The cave is dark.\n\nHoard 1: 0 of 7 home\n" }
+  })
+}
+
+test "Ctrl-C ends play with 130, and prints no error" with scenarios {
+  scenarios.run(main, autostart: false, () => {
+    expect run_command("new cave --seed 7").exit_code == 0
+    ann = start_player("ann")
+    ann.type_text("\x03")
+    expect ann.wait_for_exit(1s) == 130 and terminal_text(ann).is_blank()
+  })
+}
+
+test "a blank name is refused" with scenarios {
+  scenarios.run(main, autostart: false, () => {
+    expect run_command("new cave --seed 7").exit_code == 0
+    expect run_command(`play cave --name " "`) == CommandResult {
+      exit_code: 2,
+      stderr: "lanterns: --name: must be some printable text (see --help)\n",
+    }
+  })
+}
+
+fn stopped_with(reason: Str) -> CommandResult {
+  CommandResult { exit_code: 1, stderr: "lanterns: {reason}\n" }
+}
+
+test "look prints just one line for a file that isn't a whole cave" with scenarios {
+  scenarios.run(main, autostart: false, () => {
+    write_file("list", "eggs")
+    expect run_command("look list") == stopped_with("that file isn't a cave")
+
+    expect run_command("new cave --seed 7").exit_code == 0
+    write_file("stump", io.read("cave")[..900])
+    expect run_command("look stump") == stopped_with("the cave file is damaged")
+  })
+}
+
+test "look gives up on a cave that's held still after five seconds, with one line" with scenarios {
+  scenarios.run(main, autostart: false, () => {
+    expect run_command("new cave --seed 7").exit_code == 0
+    other = io.open_to_write("cave")
+    expect Disk.lock(other.handle, 0, 1, :exclusive) is :done
+    began = Clock.monotonic()
+    expect run_command("look cave") == stopped_with("another process is holding the cave still")
+    expect 5s <= Clock.monotonic() - began < 5200ms
+  })
+}
+
+test "play stops with one line, and needs no key, once a backup is copied over its cave"
+    with scenarios {
+  scenarios.run(main, autostart: false, () => {
+    expect run_command("new cave --seed 7").exit_code == 0
+    backup = io.read("cave")
+    ann = start_player("ann")
+    while_held_still(() => copy_over(backup))
+    expect ann.wait_for_exit(1s) == 1
+    expect terminal_text(ann).trim() == "lanterns: the cave file was replaced or altered"
   })
 }

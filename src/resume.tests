@@ -186,3 +186,15 @@ test "while another program's lock hides a death, it leaves no place" {
   let_go(other)
   expect join("ann", resume: true).sight().at() == place(13, 5) and second.sight().at() == entrance
 }
+
+test "a game that was resumed too soon leaves its own place, instead of the first game's" {
+  create_still_cave()
+  first = explorer_at("ann", place(13, 5))
+  var second = join("ann", resume: true)
+  expect message(edit second) == no_place
+  walk(edit second, place(7, 5))
+  kill(first)
+  expect news(edit second)[1] == "ann's light went out."
+  kill(second)
+  expect join("ann", resume: true).sight().at() == place(7, 5)
+}

@@ -4,7 +4,8 @@ import system { FakeDisk }
 import ./cave_file
 import ./testing/caves { create_carved, create_sketch }
 import ./testing/games { join }
-import ./testing/screens { screen_after, tiles }
+import ./testing/screens { screen_after, tile, tiles }
+import ./testing/seed_seven { create_still_cave, place }
 import ./testing/sketches { at }
 
 with Fs, Disk, FileInfo, FileControl = FakeDisk.new()
@@ -107,4 +108,23 @@ test "a friend is drawn as their initial, or as & if it isn't from A to Z" {
   var ann = join("ann"), friend = join(name)
   friend.perform(:step(:east))
   expect screen_after(edit ann, "+").contains("@ {mark} $")
+}
+
+test "d, w, s and a walk east, north, south and west" {
+  create_still_cave()
+  var ann = join("ann")
+  for (key, x, y) in [("d", 1, 9), ("w", 1, 8), ("s", 1, 9), ("a", 0, 9)] {
+    _ = screen_after(edit ann, key)
+    expect ann.sight().at() == place(x, y) and tile(edit ann, place(x, y)) == "@ "
+  }
+}
+
+test "+ and = brighten the flame, - dims it, and b raises or lowers a beacon" {
+  create_still_cave()
+  var ann = join("ann")
+  flames =
+    "bright low ember ember low bright bright beacon beacon bright beacon bright".words().list()
+  for index, key in "+ - - - = = = b + - b b".words().list() {
+    expect screen_after(edit ann, key).starts_with("Oil [==========] {flames[index]} ")
+  }
 }

@@ -2,14 +2,14 @@
 import extra/tui
 import server/scenarios { HostProcess, becomes_true, start_command }
 
-fn screen(process: HostProcess) -> Text {
+pub fn terminal_text(process: HostProcess) -> Text {
   var pane = tui.Pane.new(80, 24, 0)
   _ = pane.push(process.terminal_output().bytes)
   pane.frame(0).text()
 }
 
 pub fn wait_for(process: HostProcess, text: Str) {
-  expect becomes_true(2s, () => screen(process).contains(text))
+  expect becomes_true(2s, () => terminal_text(process).contains(text))
 }
 
 // Starts a player in the file "cave", and waits until they're in.
