@@ -3,12 +3,8 @@
 // - A shared lock on a cell's byte is light.
 // - An exclusive lock on a cell's byte lets its holder shift that cell.
 // - A lock on `turn_offset` is a turn: exclusive to change the cave, or shared to read it.
-// - A shared lock on one of the next bytes is a rank in the line for a turn.
-// - A shared lock on the byte after those marks a guest, who reads during someone else's turn.
-// - Shared locks on the rest of the title are the badge of the turn that's under way.
+// - The rest of the title's bytes are for the line for a turn, which is in waiting.stet.
 // - A shared lock on an explorer's own byte, far past the file's end, says that they're alive.
-//
-// Ranks and badges come before the cells, so a lock from a cell to the end can't hide them.
 //
 // A lock belongs to an open file, and never conflicts with another lock of the same one. So a
 // player opens the cave twice, as Hands and as a Light, and their own light stops their own shifts.
@@ -23,21 +19,6 @@ import ./ledger { Id }
 
 const turn_offset = 0
 
-// The longer someone has waited, the higher their rank.
-const rank_count = 24
-type Rank = Int where 0 <= it < rank_count
-
-fn rank_offset(rank: Rank) -> Int { turn_offset + 1 + rank }
-
-const guest_offset = turn_offset + 1 + rank_count
-
-// A badge is a random number, with a locked byte for each bit that's set. It tells those who wait
-// that a new turn has begun. Its top bit is never set, so a lock there is on the whole file.
-const badge_bits = 14
-const badge_offset = guest_offset + 1
-const top_bit_offset = badge_offset + badge_bits - 1
-pub type Badge = u16
-
 fn life_offset(id: Id) -> Int { (1 << 40) + id }
 
 // No lock can be taken for another cell's, another explorer's, or one of another kind.
@@ -47,16 +28,9 @@ pub proof fn locks_are_apart(cell: Cell, other_cell: Cell, id: Id, other_id: Id)
     turn_offset < rank_offset(rank) < guest_offset < badge_offset
   }
 
-  claim badge_offset + badge_bits <= offset_of(cell)
+  claim badge_offset + badge_bits <= spare_offset < offset_of(cell)
   claim if cell != other_cell { offset_of(cell) != offset_of(other_cell) }
   claim if id != other_id { life_offset(id) != life_offset(other_id) }
-}
-
-// Somebody else has had the turn for too long. Their process has probably been stopped.
-pub data Stalled { holder: Badge }
-
-pub Stalled is Shown {
-  fn text(self) -> LogLine { "another process is holding the cave still" }
 }
 
 // Returns false if someone else has a lock that's in the way.
@@ -106,24 +80,16 @@ fn Hands.begin_turn(self, mode: Lock, patience: Duration) {
 
   claim mode is :unlock or has_only_left_ranks()
 
-  var wait = Wait.new(patience)
+  var wait = Wait.new(patience, is_reader: mode is :shared)
   loop {
-    // Readers wait in line too, or a run of them that overlapped would never leave the turn free.
-    if wait.is_next(@file) and try_lock(@file, turn_offset, 1, mode) {
-      return show_new_badge(@file)
-    }
-
-    // A guest shows no badge, since that would hide the stall.
-    if mode is :shared and wait.may_be_guest(@file) and try_lock(@file, turn_offset, 1, mode) {
-      _ = try_lock(@file, guest_offset, 1, :shared)
-      return
+    wait.note_if_free(@file)
+    if wait.admission(@file) is some(admission) and try_lock(@file, turn_offset, 1, mode) {
+      return show_admission(@file, admission)
     }
 
     wait.move_up(@file)
     wait.fail_if_stalled(@file)
-    if tasks.sleep(wait.nap(@file, mode)) is not :woke {
-      fail Stalled { holder: read_badge(@file) }
-    }
+    wait.take_nap(@file)
   }
 }
 

@@ -8,13 +8,11 @@ import ./grid { Cell, cell_count }
 import ./locks { Hands }
 import ./wording
 
-const patience = 5s
-
 pub fn look(path: Path) -> Text {
   claim before cave_file.load(_) { Hands.begin_turn returned _ and Hands.end_turn never called }
 
   hands = Hands.new(io.open(path))
-  hands.in_turn(:shared, patience, () => {
+  hands.in_turn(:shared, locks.patience_to_start, () => {
     // The dead are left out of this copy. The next player's turn will save the same.
     var cave = copy cave_file.load(hands.file).cave
     deaths.snuff_out_the_dead(hands, edit cave)

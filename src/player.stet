@@ -90,8 +90,6 @@ pub type Player {
   pub readonly had_no_place: Bool,
 }
 
-const patience_to_enter = 5s
-
 // There's no way to leave but to drop the Player, so quitting is the same as being killed.
 pub fn enter(path: Path, name: Name, take rng: Rng, resume: Bool = false) -> Player {
   claim before io.File.write_at(_, at, data) {
@@ -147,7 +145,7 @@ pub fn enter(path: Path, name: Name, take rng: Rng, resume: Bool = false) -> Pla
 
   hands = Hands.new(file)
   var light = Light.new(second_file)
-  (sight, had_place) = hands.in_turn(:exclusive, patience_to_enter, () => {
+  (sight, had_place) = hands.in_turn(:exclusive, locks.patience_to_start, () => {
     before = cave_file.load(hands.file)
     var cave = copy before.cave
     deaths.snuff_out_the_dead(hands, edit cave)
