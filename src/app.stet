@@ -1,20 +1,18 @@
 // One player's game: their place in the cave, and what only their own screen knows.
-import ./grid { Cell, Direction, cell_count }
+import ./grid { Direction, cell_count }
 import ./locks { Badge, Stalled }
-import ./player { Action, Outcome, Player, Refusal, Sight }
+import ./messages { Notice }
+import ./player { Action, Player, Sight }
 import ./terrain { Ground }
 
 // Without this, holding the key down would clear any rubble in an instant.
 const rest_time = 400ms
 
 // While the cave is stalled, keys fail quickly, so that they don't pile up ahead of a q.
-const patience = locks.longest_turn
 const patience_when_stalled = 10ms
 
 // An event that's handled this soon after a turn may have been waiting for it to end.
 const straight_after = 10ms
-
-pub type Notice = refused(Refusal) | rumble_nearby | stalled(Badge)
 
 // What the player last saw or felt of each cell, which the dark may have changed since.
 pub type Memory = [Ground?; cell_count]
@@ -25,9 +23,10 @@ pub type App {
   // Keys wait while turns follow straight after each other. This is when the latest run began.
   busy_since: MonotonicTime,
   last_turn_ended: MonotonicTime,
-  has_had_a_key: Bool = false,
   pub readonly memory: Memory,
-  pub readonly notice: Notice? = none,
+  pub readonly notice: Notice?,
+  // Who was holding the cave still, at the last try for a turn.
+  pub readonly stall: Badge? = none,
   // Why the game can't go on.
   pub readonly failure: LogLine? = none,
 }
@@ -42,15 +41,13 @@ pub fn App.new(take player: Player) -> App {
   var memory: Memory = [none; cell_count]
   remember(edit memory, player.sight)
   now = Clock.monotonic()
-  App { player, next_rest: now, busy_since: now, last_turn_ended: now, memory }
+  notice = messages.first_notice(player)
+  App { player, next_rest: now, busy_since: now, last_turn_ended: now, memory, notice }
 }
 
 pub fn App.sight(self) -> read Sight { @player.sight }
 
-pub fn App.note_key(edit self) { @has_had_a_key = true }
-
-// This isn't kept as a notice, since it outlasts a stall, and ends even at a key that does nothing.
-pub fn App.tells_of_no_place(self) -> Bool { @player.had_no_place and not @has_had_a_key }
+pub fn App.note_key(edit self) { @notice = messages.notice_after_key(@notice) }
 
 // Looks at what the others have done, unless a turn has just shown that. In a busy cave, each look
 // holds this player's keys up for a round of turns.
@@ -75,18 +72,22 @@ pub fn App.perform(edit self, action: Action) {
 }
 
 fn App.take_turn(edit self, action: Action) {
-  was_stalled = @notice is some(:stalled(_))
-  outcome = @player.take_turn(
-    action,
-    if was_stalled { patience_when_stalled } else { patience },
-  ) catch e {
+  known = @stall
+  @try_turn(action)
+
+  // If the turn has changed hands, the known stall is over, and the cave may only be busy. So a key
+  // gets another try, with full patience.
+  if known is not none and @stall is not none and @stall != known {
+    @stall = none
+    if action is not :watch { @try_turn(action) }
+  }
+}
+
+fn App.try_turn(edit self, action: Action) {
+  patience = if @stall is none { locks.longest_turn } else { patience_when_stalled }
+  outcome = @player.take_turn(action, patience) catch e {
     match e {
-      // The turn has changed hands, so that stall is over, and the cave may only be busy.
-      Stalled(stall) if was_stalled and @notice != :stalled(stall.holder) => {
-        @notice = none
-        if action is not :watch { @take_turn(action) }
-      }
-      Stalled(stall) => @notice = :stalled(stall.holder)
+      Stalled(stall) => (@stall, @notice) = (stall.holder, messages.notice_after_stall(@notice))
       else => @failure = "{e}"
     }
 
@@ -94,17 +95,8 @@ fn App.take_turn(edit self, action: Action) {
   }
 
   remember(edit @memory, @player.sight)
-  if was_stalled or action is not :watch { @notice = notice_of(outcome, @sight().at()) }
-  if @notice is some(:refused(refusal)) and not @sight().bears_out(refusal) { @notice = none }
-}
-
-const earshot = 3
-
-fn notice_of(outcome: Outcome, at: Cell) -> Notice? {
-  if outcome.refusal is some(refusal) { return :refused(refusal) }
-  shift = try outcome.shift
-  is_heard = [shift.opens, shift.closes].any(cell => grid.distance(at, cell) <= earshot)
-  if is_heard { :rumble_nearby } else { none }
+  @stall = none
+  @notice = messages.notice_after_turn(@notice, action, outcome, @player.sight)
 }
 
 // Even in the dark, a player can feel the four cells beside them.

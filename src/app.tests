@@ -40,11 +40,14 @@ test "a stalled cave refuses moves without ending the game" {
   while_held_still(() => {
     began = Clock.monotonic()
     for _ in 0..20 { game.perform(:step(:south)) }
-    expect game.notice is some(:stalled(_)) and Clock.monotonic() - began < 2s
+    expect game.stall is not none and Clock.monotonic() - began < 2s
   })
 
   game.perform(:watch)
-  expect game.notice is none and game.failure is none and game.sight().at() == at(1, 0)
+  expect game.stall is none
+    and game.notice is none
+    and game.failure is none
+    and game.sight().at() == at(1, 0)
 }
 
 // Presses the rest key after each of these gaps, while a friend takes one long turn after another.

@@ -7,6 +7,7 @@ import ./grid { Direction }
 import ./player { Action }
 import ./testing/caves { cave_on_disk, create_sketch }
 import ./testing/games { hauler_at, join, walk }
+import ./testing/outsiders { while_held_still }
 import ./testing/players { kill }
 import ./testing/screens { message, screen_after }
 import ./testing/seed_seven { create_still_cave, crown, place }
@@ -100,4 +101,15 @@ test "nobody whose tank has just been filled is said to be out of oil" {
   _ = tasks.sleep(3m)
   screen = screen_after(edit ann, "b")
   expect screen.contains("Oil [==========] ember") and not screen.contains("out of oil")
+}
+
+test "a stall ends a refusal's notice, which a key that does nothing leaves alone" {
+  create_still_cave()
+  var ann = join("ann")
+  expect screen_after(edit ann, "gx").contains(nothing_to_lift)
+  while_held_still(() => {
+    expect message(edit ann).starts_with("Another process is holding the cave still.")
+  })
+
+  expect message(edit ann) == "Treasure glints in the dark, at each *."
 }

@@ -51,7 +51,7 @@ fn play_beside(onlookers: [Onlooker]) {
       _ = tasks.sleep(300ms)
       began = Clock.monotonic()
       ann.perform(:step(way))
-      expect ann.notice is none and ann.sight().at() == at(column, 0)
+      expect ann.stall is none and ann.notice is none and ann.sight().at() == at(column, 0)
       expect Clock.monotonic() - began <= most
     }
 
@@ -86,14 +86,14 @@ fn play_under_a_lock(onlookers: [Onlooker], is_whole_file: Bool) {
     for _ in 0..3 {
       began = Clock.monotonic()
       ann.perform(:step(:east))
-      expect ann.notice is some(:stalled(_)) and Clock.monotonic() - began < 1200ms
+      expect ann.stall is not none and Clock.monotonic() - began < 1200ms
       _ = tasks.sleep(400ms)
     }
 
     let_go(backup)
     _ = tasks.sleep(250ms)
     ann.perform(:step(:east))
-    expect ann.notice is none and ann.sight().at() == at(1, 0)
+    expect ann.stall is none and ann.notice is none and ann.sight().at() == at(1, 0)
   })
 }
 

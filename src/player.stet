@@ -45,18 +45,6 @@ pub fn Sight.at(self) -> Cell { @cave.explorer(@id).at }
 
 pub fn Sight.load(self) -> Treasure? { @cave.load(@id) }
 
-// Whether the reason for a refusal is true of the cave as it was last seen.
-pub fn Sight.bears_out(self, refusal: Refusal) -> Bool {
-  match refusal {
-    :blocked(:rock | :way_out) => true
-    :blocked(:rubble(cell)) => @cave.terrain.cells[cell] is :rubble
-    :nothing_to_lift => @cave.ledger.treasure_at(@at()) is none
-    :no_oil => @lantern.oil == 0s
-    :hands_full => @load() is not none
-    :not_hauling => @load() is none
-  }
-}
-
 // Other players' turns can't change this explorer, their load or the ground in their light. The id
 // alone says nothing, since every cave gives out the same ones. The flame is left out, since each
 // turn saves that afresh.
