@@ -1,8 +1,10 @@
 // One player's game: their place in the cave, and what only their own screen knows.
+import ./actions { Action }
 import ./grid { Direction, cell_count }
 import ./locks { Badge, Stalled }
 import ./messages { Notice }
-import ./player { Action, Player, Sight }
+import ./player { Player }
+import ./sight { Sight }
 import ./terrain { Ground }
 
 // Without this, holding the key down would clear any rubble in an instant.

@@ -4,12 +4,13 @@ import io
 import sim
 import tasks
 import server/scenarios { run_command }
+import ./actions { Action }
 import ./beacons { Beacons }
 import ./cave_file
 import ./grid
 import ./ledger { Explorer, Name, Place }
 import ./locks { Stalled }
-import ./player { Action }
+import ./player { Player }
 import ./testing/caves { cave_on_disk, create_sketch }
 import ./testing/players { enter_as, kill }
 import ./testing/sketches { at, cave_with_cups }
@@ -18,7 +19,7 @@ import ./testing/sketches { at, cave_with_cups }
 const two_bridges: [Str] = ["......,..", ".%.%.##.#", "......,.."]
 
 // A simulation can pause another player for longer than `enter` will wait.
-fn enter_patiently(resume: Bool = false) -> player.Player {
+fn enter_patiently(resume: Bool = false) -> Player {
   loop {
     return enter_as("bot", resume, seed: Random.below(1000)) catch Stalled(_) { continue }
   }

@@ -1,7 +1,7 @@
 import system { FakeDisk }
+import ./actions { Action }
 import ./app { App }
 import ./ledger { Name }
-import ./player { Action }
 import ./testing/caves { create_sketch }
 import ./testing/games { join, walk }
 import ./testing/players { enter_as, kill, play }

@@ -1,8 +1,10 @@
 // Decides what the message line says. The sentences themselves are in wording.stet.
+import ./actions { Action, Refusal }
 import ./grid { Cell }
 import ./lantern { Flame }
 import ./ledger { Kind, Name }
-import ./player { Action, Outcome, Player, Refusal, Sight }
+import ./player { Outcome, Player }
+import ./sight { Sight }
 import ./trail { Trail }
 
 pub type Message =

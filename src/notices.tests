@@ -2,9 +2,9 @@
 import random
 import system { FakeDisk }
 import tasks
+import ./actions { Action }
 import ./app { App }
 import ./grid { Direction }
-import ./player { Action }
 import ./testing/caves { cave_on_disk, create_sketch }
 import ./testing/games { hauler_at, join, walk }
 import ./testing/outsiders { while_held_still }

@@ -3,7 +3,7 @@ import extra/tui { Color, Frame, Style }
 import ./app { Memory }
 import ./grid { Cell, cell_count, entrance }
 import ./ledger { Id, Name }
-import ./player { Sight }
+import ./sight { Sight }
 import ./terrain { Ground }
 
 // A remembered cell has its own shapes, so that it can be told from a lit one without colors.

@@ -1,23 +1,20 @@
 // One process's visit to the cave. Everything that it does there is a turn: read the file, shift
 // what's dark, act, save, and move the light.
+part entering
+
 import io
 import random { Rng }
-import ./beacons { Beacons }
+import ./actions { Action, Refusal, act, shaken_by }
+import ./beacons
 import ./cave { Cave }
 import ./cave_file
 import ./deaths
-import ./grid { Cell, Direction, entrance }
-import ./lantern { Flame, Lantern }
-import ./ledger { Explorer, Id, Ledger, Name, Treasure }
+import ./grid { Cell, entrance }
+import ./lantern { Lantern }
+import ./ledger { Explorer, Name }
 import ./locks { Hands, Light, Stalled }
+import ./sight { Sight, is_lit_truly, look_around }
 import ./terrain { Shift }
-import ./tremor
-
-pub type Action = watch | rest | step(Direction) | lift_or_put_down | set_flame(Flame) | call
-
-pub type Obstacle = rock | rubble(Cell) | way_out
-
-pub type Refusal = blocked(Obstacle) | nothing_to_lift | no_oil | hands_full | not_hauling
 
 // What came of a turn.
 pub data Outcome { refusal: Refusal?, shift: Shift? }
@@ -29,44 +26,6 @@ pub Replaced is Shown {
   fn text(self) -> LogLine { "the cave file was replaced or altered" }
 }
 
-// What one player knew at the end of their last turn.
-pub data Sight {
-  id: Id,
-  cave: Cave,
-  lantern: Lantern,
-  own_light: Set<Cell>,
-  all_light: Set<Cell>,
-  beacons: Beacons,
-} where cave.has(id)
-
-pub fn Sight.name(self) -> Name { @cave.explorer(@id).name }
-
-pub fn Sight.at(self) -> Cell { @cave.explorer(@id).at }
-
-pub fn Sight.load(self) -> Treasure? { @cave.load(@id) }
-
-// Other players' turns can't change this explorer, their load or the ground in their light. The id
-// alone says nothing, since every cave gives out the same ones. The flame is left out, since each
-// turn saves that afresh.
-fn Sight.still_holds_in(self, cave: Cave) -> Bool {
-  found = cave.ledger.explorers.get(@id) else return false
-  (found.name, found.at, found.is_calling()) == (@name(), @at(), @cave.explorer(@id).is_calling())
-    and cave.load(@id) == @load()
-    and @own_light.all(cell => cave.terrain.cells[cell] == @cave.terrain.cells[cell])
-}
-
-// The player's own light is on just the cells that their flame reaches, apart from any that another
-// program has locked exclusively. The kernel has said that each cell of `all_light` is locked.
-spec fn is_lit_truly(sight: Sight) -> Bool {
-  every cell: Cell {
-    (if lantern.reaches(sight.cave.terrain, sight.at(), sight.lantern.flame, cell) {
-      sight.own_light.has(cell) or locks.is_held_by_another(cell)
-    } else {
-      not sight.own_light.has(cell)
-    }) and (not sight.all_light.has(cell) or locks.is_seen_lit(cell))
-  }
-}
-
 pub type Player {
   path: Path,
   hands: Hands,
@@ -76,96 +35,6 @@ pub type Player {
   pub readonly sight: Sight,
   // They asked to resume, and had nowhere to go back to.
   pub readonly had_no_place: Bool,
-}
-
-// There's no way to leave but to drop the Player, so quitting is the same as being killed.
-pub fn enter(path: Path, name: Name, take rng: Rng, resume: Bool = false) -> Player {
-  claim before io.File.write_at(_, at, data) {
-    cave_file.misses_the_cells(at, data.size)
-      and Hands.begin_turn(mode: :exclusive) returned _
-      and locks.has_only_left_ranks()
-  }
-
-  claim if succeeds {
-    is_lit_truly(result.sight)
-      and identical(result.sight.own_light, result.light.cells)
-      and every cell in result.light.cells { locks.has_set(result.light, cell, :shared) }
-  }
-
-  claim before cave_file.load(_) { Hands.begin_turn(mode: :exclusive) returned _ }
-  claim before cave_file.save(_, _, stored, _, _) { is_fresh(stored) }
-  claim never uses io.File.write_at except [cave_file.save]
-
-  // Each save, now and in later turns, is checked against the path that was given.
-  claim before cave_file.save(checked, _, _, _, _) { identical(checked, path) }
-  claim if succeeds { identical(result.path, path) }
-
-  // A newcomer notices the dead too, and can't be taken for one of them.
-  claim before cave_file.save(_, _, stored, _, saved) {
-    Light.show_alive(id: stored.cave.ledger.next_id) returned _
-      and deaths.only_the_dead_are_gone(
-        stored.cave.ledger, saved.ledger, stored.cave.ledger.next_id,
-      )
-  }
-
-  // They start at their name's place or the entrance, and no score or count changes.
-  claim resume or fails or result.sight.at() == entrance
-  claim before cave_file.save(_, _, stored, _, saved) {
-    has_come_in(stored.cave, saved, name, resume)
-  }
-
-  claim if succeeds {
-    any cave_file.save(_, _, stored, _, saved) returned _ {
-      identical(saved, result.sight.cave) and result.sight.id == stored.cave.ledger.next_id
-    }
-  }
-
-  claim if succeeds {
-    locks.has_shown_alive(result.light, result.sight.id) and cave_file.save returned _
-  }
-
-  claim Light.shine_on.calls.size <= 1
-  claim never uses Disk.lock except [Hands.in_turn, Light.show_alive, Light.shine_on]
-
-  file = io.open_to_write(path, create: false)
-  second_file = io.open_to_write(path, create: false)
-  if not file.stat().is_same_file(second_file.stat()) { fail cave_file.BadCave.swapped }
-
-  hands = Hands.new(file)
-  var light = Light.new(second_file)
-  (sight, had_place) = hands.in_turn(:exclusive, locks.patience_to_start, () => {
-    before = cave_file.load(hands.file)
-    var cave = copy before.cave
-    deaths.snuff_out_the_dead(hands, edit cave)
-    has_place = cave.place_to_resume(name) is not none
-    id = cave.enter(name, resume)
-    light.show_alive(id)
-    cave_file.save(path, hands.file, before, none, cave)
-    (look_around(hands, edit light, id, cave, Lantern.new()), has_place)
-  })
-
-  Player {
-    path,
-    hands,
-    light,
-    rng,
-    last_turn: Clock.monotonic(),
-    sight,
-    had_no_place: resume and not had_place,
-  }
-}
-
-// The place may be from a death that's only noticed now.
-spec fn has_come_in(was: Cave, now: Cave, name: Name, resume: Bool) -> Bool {
-  identical(now.ledger.scores, was.ledger.scores)
-    and cave.counts_stay(was.ledger, now.ledger)
-    and now.terrain == was.terrain
-    and not now.ledger.last_places.has(name)
-    and any place: Cell? {
-      deaths.is_last_place(was.ledger, now.ledger, name, place)
-        and now.ledger.explorers.get(was.ledger.next_id)
-          == Explorer { name, at: cave.start_of(was.terrain, place, resume) }
-    }
 }
 
 // Fails with Stalled, having done nothing, if someone else's turn outlasts `patience`.
@@ -266,17 +135,6 @@ spec fn is_fresh(stored: cave_file.Stored) -> Bool {
   last cave_file.load returned loaded and identical(loaded, stored) and locks.has_only_left_ranks()
 }
 
-// Only a move shakes the cave, and a step doesn't bring down the passage that it leads into.
-fn shaken_by(action: Action, cave: Cave, id: Id, edit rng: Rng) -> List<Cell> {
-  target = match action {
-    :rest => cave.explorer(id).at
-    :step(direction) => cave.destination(id, direction) else return []
-    :watch | :lift_or_put_down | :set_flame(_) | :call => return []
-  }
-
-  tremor.shaken_cells(cave.terrain, target, edit rng).filter(cell => cell != target)
-}
-
 // Only the kernel is asked what's dark, so any program's shared lock is as good as a lantern.
 fn seize_dark(hands: Hands, cells: [Cell]) -> List<Cell> {
   claim locks.has_only_left_ranks()
@@ -290,78 +148,4 @@ fn seize_dark(hands: Hands, cells: [Cell]) -> List<Cell> {
   }
 
   dark
-}
-
-fn act(
-  edit cave: Cave,
-  edit lantern: Lantern,
-  id: Id,
-  action: Action,
-  standing: Beacons,
-) -> Refusal? {
-  require cave.has(id)
-  claim only_acts_for((old cave).ledger, cave.ledger, id) and cave.terrain == (old cave).terrain
-  claim cave.explorer(id).name == (old cave).explorer(id).name
-  claim cave.explorer(id).at
-    == if action is :step(direction) and (old cave).destination(id, direction) is some(next) {
-      next
-    } else {
-      (old cave).explorer(id).at
-    }
-
-  match action {
-    :watch | :rest => {}
-    :step(direction) => {
-      if not cave.step(id, direction, standing) { return :blocked(obstacle(cave, id, direction)) }
-      lantern.lower_to(:bright)
-    }
-    :lift_or_put_down => {
-      if not cave.lift_or_put_down(id) { return :nothing_to_lift }
-      if cave.ledger.load_of(id) is not none { lantern.lower_to(hauling_flame) }
-    }
-    :set_flame(flame) => {
-      is_hauling = cave.ledger.load_of(id) is not none
-      if is_hauling and flame.reach > hauling_flame.reach { return :hands_full }
-      if not lantern.set(flame) { return :no_oil }
-    }
-    :call => if not cave.start_or_end_call(id) { return :not_hauling }
-  }
-
-  none
-}
-
-// What has stopped a step. Apart from the way out, all that's beyond the map is rock.
-fn obstacle(cave: Cave, id: Id, direction: Direction) -> Obstacle {
-  here = cave.explorer(id).at
-  next = grid.neighbor(here, direction) else return if here == entrance { :way_out } else { :rock }
-  if cave.terrain.cells[next] is :rubble { :rubble(next) } else { :rock }
-}
-
-// The other explorers haven't moved, and have what they had.
-spec fn only_acts_for(was: Ledger, now: Ledger, id: Id) -> Bool {
-  cave.others_stay(was, now, id) and every index, before in was.treasures {
-    if before.place is :carried(hauler) and hauler != id { now.treasures.get(index) == before }
-  }
-}
-
-// A hauler can't hold a lantern up, which is why they need friends to light the way.
-const hauling_flame: Flame = :low
-
-fn look_around(hands: Hands, edit light: Light, id: Id, cave: Cave, own: Lantern) -> Sight {
-  claim if succeeds { result.id == id and identical(result.cave, cave) }
-  claim if succeeds {
-    is_lit_truly(result)
-      and identical(result.own_light, light.cells)
-      and locks.has_moved(old light, light)
-  }
-
-  light.shine_on(lantern.lit_cells(cave.terrain, cave.explorer(id).at, own.flame))
-  Sight {
-    id,
-    cave,
-    lantern: own,
-    own_light: light.cells,
-    all_light: hands.lit_cells(),
-    beacons: beacons.standing(hands, cave),
-  }
 }

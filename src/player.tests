@@ -1,5 +1,6 @@
 import system { FakeDisk }
 import tasks
+import ./grid { Direction }
 import ./testing/caves { all_cells, cave_on_disk, create_sketch }
 import ./testing/outsiders { copy_over }
 import ./testing/players { enter_as, kill, play }

@@ -3,9 +3,10 @@
 import io
 import random
 import system { FakeDisk }
+import ./actions { Action }
 import ./grid { Cell, Direction, entrance }
 import ./ledger { Name, News }
-import ./player { Action, Player }
+import ./player { Player }
 import ./testing/caves { cave_on_disk, create_sketch }
 import ./testing/players { enter_as, kill }
 import ./testing/sketches { at }

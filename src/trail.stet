@@ -2,7 +2,7 @@
 import ./beacons
 import ./grid { Cell, Direction, entrance }
 import ./lantern
-import ./player { Sight }
+import ./sight { Sight }
 import ./terrain { Cells, Terrain, has_walk }
 
 // `cells` is the lit part of the walk, from the first step on.

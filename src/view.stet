@@ -1,12 +1,13 @@
 // How the screen is laid out, and what each key does.
 import extra/term_ui as ui
 import extra/tui { Key, Style }
+import ./actions { Action }
 import ./app { App }
 import ./grid { Direction }
 import ./lantern { brighter, dimmer }
 import ./messages
 import ./picture
-import ./player { Action, Sight }
+import ./sight { Sight }
 import ./trail
 import ./wording
 

@@ -1,9 +1,10 @@
 // All the words on the game's screen, from top to bottom. What `look` prints is in lookout.stet,
 // and each error is worded beside its type.
+import ./actions { Refusal }
 import ./lantern { full_tank }
 import ./ledger { Ledger, News }
 import ./messages { Message }
-import ./player { Refusal, Sight }
+import ./sight { Sight }
 
 const gauge_width = 10
 

@@ -1,7 +1,8 @@
 // Players with no screen, who take their turns directly, and the one way that any player dies.
 import random
+import ../actions { Action }
 import ../ledger { Name }
-import ../player { Action, Player }
+import ../player { Player }
 
 pub fn enter_as(name: Name, resume: Bool = false, path: Path = "cave", seed: Int = 1) -> Player {
   player.enter(path, name, random.new(seed), resume)
