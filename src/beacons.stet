@@ -1,36 +1,11 @@
-// Who stands as a beacon, where their light falls, and which of them a step is credited to.
-import ./cave { Cave }
+// Where beacons' light falls, and which of them a step is credited to.
 import ./grid { Cell, entrance }
 import ./lantern
 import ./ledger { Explorer, Id, Name }
-import ./locks { Hands }
 import ./terrain { Terrain, has_walk }
 
+// The explorers who stand as beacons. `deaths.living_beacons` finds them.
 pub type Beacons = Map<Id, Explorer>
-
-// The ledger has a killed beacon until someone notices, so the kernel is asked about each.
-pub fn standing(hands: Hands, cave: Cave) -> Beacons {
-  claim if succeeds {
-    every id, beacon in result {
-      cave.ledger.explorers.get(id) == beacon
-        and beacon.signal is some(:beacon)
-        and locks.is_seen_alive(id)
-    }
-  }
-
-  var living: Beacons = Map()
-  for id, explorer in cave.ledger.explorers {
-    if explorer.signal is some(:beacon) and hands.is_alive(id) { living[id] = explorer }
-  }
-
-  // While the dead look alive, they can still be told by a dark cell where their light should be.
-  if not living.is_empty() and hands.are_deaths_hidden() {
-    lit = hands.lit_cells()
-    living.retain((_, beacon) => lit.has_all(lantern.lit_cells(cave.terrain, beacon.at, :beacon)))
-  }
-
-  living
-}
 
 // The kernel can't say whose a lock is, so this is worked out from where the beacon stands.
 pub fn lights(terrain: Terrain, beacon: Explorer, cell: Cell) -> Bool {

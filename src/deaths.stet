@@ -1,6 +1,8 @@
-// How the living notice the dead, and what becomes of what they hauled.
+// How the living notice the dead, what becomes of what they hauled, and which beacons are alive.
+import ./beacons { Beacons }
 import ./cave { Cave }
 import ./grid { Cell }
+import ./lantern
 import ./ledger { Explorer, Id, Ledger, Name, Treasure }
 import ./locks { Hands }
 
@@ -49,6 +51,30 @@ pub fn snuff_out_the_dead(hands: Hands, edit cave: Cave) {
 
   prove every id, explorer in dead { has_gone(was, cave.ledger, explorer.name, id) }
   cave.keep_places(dead)
+}
+
+// The ledger has a killed beacon until someone notices, so the kernel is asked about each.
+pub fn living_beacons(hands: Hands, cave: Cave) -> Beacons {
+  claim if succeeds {
+    every id, beacon in result {
+      cave.ledger.explorers.get(id) == beacon
+        and beacon.signal is some(:beacon)
+        and locks.is_seen_alive(id)
+    }
+  }
+
+  var living: Beacons = Map()
+  for id, explorer in cave.ledger.explorers {
+    if explorer.signal is some(:beacon) and hands.is_alive(id) { living[id] = explorer }
+  }
+
+  // While the dead look alive, they can still be told by a dark cell where their light should be.
+  if not living.is_empty() and hands.are_deaths_hidden() {
+    lit = hands.lit_cells()
+    living.retain((_, beacon) => lit.has_all(lantern.lit_cells(cave.terrain, beacon.at, :beacon)))
+  }
+
+  living
 }
 
 // Apart from the player whose turn it is, each explorer is either alive and as they were, or dead

@@ -16,7 +16,7 @@ pub fn look(path: Path) -> Text {
     // The dead are left out of this copy. The next player's turn will save the same.
     var cave = copy cave_file.load(hands.file).cave
     deaths.snuff_out_the_dead(hands, edit cave)
-    standing = beacons.standing(hands, cave)
+    standing = deaths.living_beacons(hands, cave)
     lit_map(cave, hands.lit_cells()) + roll_call(cave, standing) + scoreboard(cave)
   })
 }

@@ -5,7 +5,6 @@ part entering
 import io
 import random { Rng }
 import ./actions { Action, Refusal, act, shaken_by }
-import ./beacons
 import ./cave { Cave }
 import ./cave_file
 import ./deaths
@@ -117,7 +116,7 @@ pub fn Player.take_turn(edit self, action: Action, patience: Duration) -> Outcom
     // The shift comes first, so that it spares everyone in the ledger that's on the disk, which is
     // the one that stays if this process dies before it has saved the next.
     shift = cave.shift(seize_dark(@hands, shaken_by(action, cave, id, edit @rng)))
-    refusal = act(edit cave, edit lantern, id, action, beacons.standing(@hands, cave))
+    refusal = act(edit cave, edit lantern, id, action, deaths.living_beacons(@hands, cave))
     if cave.explorer(id).at == entrance { lantern.refill() }
     cave.show_flame(id, lantern.flame is :beacon)
     deaths.snuff_out_the_dead(@hands, edit cave)

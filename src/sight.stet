@@ -1,6 +1,7 @@
 // What a player knows of the cave, and how they come to see it.
 import ./beacons { Beacons }
 import ./cave { Cave }
+import ./deaths
 import ./grid { Cell }
 import ./lantern { Lantern }
 import ./ledger { Id, Name, Treasure }
@@ -48,7 +49,7 @@ pub fn look_around(hands: Hands, edit light: Light, id: Id, cave: Cave, own: Lan
     lantern: own,
     own_light: light.cells,
     all_light: hands.lit_cells(),
-    beacons: beacons.standing(hands, cave),
+    beacons: deaths.living_beacons(hands, cave),
   }
 }
 
