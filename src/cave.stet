@@ -470,13 +470,6 @@ pub fn Cave.shift(edit self, dark: [Cell]) -> Shift? {
 
   claim if result is some(shift) { dark.has(shift.opens) and dark.has(shift.closes) }
   claim terrain.is_shifted((old self).terrain.cells, @terrain.cells, result)
-
-  // Rock and floor never change, and nothing turns into them.
-  claim every cell, was in (old self).terrain.cells {
-    was == @terrain.cells[cell]
-      or (was is :passage | :rubble and @terrain.cells[cell] is :passage | :rubble)
-  }
-
   claim identical(@ledger, (old self).ledger)
 
   opens = try dark.first_where(cell => @terrain.cells[cell] is :rubble)

@@ -77,6 +77,10 @@ pub fn living_beacons(hands: Hands, cave: Cave) -> Beacons {
   living
 }
 
+pub spec fn are_seen_standing(standing: Beacons) -> Bool {
+  every id, beacon in standing { beacon.signal is some(:beacon) and locks.is_seen_alive(id) }
+}
+
 // Apart from the player whose turn it is, each explorer is either alive and as they were, or dead
 // and gone. What the living haul is still theirs, and what the dead hauled lies where they stood.
 pub spec fn only_the_dead_are_gone(was: Ledger, now: Ledger, player: Id) -> Bool {

@@ -6,7 +6,7 @@ import io
 import random { Rng }
 import ./actions { Action, Refusal, act, shaken_by }
 import ./cave { Cave }
-import ./cave_file
+import ./cave_file { Stored }
 import ./deaths
 import ./grid { Cell, entrance }
 import ./lantern { Lantern }
@@ -38,70 +38,41 @@ pub type Player {
 
 // Fails with Stalled, having done nothing, if someone else's turn outlasts `patience`.
 pub fn Player.take_turn(edit self, action: Action, patience: Duration) -> Outcome {
+  // Whatever the file holds by now, the player is who they were.
   claim @sight.id == (old self).sight.id and identical(@path, (old self).path)
   claim if fails Stalled(_) { identical(@sight, (old self).sight) }
+  claim if succeeds { is_same_explorer((old self).sight, @sight, action) }
 
-  // Whatever the file holds by now, the player is who they were, and only their step moves them.
-  claim if succeeds {
-    @sight.name() == (old self).sight.name()
-      and (@sight.at() == (old self).sight.at()
-        or (action is :step(way) and grid.neighbor((old self).sight.at(), way) == @sight.at()))
-  }
+  // The cave is read and saved within one exclusive turn, and the player sees what was saved.
+  claim before cave_file.load(_) { has_begun_turn() }
+  claim before cave_file.save(path, file, stored, _, _) { may_save(old self, path, file, stored) }
+  claim cave_file.save.calls.size <= 1
+  claim if succeeds { has_saved(@sight.cave) }
 
   // A cell is only written while this process has an exclusive lock on it.
-  claim before io.File.write_at(_, at, data) {
-    cave_file.misses_the_cells(at, data.size)
-      or (data.size == 1
-        and locks.has_only_left_ranks()
-        and any Hands.seize(_, cell) returned true { cave_file.offset_of(cell) == at })
-  }
-
-  // The cave is read and saved within one exclusive turn.
-  claim before cave_file.load(_) { Hands.begin_turn(mode: :exclusive) returned _ }
-  claim before cave_file.save(path, file, stored, _, _) {
-    identical(path, (old self).path) and identical(file, (old self).hands.file) and is_fresh(stored)
-  }
-
-  claim cave_file.save.calls.size <= 1
+  claim before io.File.write_at(_, at, data) { may_write(at, data.size) }
+  claim before Hands.seize(_, _) { Hands.release_cells never called }
   claim never uses io.File.write_at except [cave_file.save]
 
-  // Every turn saves the cave that the player then sees, with every death in it.
-  claim if succeeds {
-    any cave_file.save(_, _, _, _, saved) returned _ { identical(saved, @sight.cave) }
-  }
-
+  // Every death is saved, and no step is credited to the dead.
+  claim before Cave.step(_, _, _, standing) { deaths.are_seen_standing(standing) }
   claim before cave_file.save(_, _, stored, _, saved) {
     deaths.only_the_dead_are_gone(stored.cave.ledger, saved.ledger, (old self).sight.id)
   }
 
-  // A step is only credited to a beacon who was alive during this turn.
-  claim before Cave.step(_, _, _, standing) {
-    every id, beacon in standing { beacon.signal is some(:beacon) and locks.is_seen_alive(id) }
-  }
-
-  // The turn ends with the light where it should be, and no lock under it is given up on the way.
-  claim if succeeds {
-    is_lit_truly(@sight)
-      and identical(@sight.own_light, @light.cells)
-      and locks.has_moved((old self).light, @light)
-  }
-
+  // The light moves once, to where it should be, and no lock under it is given up on the way.
+  claim before Light.shine_on(_, _) { may_move_light() }
   claim Light.shine_on.calls.size <= 1
+  claim if succeeds {
+    is_shining(self) and locks.has_moved((old self).light, @light)
+  }
+
   claim never uses Disk.lock except [
     Hands.in_turn,
     Hands.seize,
     Hands.release_cells,
     Light.shine_on,
   ]
-
-  // The light moves before anyone else has a turn, and once this player's hands are out of its way.
-  claim before Light.shine_on(_, _) {
-    Hands.begin_turn(mode: :exclusive) returned _
-      and Hands.release_cells returned _
-      and Hands.end_turn never called
-  }
-
-  claim before Hands.seize(_, _) { Hands.release_cells never called }
 
   @hands.in_turn(:exclusive, patience, () => {
     id = @sight.id
@@ -129,11 +100,6 @@ pub fn Player.take_turn(edit self, action: Action, patience: Duration) -> Outcom
   })
 }
 
-// This is the cave that was last read, and the turn hasn't been given up since.
-spec fn is_fresh(stored: cave_file.Stored) -> Bool {
-  last cave_file.load returned loaded and identical(loaded, stored) and locks.has_only_left_ranks()
-}
-
 // Only the kernel is asked what's dark, so any program's shared lock is as good as a lantern.
 fn seize_dark(hands: Hands, cells: [Cell]) -> List<Cell> {
   claim locks.has_only_left_ranks()
@@ -147,4 +113,43 @@ fn seize_dark(hands: Hands, cells: [Cell]) -> List<Cell> {
   }
 
   dark
+}
+
+// They have the same name, and only their own step has moved them.
+spec fn is_same_explorer(was: Sight, now: Sight, action: Action) -> Bool {
+  now.name() == was.name()
+    and (now.at() == was.at()
+      or (action is :step(way) and grid.neighbor(was.at(), way) == now.at()))
+}
+
+spec fn has_begun_turn() -> Bool { Hands.begin_turn(mode: :exclusive) returned _ }
+
+spec fn may_save(player: Player, path: Path, file: io.File, stored: Stored) -> Bool {
+  identical(path, player.path) and identical(file, player.hands.file) and is_fresh(stored)
+}
+
+// This is the cave that was last read, and the turn hasn't been given up since.
+spec fn is_fresh(stored: Stored) -> Bool {
+  last cave_file.load returned loaded and identical(loaded, stored) and locks.has_only_left_ranks()
+}
+
+spec fn has_saved(cave: Cave) -> Bool {
+  any cave_file.save(_, _, _, _, saved) returned _ { identical(saved, cave) }
+}
+
+// The write is to no cell, or to one that has been seized and not given up.
+spec fn may_write(at: Int, size: Int) -> Bool {
+  cave_file.misses_the_cells(at, size)
+    or (size == 1
+      and locks.has_only_left_ranks()
+      and any Hands.seize(_, cell) returned true { cave_file.offset_of(cell) == at })
+}
+
+// Nobody else has had a turn yet, and this player's hands are out of the light's way.
+spec fn may_move_light() -> Bool {
+  has_begun_turn() and Hands.release_cells returned _ and Hands.end_turn never called
+}
+
+spec fn is_shining(player: Player) -> Bool {
+  is_lit_truly(player.sight) and identical(player.sight.own_light, player.light.cells)
 }
