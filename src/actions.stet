@@ -57,7 +57,9 @@ pub fn act(
 // The other explorers haven't moved, and have what they had.
 spec fn only_acts_for(was: Ledger, now: Ledger, id: Id) -> Bool {
   cave.others_stay(was, now, id) and every index, before in was.treasures {
-    if before.place is :carried(hauler) and hauler != id { now.treasures.get(index) == before }
+    if before.whereabouts is :carried(hauler) and hauler != id {
+      now.treasures.get(index) == before
+    }
   }
 }
 

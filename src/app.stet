@@ -1,4 +1,4 @@
-// One player's game: their place in the cave, and what only their own screen knows.
+// One player's game: their visit to the cave, and what only their own screen knows.
 import ./actions { Action }
 import ./grid { Direction, cell_count }
 import ./locks { Badge, Stalled }

@@ -3,7 +3,7 @@ import random { Rng }
 import ./beacons { Beacons }
 import ./grid { Cell, Direction, entrance }
 import ./hoard
-import ./ledger { Explorer, Id, Ledger, Name, News, Place, Treasure, announce }
+import ./ledger { Explorer, Id, Ledger, Name, News, Treasure, Whereabouts, announce }
 import ./tally { Wage }
 import ./terrain { Cells, Shift, Terrain }
 
@@ -24,7 +24,7 @@ pub type Cave { pub readonly terrain: Terrain, pub readonly ledger: Ledger }
 pub spec fn fits(cells: Cells, ledger: Ledger) -> Bool {
   (every id, explorer in ledger.explorers { id < ledger.next_id and cells[explorer.at].is_open })
     and (every treasure in ledger.treasures {
-      match treasure.place {
+      match treasure.whereabouts {
         :lying(cell) => cells[cell].is_open
         :carried(id) => ledger.explorers.has(id)
         :home => true
@@ -45,8 +45,8 @@ spec fn only_haulers_call(ledger: Ledger) -> Bool {
 spec fn hauls_one_each(treasures: [Treasure]) -> Bool {
   every later in 0..treasures.size {
     every earlier in 0..later {
-      if treasures[later].place is :carried(_) {
-        treasures[earlier].place != treasures[later].place
+      if treasures[later].whereabouts is :carried(_) {
+        treasures[earlier].whereabouts != treasures[later].whereabouts
       }
     }
   }
@@ -59,19 +59,24 @@ spec fn pays_what_came_home(was: Ledger, now: Ledger) -> Bool {
 }
 
 spec fn gold_still_out(ledger: Ledger) -> Int {
-  ledger.treasures.sum(treasure => if treasure.place is :home { 0 } else { treasure.kind.gold })
+  ledger.treasures.sum(treasure => if treasure.whereabouts is :home {
+    0
+  } else {
+    treasure.kind.gold
+  })
 }
 
 // A treasure is only lifted or left where its hauler stands, or hauled to the entrance. Once it's
 // home, it stays there.
 spec fn treasures_move_fairly(was: Ledger, now: Ledger) -> Bool {
   now.treasures.size == was.treasures.size and every index, before in was.treasures {
-    now.treasures[index].kind == before.kind and match (before.place, now.treasures[index].place) {
-      (:lying(cell), :carried(id)) => stands_on(was, id, cell)
-      (:carried(id), :lying(cell)) => stands_on(was, id, cell)
-      (:carried(id), :home) => stands_on(now, id, entrance)
-      (from, to) => from == to
-    }
+    now.treasures[index].kind == before.kind
+      and match (before.whereabouts, now.treasures[index].whereabouts) {
+        (:lying(cell), :carried(id)) => stands_on(was, id, cell)
+        (:carried(id), :lying(cell)) => stands_on(was, id, cell)
+        (:carried(id), :home) => stands_on(now, id, entrance)
+        (from, to) => from == to
+      }
   }
 }
 
@@ -86,9 +91,9 @@ spec fn stands_on(ledger: Ledger, id: Id, cell: Cell) -> Bool {
 // Scores only change as a treasure comes home, by what it pays to its hauler and its beacons.
 spec fn scores_are_earned(was: Ledger, now: Ledger) -> Bool {
   identical(now.scores, was.scores) or any index, before in was.treasures {
-    before.place is :carried(id)
+    before.whereabouts is :carried(id)
       and now.treasures.get(index) is some(after)
-      and after.place is :home
+      and after.whereabouts is :home
       and was.explorers.get(id) is some(hauler)
       and is_paid(was, now, hauler.name, after)
   }
@@ -122,7 +127,7 @@ pub fn Cave.of(terrain: Terrain, take ledger: Ledger) -> Cave? {
   }
 
   for index, treasure in ledger.treasures {
-    match treasure.place {
+    match treasure.whereabouts {
       :lying(cell) => if not terrain.is_open(cell) { return none }
       :carried(id) => if not ledger.explorers.has(id) or ledger.load_of(id) != index { return none }
       :home => {}
@@ -219,12 +224,12 @@ pub fn Cave.step(edit self, id: Id, direction: Direction, standing: Beacons = Ma
   claim every index, before in was.treasures {
     after = @ledger.treasures[index]
     here = @ledger.explorers[id].at
-    if result and before.place == :carried(id) {
+    if result and before.whereabouts == :carried(id) {
       tally.has_counted(before.tally, after.tally, beacons.credited(@terrain, standing, here))
         and if here == entrance {
-          after.place is :home and is_paid(was, @ledger, walker.name, after)
+          after.whereabouts is :home and is_paid(was, @ledger, walker.name, after)
         } else {
-          after.place == before.place
+          after.whereabouts == before.whereabouts
         }
     } else {
       after == before
@@ -257,7 +262,7 @@ fn Cave.bring_home(edit self, id: Id) {
   index = @ledger.load_of(id) else return
   name = @explorer(id).name
   kind = @ledger.treasures[index].kind
-  @ledger.treasures[index].place = :home
+  @ledger.treasures[index].whereabouts = :home
   @ledger.explorers[id].end_call()
   pay_wages(edit @ledger.scores, edit @ledger.news, @ledger.treasures[index].tally.wages(kind.gold))
   pay(edit @ledger.scores, name, kind.gold)
@@ -294,11 +299,12 @@ fn pay(edit scores: Map<Name, Size>, name: Name, gold: Size) {
 pub fn Cave.lift_or_put_down(edit self, id: Id) -> Bool {
   require @has(id)
   spec was = (old self).ledger
-  spec in_arms = Place.carried(id)
-  spec at_feet = Place.lying(was.explorers[id].at)
+  spec in_arms = Whereabouts.carried(id)
+  spec at_feet = Whereabouts.lying(was.explorers[id].at)
 
-  claim result
-    == was.treasures.any(treasure => treasure.place == in_arms or treasure.place == at_feet)
+  claim result == was.treasures.any(
+    treasure => treasure.whereabouts == in_arms or treasure.whereabouts == at_feet
+  )
   claim identical(@ledger, Ledger {
     ..was,
     treasures: @ledger.treasures,
@@ -318,11 +324,11 @@ pub fn Cave.lift_or_put_down(edit self, id: Id) -> Bool {
 
   here = @explorer(id).at
   if @ledger.load_of(id) is some(index) {
-    @ledger.treasures[index].place = :lying(here)
+    @ledger.treasures[index].whereabouts = :lying(here)
     @ledger.explorers[id].end_call()
   } else {
     index = @ledger.treasure_at(here) else return false
-    @ledger.treasures[index].place = :carried(id)
+    @ledger.treasures[index].whereabouts = :carried(id)
   }
 
   true
@@ -373,12 +379,12 @@ pub fn Cave.show_flame(edit self, id: Id, is_beacon: Bool) {
   }
 }
 
-// Whether this treasure has gone from one place to the other, and no other has changed.
-spec fn is_moved(was: Ledger, now: Ledger, index: Int, from: Place, to: Place) -> Bool {
+// Whether this treasure has gone from here to there, and no other has changed.
+spec fn is_moved(was: Ledger, now: Ledger, index: Int, from: Whereabouts, to: Whereabouts) -> Bool {
   0 <= index < was.treasures.size
-    and was.treasures[index].place == from
+    and was.treasures[index].whereabouts == from
     and now.treasures
-      == was.treasures.with_item_at(index, Treasure { ..was.treasures[index], place: to })
+      == was.treasures.with_item_at(index, Treasure { ..was.treasures[index], whereabouts: to })
 }
 
 // Removes an explorer whose process has ended, however it ended.
@@ -388,8 +394,9 @@ pub fn Cave.snuff_out(edit self, id: Id) {
   // What they hauled now lies where they stood, and no other treasure has changed.
   claim @ledger.treasures.size == (old self).ledger.treasures.size
   claim every index, was in (old self).ledger.treasures {
-    if was.place == :carried(id) {
-      @ledger.treasures[index] == Treasure { ..was, place: :lying((old self).explorer(id).at) }
+    if was.whereabouts == :carried(id) {
+      @ledger.treasures[index]
+        == Treasure { ..was, whereabouts: :lying((old self).explorer(id).at) }
     } else {
       @ledger.treasures[index] == was
     }
@@ -403,8 +410,8 @@ pub fn Cave.snuff_out(edit self, id: Id) {
   explorer = @ledger.explorers.get(id) else return
   announce(edit @ledger.news, :went_out(explorer.name))
   for index in 0..@ledger.treasures.size {
-    if @ledger.treasures[index].place == :carried(id) {
-      @ledger.treasures[index].place = :lying(explorer.at)
+    if @ledger.treasures[index].whereabouts == :carried(id) {
+      @ledger.treasures[index].whereabouts = :lying(explorer.at)
       announce(edit @ledger.news, :dropped(explorer.name, @ledger.treasures[index].kind))
     }
   }
@@ -449,13 +456,13 @@ pub fn Cave.restock(edit self, edit rng: Rng) {
   claim identical(@ledger.scores, (old self).ledger.scores)
   claim identical(@ledger.explorers, (old self).ledger.explorers)
   claim every treasure in (old self).ledger.treasures {
-    if treasure.place is not :home { identical(self, old self) }
+    if treasure.whereabouts is not :home { identical(self, old self) }
   }
 
   claim identical(self, old self)
     or every treasure in @ledger.treasures { treasure.tally.steps == 0 }
 
-  if @ledger.treasures.any(treasure => treasure.place is not :home) { return }
+  if @ledger.treasures.any(treasure => treasure.whereabouts is not :home) { return }
   @ledger.treasures = hoard.hide(@terrain, edit rng)
   @ledger.hoards_cleared += 1
   announce(edit @ledger.news, :new_hoard)

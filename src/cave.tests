@@ -25,18 +25,19 @@ test "a ledger with someone inside the rock is refused" {
 }
 
 test "so is one with a treasure in the rock, or in the arms of nobody" {
-  place = each(Place.lying(at(1, 0)), Place.carried(0))
-  expect Cave.of(sketch(["."]), Ledger { treasures: [Treasure { kind: :cup, place }] }) is none
+  whereabouts = each(Whereabouts.lying(at(1, 0)), Whereabouts.carried(0))
+  expect Cave.of(sketch(["."]), Ledger { treasures: [Treasure { kind: :cup, whereabouts }] })
+    is none
 }
 
 test "so is one in which somebody hauls two treasures" {
   var cave = cave_with_cups([".."], [at(1, 0), at(1, 0)])
   (ann, bob) = (cave.enter("ann"), cave.enter("bob"))
   var ledger = cave.ledger
-  ledger.treasures[0].place = :carried(ann)
-  ledger.treasures[1].place = :carried(bob)
+  ledger.treasures[0].whereabouts = :carried(ann)
+  ledger.treasures[1].whereabouts = :carried(bob)
   expect Cave.of(cave.terrain, ledger) is not none
-  ledger.treasures[1].place = :carried(ann)
+  ledger.treasures[1].whereabouts = :carried(ann)
   expect Cave.of(cave.terrain, ledger) is none
 }
 
@@ -48,7 +49,9 @@ test "so is one in which somebody calls with empty hands" {
   expect Cave.of(cave.terrain, ledger) is none
 }
 
-fn places(cave: Cave) -> List<Place> { cave.ledger.treasures.map(treasure => treasure.place) }
+fn whereabouts_in(cave: Cave) -> List<Whereabouts> {
+  cave.ledger.treasures.map(treasure => treasure.whereabouts)
+}
 
 test "a treasure is scored once, for whoever carries it in" {
   var cave = cave_with_cups(["..."], [at(2, 0)])
@@ -60,7 +63,7 @@ test "a treasure is scored once, for whoever carries it in" {
   expect cave.lift_or_put_down(ann) and cave.lift_or_put_down(bob)
   expect cave.step(bob, :west) and cave.step(bob, :east) and cave.step(bob, :west)
   expect cave.ledger.scores.size == 1 and cave.ledger.scores["bob"] == 5
-  expect places(cave) == [:home]
+  expect whereabouts_in(cave) == [:home]
 }
 
 test "a dead explorer's treasure drops once, even if someone else has lifted it since" {
@@ -69,10 +72,10 @@ test "a dead explorer's treasure drops once, even if someone else has lifted it 
   expect cave.step(ann, :east) and cave.step(ann, :east) and cave.lift_or_put_down(ann)
   expect cave.step(ann, :west)
   cave.snuff_out(ann)
-  expect places(cave) == [:lying(at(1, 0))]
+  expect whereabouts_in(cave) == [:lying(at(1, 0))]
   expect cave.step(bob, :east) and cave.lift_or_put_down(bob)
   cave.snuff_out(ann)
-  expect places(cave) == [:carried(bob)]
+  expect whereabouts_in(cave) == [:carried(bob)]
   expect cave.ledger.news.count(item => item is :dropped(_, _)) == 1
 }
 
@@ -85,8 +88,8 @@ test "a new hoard is hidden once the last treasure is home, with the best of it 
   expect cave.step(ann, :west)
   cave.restock(edit rng)
   expect cave.ledger.hoards_cleared == 1 and cave.ledger.treasures.size == 7
-  for index, place in places(cave) {
-    expect place is :lying(cell) and grid.column(cell) / 4 == index + 1
+  for index, whereabouts in whereabouts_in(cave) {
+    expect whereabouts is :lying(cell) and grid.column(cell) / 4 == index + 1
   }
 }
 

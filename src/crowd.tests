@@ -8,7 +8,7 @@ import ./actions { Action }
 import ./beacons { Beacons }
 import ./cave_file
 import ./grid
-import ./ledger { Explorer, Name, Place }
+import ./ledger { Explorer, Name, Whereabouts }
 import ./locks { Stalled }
 import ./player { Player }
 import ./testing/caves { cave_on_disk, create_sketch }
@@ -51,7 +51,7 @@ fn inspect() {
   inspector = enter_as("inspector")
   cave = inspector.sight.cave
   Console.print("{cave.ledger.explorers.size} alive")
-  Console.print("{cave.ledger.treasures.map(treasure => treasure.place)}")
+  Console.print("{cave.ledger.treasures.map(treasure => treasure.whereabouts)}")
   Console.print("{cave.ledger.news.count(item => item is :dropped(_, _))} dropped")
 }
 
@@ -125,7 +125,7 @@ fn bot() -> u8 {
 
 // What `inspect` prints if the far cup hasn't moved, and only the inspector is left.
 fn report(near_cup_column: Int, drops: Int) -> Text {
-  "1 alive\n{[Place.lying(at(near_cup_column, 0)), :lying(at(8, 0))]}\n{drops} dropped\n"
+  "1 alive\n{[Whereabouts.lying(at(near_cup_column, 0)), :lying(at(8, 0))]}\n{drops} dropped\n"
 }
 
 test "a hauler who dies at any point drops the cup at most once" with scenarios {
@@ -202,7 +202,7 @@ test "a kill, a disk error or a power cut on the way back in doesn't lose the pl
     if each(false, true) { expect run_command("inspect").exit_code == 0 }
     simulate(only: [:crash, :power_loss, :error], () => _ = run_command("resume"))
     expect run_command("resume").stdout == "column 3\n"
-    expect run_command("inspect").stdout.lines()[1] == "{[Place.lying(at(3, 0))]}"
+    expect run_command("inspect").stdout.lines()[1] == "{[Whereabouts.lying(at(3, 0))]}"
   })
 }
 

@@ -86,7 +86,7 @@ pub spec fn are_seen_standing(standing: Beacons) -> Bool {
 pub spec fn only_the_dead_are_gone(was: Ledger, now: Ledger, player: Id) -> Bool {
   (every id: Id { id == player or is_accounted_for(was, now, id) })
     and every index, before in was.treasures {
-      if before.place is :carried(id) and id != player {
+      if before.whereabouts is :carried(id) and id != player {
         now.treasures.get(index) == left_by(was, now, before)
       }
     }
@@ -124,10 +124,10 @@ spec fn has_gone(was: Ledger, now: Ledger, name: Name, id: Id) -> Bool {
 
 // What becomes of a treasure, once the explorers who aren't in `now` have gone.
 spec fn left_by(was: Ledger, now: Ledger, treasure: Treasure) -> Treasure {
-  if treasure.place is :carried(id)
+  if treasure.whereabouts is :carried(id)
       and not now.explorers.has(id)
       and was.explorers.get(id) is some(dead) {
-    Treasure { ..treasure, place: :lying(dead.at) }
+    Treasure { ..treasure, whereabouts: :lying(dead.at) }
   } else {
     treasure
   }

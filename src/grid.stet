@@ -22,7 +22,7 @@ pub fn column(cell: Cell) -> Int { cell % width }
 
 pub fn row(cell: Cell) -> Int { cell / width }
 
-// Returns none for a place outside the cave.
+// Returns none if that's outside the cave.
 pub fn cell_at(x: Int, y: Int) -> Cell? {
   if 0 <= x < width and 0 <= y < height { y * width + x } else { none }
 }

@@ -109,7 +109,7 @@ test "trails and wages are as the model has them" (seed: Int) {
   create_carved(edit rng)
   var ann = enter_as("ann", seed: seed)
   prize = copy ann.sight.cave.ledger.treasures[rng.below(4)]
-  :lying(cell) = prize.place else panic("a new hoard lies on the ground")
+  :lying(cell) = prize.whereabouts else panic("a new hoard lies on the ground")
   ann.walk(spot_of(cell))
   play(edit ann, [:lift_or_put_down])
 

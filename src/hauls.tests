@@ -14,7 +14,7 @@ import ./testing/games { beacon_at, hauler_at, join, scores, walk }
 import ./testing/outsiders { lock_to_the_end }
 import ./testing/players { kill }
 import ./testing/screens { message, news, screen, screen_after, tile, tiles }
-import ./testing/seed_seven { bell, create_still_cave, crown, cup, harp, place }
+import ./testing/seed_seven { bell, create_still_cave, crown, cup, harp, on_map }
 import ./trail
 
 with Fs, Disk, FileInfo, FileControl = FakeDisk.new()
@@ -47,8 +47,8 @@ test "a call lasts until it's ended, or the treasure is put down, brought home o
   create_still_cave()
   var bob = join("bob"), cy = hauler_at("cy", cup)
   _ = screen_after(edit cy, "c")
-  walk(edit cy, place(1, 9))
-  expect tile(edit bob, place(1, 9)) == "C!"
+  walk(edit cy, on_map(1, 9))
+  expect tile(edit bob, on_map(1, 9)) == "C!"
   match each("end", "put down", "bring home", "die") {
     "end" => cy.perform(:call)
     "put down" => cy.perform(:lift_or_put_down)
@@ -68,7 +68,7 @@ test "a notice, a load, a treasure underfoot and a dry lantern each come before 
   expect message(edit bob).starts_with("The tin cup lies here")
   expect screen_after(edit bob, "g").contains("You're hauling the tin cup. Take it")
   _ = screen_after(edit bob, "g")
-  walk(edit bob, place(1, 9))
+  walk(edit bob, on_map(1, 9))
   expect message(edit bob) == "ann calls for a beacon, at the !"
   _ = tasks.sleep(10m)
   expect message(edit bob).starts_with("You're out of oil.")
@@ -115,17 +115,18 @@ const no_trail = "You're hauling the moon crown. Take it to the entrance, <<."
 
 test "a hauler in a beacon's light sees the way home, as far as it's lit" {
   create_still_cave()
-  var ann = hauler_at("ann", crown), bob = beacon_at("bob", place(27, 11))
-  expect tile(edit ann, place(27, 11)) == "B^"
+  var ann = hauler_at("ann", crown), bob = beacon_at("bob", on_map(27, 11))
+  expect tile(edit ann, on_map(27, 11)) == "B^"
   expect message(edit ann) == "You're hauling the moon crown. Steps home: 58, of which 30 lit."
   cells = trail.seen_in(ann.sight())?.cells else []
-  expect cells[..3] == [place(35, 13), place(35, 12), place(35, 11)] and cells[29] == place(16, 7)
+  expect cells[..3] == [on_map(35, 13), on_map(35, 12), on_map(35, 11)]
+    and cells[29] == on_map(16, 7)
   expect marked(edit bob) == []
 
   // Bob and the bronze bell are drawn over it.
-  expect marked(edit ann) == cells.filter(cell => cell != place(27, 11) and cell != bell).sorted()
+  expect marked(edit ann) == cells.filter(cell => cell != on_map(27, 11) and cell != bell).sorted()
 
-  _cy = beacon_at("cy", place(13, 5))
+  _cy = beacon_at("cy", on_map(13, 5))
   expect message(edit ann) == "You're hauling the moon crown. Steps home: 58, of which 58 lit."
   expect tile(edit ann, entrance) == "<<"
 }
@@ -133,10 +134,10 @@ test "a hauler in a beacon's light sees the way home, as far as it's lit" {
 test "there's no trail outside every beacon's light, or without a load" {
   create_still_cave()
   var ann = hauler_at("ann", crown)
-  _bob = beacon_at("bob", place(17, 11))
+  _bob = beacon_at("bob", on_map(17, 11))
   expect message(edit ann) == no_trail and marked(edit ann) == []
 
-  _cy = beacon_at("cy", place(27, 11))
+  _cy = beacon_at("cy", on_map(27, 11))
   _ = screen_after(edit ann, "g")
   expect marked(edit ann) == []
 }
@@ -144,15 +145,15 @@ test "there's no trail outside every beacon's light, or without a load" {
 test "a notice hides the count of steps, but not the trail" {
   create_still_cave()
   var ann = hauler_at("ann", crown)
-  _bob = beacon_at("bob", place(27, 11))
+  _bob = beacon_at("bob", on_map(27, 11))
   _ = screen_after(edit ann, "+")
-  expect message(edit ann).starts_with("You can't hold") and tile(edit ann, place(35, 13)) == "o "
+  expect message(edit ann).starts_with("You can't hold") and tile(edit ann, on_map(35, 13)) == "o "
 }
 
 test "another program's lock lights a trail, but isn't a beacon" {
   create_still_cave()
   var ann = hauler_at("ann", crown), bob = join("bob")
-  walk(edit bob, place(35, 13))
+  walk(edit bob, on_map(35, 13))
   var other = Light.new(io.open_to_write("cave"))
   other.shine_on(Set.of(all_cells()))
   expect message(edit ann) == no_trail
@@ -165,10 +166,10 @@ fn tally_of(game: App) -> Tally { game.sight().load()?.tally else panic("there's
 test "a step is credited to the nearest beacon, and then to the one who entered first" {
   create_still_cave()
   var early = join("early"), ann = hauler_at("ann", crown)
-  _bob = beacon_at("bob", place(27, 11))
-  _cy = beacon_at("cy", place(13, 5))
+  _bob = beacon_at("bob", on_map(27, 11))
+  _cy = beacon_at("cy", on_map(13, 5))
 
-  // When the first to enter leaves, the last moves into their place in the ledger.
+  // When the first to enter leaves, the last moves ahead in the ledger.
   if each(false, true) { kill(early) }
 
   walk(edit ann, entrance, 57)
@@ -179,19 +180,19 @@ test "a step is credited to the nearest beacon, and then to the one who entered 
 test "the counts stay with a treasure that's put down and changes hands" {
   create_still_cave()
   var ann = hauler_at("ann", crown)
-  bob = beacon_at("bob", place(27, 11))
+  bob = beacon_at("bob", on_map(27, 11))
   walk(edit ann, entrance, 20)
   kill(bob)
 
   // Neither a rest, a refused step nor a walk with empty hands counts.
   _ = screen_after(edit ann, " kgl")
-  dee = hauler_at("dee", place(20, 11))
+  dee = hauler_at("dee", on_map(20, 11))
   expect tally_of(dee).steps == 20 and tally_of(dee).credits == Map.of_pairs([("bob", 20)])
 }
 
 test "a beacon earns a share of the worth, on top of the hauler's" {
   create_still_cave()
-  var ann = hauler_at("ann", crown), bob = beacon_at("bob", place(27, 11))
+  var ann = hauler_at("ann", crown), bob = beacon_at("bob", on_map(27, 11))
   walk(edit ann, entrance)
   expect scores(ann) == [("ann", 70), ("bob", 36)] and screen(edit bob).contains("Gold 36")
   expect news(edit ann)
@@ -201,8 +202,8 @@ test "a beacon earns a share of the worth, on top of the hauler's" {
 test "two beacons share the steps, and a tie goes to the one who entered first" {
   create_still_cave()
   var ann = hauler_at("ann", crown)
-  bob = ("bob", place(27, 11))
-  cy = ("cy", place(13, 5))
+  bob = ("bob", on_map(27, 11))
+  cy = ("cy", on_map(13, 5))
   (order, bobs, cys) = each(([bob, cy], 32, 37), ([cy, bob], 31, 38))
   _beacons = order.map(((name, cell)) => beacon_at(name, cell))
   walk(edit ann, entrance)
@@ -214,7 +215,7 @@ test "two beacons share the steps, and a tie goes to the one who entered first" 
 test "a killed beacon keeps their credit, and gets no more though nobody has noticed" {
   create_still_cave()
   var ann = hauler_at("ann", crown)
-  bob = beacon_at("bob", place(27, 11))
+  bob = beacon_at("bob", on_map(27, 11))
   walk(edit ann, entrance, 10)
   kill(bob)
 
@@ -225,12 +226,12 @@ test "a killed beacon keeps their credit, and gets no more though nobody has not
 test "a killed hauler gets nothing, and their beacon loses nothing" {
   create_still_cave()
   var ann = hauler_at("ann", crown)
-  _bob = beacon_at("bob", place(27, 11))
+  _bob = beacon_at("bob", on_map(27, 11))
   walk(edit ann, entrance, 20)
-  expect ann.sight().at() == place(20, 11)
+  expect ann.sight().at() == on_map(20, 11)
   kill(ann)
 
-  var dee = hauler_at("dee", place(20, 11))
+  var dee = hauler_at("dee", on_map(20, 11))
   walk(edit dee, entrance)
   expect scores(dee) == [("bob", 36), ("dee", 70)]
 }
@@ -239,8 +240,8 @@ test "a beacon on the entrance gives a trail, but is passed over for credit" {
   create_still_cave()
   var ann = hauler_at("ann", harp)
   _bob = beacon_at("bob", entrance)
-  cy: App? = if each(false, true) { beacon_at("cy", place(7, 5)) } else { none }
-  walk(edit ann, place(11, 5))
+  cy: App? = if each(false, true) { beacon_at("cy", on_map(7, 5)) } else { none }
+  walk(edit ann, on_map(11, 5))
   expect message(edit ann) == "You're hauling the silver harp. Steps home: 15, of which 15 lit."
   walk(edit ann, entrance)
   expect scores(ann) == if cy is none { [("ann", 15)] } else { [("ann", 15), ("cy", 15)] }
@@ -249,10 +250,10 @@ test "a beacon on the entrance gives a trail, but is passed over for credit" {
 
 test "a hauler who stood as the treasure's beacon gets the wage too" {
   create_still_cave()
-  var ann = hauler_at("ann", crown), bob = beacon_at("bob", place(27, 11))
+  var ann = hauler_at("ann", crown), bob = beacon_at("bob", on_map(27, 11))
   walk(edit ann, entrance, 20)
   _ = screen_after(edit ann, "g")
-  walk(edit bob, place(20, 11))
+  walk(edit bob, on_map(20, 11))
   _ = screen_after(edit bob, "g")
   walk(edit bob, entrance)
   expect scores(bob) == [("bob", 70 + 70 * 20 / 58)]
@@ -271,8 +272,8 @@ test "an older cave keeps its scores, and its counts start from nothing" {
   contents[contents.find('3') else panic("the title has no version")] = '1'
   io.save("cave", contents + journal.first_bytes(older_ledger))
 
-  var ann = hauler_at("ann", place(20, 11))
-  _bob = beacon_at("bob", place(27, 11))
+  var ann = hauler_at("ann", on_map(20, 11))
+  _bob = beacon_at("bob", on_map(27, 11))
   walk(edit ann, entrance)
   expect scores(ann) == [("ann", 75), ("bob", 18)]
 }
@@ -281,13 +282,13 @@ test "an older cave keeps its scores, and its counts start from nothing" {
 test "a lock that runs on past the file's end neither makes a beacon nor keeps a killed one" {
   create_still_cave()
   var ann = hauler_at("ann", crown)
-  _other = lock_to_the_end(cave_file.offset_of(place(0, 13)))
+  _other = lock_to_the_end(cave_file.offset_of(on_map(0, 13)))
   expect message(edit ann) == no_trail
-  bob = beacon_at("bob", place(27, 11))
+  bob = beacon_at("bob", on_map(27, 11))
   walk(edit ann, entrance, 10)
   kill(bob)
 
-  expect message(edit ann) == no_trail and tile(edit ann, place(27, 11)) == "B "
+  expect message(edit ann) == no_trail and tile(edit ann, on_map(27, 11)) == "B "
   walk(edit ann, entrance)
   expect scores(ann) == [("ann", 70), ("bob", 12)]
 }

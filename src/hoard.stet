@@ -6,7 +6,10 @@ import ./terrain { Terrain }
 
 pub fn hide(terrain: Terrain, edit rng: Rng) -> List<Treasure> {
   claim result.size == Kind.all.size
-  claim every treasure in result { treasure.place is :lying(cell) and terrain.is_open(cell) }
+  claim every treasure in result {
+    treasure.whereabouts is :lying(cell) and terrain.is_open(cell)
+  }
+
   claim every treasure in result {
     treasure.tally.steps == 0 and treasure.tally.credits.is_empty()
   }
@@ -23,7 +26,7 @@ pub fn hide(terrain: Terrain, edit rng: Rng) -> List<Treasure> {
   var treasures = List<Treasure>()
   for band, kind in Kind.all {
     spot = spots[((band + 1) * spots.size + rng.below(spots.size)) / band_count]
-    treasures.push(Treasure { kind, place: :lying(spot) })
+    treasures.push(Treasure { kind, whereabouts: :lying(spot) })
   }
 
   treasures

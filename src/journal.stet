@@ -77,7 +77,7 @@ pub fn Journal.make_room(self, file: io.File, body_size: Size) {
   claim before io.File.resize(_, size) { size == @end }
   claim before io.File.write_at(_, at, _) { at == @end }
 
-  needed = place_clear_of(@last, body_size) + body_size - @end
+  needed = offset_clear_of(@last, body_size) + body_size - @end
   if needed <= 0 { return }
   file.resize(@end)
   file.write_at(@end, List.filled(needed, u8(0)))
@@ -90,7 +90,7 @@ pub fn Journal.write_next(self, file: io.File, body: [u8]) {
     any Version.write(next, _) returned _ { next.body == body and next.number > @last.number }
   }
 
-  Version { number: @last.number + 1, at: place_clear_of(@last, body.size), body }.write(file)
+  Version { number: @last.number + 1, at: offset_clear_of(@last, body.size), body }.write(file)
 }
 
 // Whether a write in the journal would spare this version, and the disk sector of its header.
@@ -112,7 +112,7 @@ fn Version.write(self, file: io.File) {
   file.write_at(header_at(@number), @header())
 }
 
-fn place_clear_of(last: Version, size: Size) -> Int {
+fn offset_clear_of(last: Version, size: Size) -> Int {
   claim result >= bodies_start
   claim result + size <= last.at or last.at + last.body.size <= result
 

@@ -36,10 +36,13 @@ pub table Kind | title: Str       | gold: Size {
   crown        | "moon crown"     | 70
 }
 
-// A treasure has one place, so it can't be both carried and dropped.
-pub type Place = lying(Cell) | carried(Id) | home
+// A treasure has just one of these, so it can't be both carried and dropped.
+pub type Whereabouts = lying(Cell) | carried(Id) | home
 
-pub data Treasure { kind: Kind, place: Place, tally: Tally = Tally.new() }
+pub data Treasure { kind: Kind, whereabouts: Whereabouts, tally: Tally = Tally.new() }
+
+// Saved caves have this name for it. In the code, a place is only where a name comes back.
+pub Treasure is Json { whereabouts as "place" }
 
 pub type News =
   | entered(Name)
@@ -64,18 +67,18 @@ pub Ledger is Json { is_saved = true }
 
 // The position in `treasures` of what this explorer is hauling.
 pub fn Ledger.load_of(self, id: Id) -> Int? {
-  @treasures.find_where(treasure => treasure.place == :carried(id))
+  @treasures.find_where(treasure => treasure.whereabouts == :carried(id))
 }
 
 // The position in `treasures` of something that lies on this cell.
 pub fn Ledger.treasure_at(self, cell: Cell) -> Int? {
-  @treasures.find_where(treasure => treasure.place == :lying(cell))
+  @treasures.find_where(treasure => treasure.whereabouts == :lying(cell))
 }
 
 // Of those who call for a beacon, the one with the richest treasure.
 pub fn Ledger.richest_caller(self) -> Explorer? {
   calls = @treasures.filter_map(treasure => {
-    :carried(id) = treasure.place else return none
+    :carried(id) = treasure.whereabouts else return none
     hauler = try @explorers.get(id)
     if hauler.is_calling() { (hauler, treasure.kind.gold) } else { none }
   })
@@ -83,7 +86,9 @@ pub fn Ledger.richest_caller(self) -> Explorer? {
   calls.max_by(((_, gold)) => gold)?.0
 }
 
-pub fn Ledger.home_count(self) -> Int { @treasures.count(treasure => treasure.place is :home) }
+pub fn Ledger.home_count(self) -> Int {
+  @treasures.count(treasure => treasure.whereabouts is :home)
+}
 
 // Whether an explorer or a treasure is on this cell.
 pub fn Ledger.occupies(self, cell: Cell) -> Bool {

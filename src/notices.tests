@@ -10,7 +10,7 @@ import ./testing/games { hauler_at, join, walk }
 import ./testing/outsiders { while_held_still }
 import ./testing/players { kill }
 import ./testing/screens { message, screen_after }
-import ./testing/seed_seven { create_still_cave, crown, place }
+import ./testing/seed_seven { create_still_cave, crown, on_map }
 import ./testing/sketches { at }
 
 with Fs, Disk, FileInfo, FileControl = FakeDisk.new()
@@ -24,8 +24,8 @@ const crown_at_feet = "The moon crown lies here, worth 70 gold. Press g to lift 
 test "a treasure at my feet ends the notice that there's nothing to lift, for good" {
   create_still_cave()
   var ann = hauler_at("ann", crown), bob = join("bob")
-  walk(edit ann, place(20, 11))
-  walk(edit bob, place(20, 11))
+  walk(edit ann, on_map(20, 11))
+  walk(edit bob, on_map(20, 11))
   _ = screen_after(edit bob, "g")
   expect message(edit bob) == nothing_to_lift
   _ = screen_after(edit ann, "g")
@@ -50,7 +50,8 @@ fn is_true(game: App, key: Action) -> Bool {
   cave = cave_on_disk()
   sight = game.sight()
   match key {
-    :lift_or_put_down => cave.ledger.treasures.all(treasure => treasure.place != :lying(sight.at()))
+    :lift_or_put_down =>
+      cave.ledger.treasures.all(treasure => treasure.whereabouts != :lying(sight.at()))
     :step(way) => cave.destination(sight.id, way) is none
     :set_flame(_) => sight.lantern.oil == 0s or sight.load() is not none
     :call => sight.load() is none

@@ -90,7 +90,7 @@ test "the living drop a dead hauler's treasure once between them" {
   kill(cy)
   play(edit ann, [:step(:east), :lift_or_put_down])
   play(edit bob, [:watch])
-  expect bob.sight.cave.ledger.treasures[0].place == :carried(ann.sight.id)
+  expect bob.sight.cave.ledger.treasures[0].whereabouts == :carried(ann.sight.id)
   expect bob.sight.cave.ledger.news.count(item => item is :dropped(_, _)) == 1
 }
 
@@ -245,7 +245,7 @@ test "among players who come and go, what's locked is the light of the living, a
       ledger = cave_on_disk().ledger
       expect ledger.explorers.size == players.size and not ledger.explorers.has(dead)
       if before.ledger.load_of(dead) is some(index) {
-        expect ledger.treasures[index].place == :lying(fell_at)
+        expect ledger.treasures[index].whereabouts == :lying(fell_at)
       }
     } else {
       _ = players[seat].take_turn(actions[rng.below(actions.size)], 1s)

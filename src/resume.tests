@@ -11,7 +11,7 @@ import ./testing/games { beacon_at, explorer_at, hauler_at, join, scores, walk }
 import ./testing/outsiders { let_go, lock_to_the_end, while_held_still }
 import ./testing/players { kill }
 import ./testing/screens { message, news, screen, screen_after, tile }
-import ./testing/seed_seven { create_still_cave, crown, place }
+import ./testing/seed_seven { create_still_cave, crown, on_map }
 import ./testing/sketches { at, ring }
 import ./wording
 
@@ -21,7 +21,7 @@ const no_place = "You start at the entrance."
 
 test "a player comes back where they left, as a newcomer in every other way" {
   create_still_cave()
-  var ann = explorer_at("ann", place(13, 5))
+  var ann = explorer_at("ann", on_map(13, 5))
   _ = tasks.sleep(1m)
   expect screen_after(edit ann, "-").contains("Oil [=======   ] low")
   expect screen(edit ann).contains("░░")
@@ -29,7 +29,7 @@ test "a player comes back where they left, as a newcomer in every other way" {
   kill(join("bob"))
 
   ann = join("ann", resume: true)
-  expect ann.sight().at() == place(13, 5) and tile(edit ann, place(13, 5)) == "@ "
+  expect ann.sight().at() == on_map(13, 5) and tile(edit ann, on_map(13, 5)) == "@ "
   expect screen(edit ann).starts_with("Oil [==========] bright")
   expect news(edit ann)[1] == "ann came back into the cave." and message(edit ann) != no_place
   expect not screen(edit ann).contains("░░") and not screen(edit ann).contains("::")
@@ -38,13 +38,13 @@ test "a player comes back where they left, as a newcomer in every other way" {
 test "a killed hauler comes back with empty hands, and their beacon loses nothing" {
   create_still_cave()
   var ann = hauler_at("ann", crown)
-  _bob = beacon_at("bob", place(27, 11))
+  _bob = beacon_at("bob", on_map(27, 11))
   walk(edit ann, entrance, 20)
   expect screen_after(edit ann, "c").contains("@!")
   kill(ann)
 
   ann = join("ann", resume: true)
-  expect tile(edit ann, place(20, 11)) == "@ "
+  expect tile(edit ann, on_map(20, 11)) == "@ "
   expect message(edit ann) == "The moon crown lies here, worth 70 gold. Press g to lift it."
   _ = screen_after(edit ann, "g")
   walk(edit ann, entrance)
@@ -53,7 +53,7 @@ test "a killed hauler comes back with empty hands, and their beacon loses nothin
 
 fn kill_ann_on_the_way_home() {
   var ann = hauler_at("ann", crown)
-  walk(edit ann, place(20, 11))
+  walk(edit ann, on_map(20, 11))
   kill(ann)
 }
 
@@ -61,7 +61,7 @@ test "a player who comes back can be the first to notice their own death" {
   create_still_cave()
   kill_ann_on_the_way_home()
   ann = join("ann", resume: true)
-  expect ann.sight().at() == place(20, 11)
+  expect ann.sight().at() == on_map(20, 11)
   expect ann.sight().cave.ledger.news.last_items(3).map(item => wording.news(item)) == [
     "ann's light went out.",
     "The moon crown fell where ann stood.",
@@ -72,10 +72,10 @@ test "a player who comes back can be the first to notice their own death" {
 test "what a player dropped stays wherever it is by then" {
   create_still_cave()
   kill_ann_on_the_way_home()
-  var dee = hauler_at("dee", place(20, 11))
+  var dee = hauler_at("dee", on_map(20, 11))
   walk(edit dee, entrance)
   ann = join("ann", resume: true)
-  expect ann.sight().at() == place(20, 11) and ann.sight().load() is none
+  expect ann.sight().at() == on_map(20, 11) and ann.sight().load() is none
   expect scores(ann) == [("dee", 70)]
 }
 
@@ -108,21 +108,21 @@ test "a place on the entrance is a place like any other" {
 
 test "entering uses a place up, and a living player gives none" {
   create_still_cave()
-  kill(explorer_at("ann", place(13, 5)))
+  kill(explorer_at("ann", on_map(13, 5)))
   var first = join("ann")
   expect first.sight().at() == entrance and message(edit first) != no_place
-  walk(edit first, place(7, 5))
+  walk(edit first, on_map(7, 5))
   var second = join("ann", resume: true)
   expect second.sight().at() == entrance and message(edit second) == no_place
-  expect tile(edit first, place(7, 5)) == "@ " and first.failure is none
+  expect tile(edit first, on_map(7, 5)) == "@ " and first.failure is none
 }
 
 test "of two who are killed together, a third comes back where the later one was" {
   create_still_cave()
-  first = explorer_at("ann", place(13, 5))
-  kill(explorer_at("ann", place(7, 5)))
+  first = explorer_at("ann", on_map(13, 5))
+  kill(explorer_at("ann", on_map(7, 5)))
   kill(first)
-  expect join("ann", resume: true).sight().at() == place(7, 5)
+  expect join("ann", resume: true).sight().at() == on_map(7, 5)
 }
 
 // As the last version wrote it, after bob had quit at (13, 5) and ann was killed at (7, 5).
@@ -140,7 +140,7 @@ test "an older cave only has places for the lights that nobody had noticed" {
 
   ann = join("ann", resume: true)
   var bob = join("bob", resume: true)
-  expect ann.sight().at() == place(7, 5) and bob.sight().at() == entrance
+  expect ann.sight().at() == on_map(7, 5) and bob.sight().at() == entrance
   expect message(edit bob) == no_place
 }
 
@@ -179,22 +179,22 @@ test "a place can shift, and nobody comes back under rubble" {
 
 test "while another program's lock hides a death, it leaves no place" {
   create_still_cave()
-  kill(explorer_at("ann", place(13, 5)))
-  other = lock_to_the_end(cave_file.offset_of(place(0, 13)))
+  kill(explorer_at("ann", on_map(13, 5)))
+  other = lock_to_the_end(cave_file.offset_of(on_map(0, 13)))
   second = join("ann", resume: true)
   expect second.sight().at() == entrance
   let_go(other)
-  expect join("ann", resume: true).sight().at() == place(13, 5) and second.sight().at() == entrance
+  expect join("ann", resume: true).sight().at() == on_map(13, 5) and second.sight().at() == entrance
 }
 
 test "a game that was resumed too soon leaves its own place, instead of the first game's" {
   create_still_cave()
-  first = explorer_at("ann", place(13, 5))
+  first = explorer_at("ann", on_map(13, 5))
   var second = join("ann", resume: true)
   expect message(edit second) == no_place
-  walk(edit second, place(7, 5))
+  walk(edit second, on_map(7, 5))
   kill(first)
   expect news(edit second)[1] == "ann's light went out."
   kill(second)
-  expect join("ann", resume: true).sight().at() == place(7, 5)
+  expect join("ann", resume: true).sight().at() == on_map(7, 5)
 }

@@ -19,7 +19,7 @@ fn create_slow_cave() {
 
 fn cave_bytes() -> List<u8> { read_file_bytes("cave") else panic("there's no cave") }
 
-fn place_of(name: Str) -> Cell? {
+fn cell_of(name: Str) -> Cell? {
   tail = try Journal.of(cave_bytes())
   ledger = try json.try_decode<Ledger>(try tail.last.body.utf8())
   ledger.explorers.values().first_where(explorer => explorer.name == name)?.at
@@ -61,7 +61,7 @@ fn pace(walkers: [HostProcess], steps: Int, period: Duration) {
 fn stroll(ann: HostProcess) {
   for step in 0..20 {
     ann.type_text(east_or_west(step))
-    expect happens_within(1s, () => place_of("ann") == entrance + 1 - step % 2)
+    expect happens_within(1s, () => cell_of("ann") == entrance + 1 - step % 2)
   }
 }
 
@@ -90,7 +90,7 @@ test "eight players who outrun the disk lose no step" with scenarios {
     before = ledgers_saved()
     pace(crowd, 40, 200ms)
     expect happens_within(5s, () => ledgers_saved() == before + 320)
-    expect names.all(name => place_of(name) == entrance) and not crowd.any(was_told_of_a_stall)
+    expect names.all(name => cell_of(name) == entrance) and not crowd.any(was_told_of_a_stall)
   })
 }
 
@@ -115,7 +115,7 @@ test "whatever the disk and the crowd, every key counts, and waits only for its 
     for friend in friends { friend.type_text("lh".repeat(4)) }
     for step in 0..2 {
       ann.type_text(east_or_west(step))
-      expect happens_within(round * 2, () => place_of("ann") == entrance + 1 - step)
+      expect happens_within(round * 2, () => cell_of("ann") == entrance + 1 - step)
     }
 
     expect happens_within(round * 8, () => ledgers_saved() == before + 2 + 8 * friend_count)
@@ -151,7 +151,7 @@ test "a player who is stopped during their turn holds the cave still" with scena
     expect not happens_within(900ms, () => was_told_of_a_stall(ann))
     expect happens_within(300ms, () => was_told_of_a_stall(ann))
     ann.type_text("l".repeat(20) + "q")
-    expect ann.wait_for_exit(1s) == 0 and place_of("ann") == entrance
+    expect ann.wait_for_exit(1s) == 0 and cell_of("ann") == entrance
 
     late = start_command(each("look cave", "play cave --name dee"), has_terminal: true)
     expect late.wait_for_exit(4900ms) is none and late.wait_for_exit(300ms) == 1
@@ -179,7 +179,7 @@ test "a backup gets its lock on a busy cave, and once it lets go, no key is drop
         // The notice is still up, and a friend has the first turn.
         _ = tasks.sleep(each(5ms, 20ms, 40ms))
         ann.type_text("l")
-        expect happens_within(1s, () => place_of("ann") == entrance + 1)
+        expect happens_within(1s, () => cell_of("ann") == entrance + 1)
       },
       () => pace([bob, cy], 60, 33ms),
     )

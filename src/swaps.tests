@@ -9,7 +9,7 @@ import ./testing/caves { cave_on_disk, create_sketch }
 import ./testing/games { hauler_at, join, walk }
 import ./testing/players { kill }
 import ./testing/screens { message }
-import ./testing/seed_seven { create_still_cave, crown, place }
+import ./testing/seed_seven { create_still_cave, crown, on_map }
 import ./testing/sketches { at }
 
 with Fs, Disk, FileInfo, FileControl = FakeDisk.new()
@@ -42,20 +42,20 @@ test "a second name doesn't hide that mine is gone, and whoever came in by it pl
   if each(true, false) { io.remove("cave") } else { io.rename("backup", "cave") }
   ann.perform(:step(:east))
   bob.perform(:step(:east))
-  expect is_stopped(ann) and bob.failure is none and bob.sight().at() == place(1, 9)
+  expect is_stopped(ann) and bob.failure is none and bob.sight().at() == on_map(1, 9)
 }
 
 test "a hauler who was stopped can resume in the old file, with the treasure at their feet" {
   create_still_cave()
   var ann = hauler_at("ann", crown)
-  walk(edit ann, place(20, 11))
+  walk(edit ann, on_map(20, 11))
   io.rename("cave", "old")
   walk(edit ann, grid.entrance, most: 1)
   expect is_stopped(ann)
   kill(ann)
 
   var again = join("ann", resume: true, path: "old")
-  expect again.sight().at() == place(20, 11)
+  expect again.sight().at() == on_map(20, 11)
   expect message(edit again) == "The moon crown lies here, worth 70 gold. Press g to lift it."
 }
 

@@ -5,7 +5,7 @@ import ./cave_file
 import ./testing/caves { create_carved, create_sketch }
 import ./testing/games { join }
 import ./testing/screens { screen_after, tile, tiles }
-import ./testing/seed_seven { create_still_cave, place }
+import ./testing/seed_seven { create_still_cave, on_map }
 import ./testing/sketches { at }
 
 with Fs, Disk, FileInfo, FileControl = FakeDisk.new()
@@ -44,7 +44,7 @@ test "a small screen follows the player" {
   _ = screen_after(edit ann, "", size: (1, 1))
 }
 
-test "the screen draws just the locked cells as lit, each in its place and as it is" (seed: Int) {
+test "the screen draws just the locked cells as lit, each where and as it is" (seed: Int) {
   var rng = random.new(seed)
   create_carved(edit rng)
   var ann = join("ann"), bob = join("bob")
@@ -115,7 +115,7 @@ test "d, w, s and a walk east, north, south and west" {
   var ann = join("ann")
   for (key, x, y) in [("d", 1, 9), ("w", 1, 8), ("s", 1, 9), ("a", 0, 9)] {
     _ = screen_after(edit ann, key)
-    expect ann.sight().at() == place(x, y) and tile(edit ann, place(x, y)) == "@ "
+    expect ann.sight().at() == on_map(x, y) and tile(edit ann, on_map(x, y)) == "@ "
   }
 }
 

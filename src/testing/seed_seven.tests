@@ -6,13 +6,14 @@ import ../grid { Cell }
 import ../terrain { Terrain }
 import ./caves { carve_cave }
 
-pub fn place(x: Int, y: Int) -> Cell { grid.cell_at(x, y) else panic("that's outside the cave") }
+// The cell in this column and row, from 0.
+pub fn on_map(x: Int, y: Int) -> Cell { grid.cell_at(x, y) else panic("that's outside the cave") }
 
 // Where some of the first hoard lies.
-pub const cup = place(11, 12)
-pub const bell = place(17, 11)
-pub const harp = place(18, 5)
-pub const crown = place(36, 13)
+pub const cup = on_map(11, 12)
+pub const bell = on_map(17, 11)
+pub const harp = on_map(18, 5)
+pub const crown = on_map(36, 13)
 
 // The passages are made floor, so that nothing shifts.
 pub fn create_still_cave() {

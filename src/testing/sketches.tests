@@ -23,7 +23,7 @@ pub fn sketch(rows: [Str]) -> Terrain { try_sketch(rows) else panic("that isn't 
 
 // A cave with nobody in it, and a tin cup on each of these cells.
 pub fn cave_with_cups(rows: [Str], cups: [Cell]) -> Cave {
-  treasures = cups.map(cell => Treasure { kind: :cup, place: :lying(cell) })
+  treasures = cups.map(cell => Treasure { kind: :cup, whereabouts: :lying(cell) })
   Cave.of(sketch(rows), Ledger { treasures }) else panic("a cup is inside the rock")
 }
 
