@@ -41,10 +41,10 @@ pub fn act(
     }
     :lift_or_put_down => {
       if not cave.lift_or_put_down(id) { return :nothing_to_lift }
-      if cave.ledger.load_of(id) is not none { lantern.lower_to(hauling_flame) }
+      if cave.ledger.load_index(id) is not none { lantern.lower_to(hauling_flame) }
     }
     :set_flame(flame) => {
-      is_hauling = cave.ledger.load_of(id) is not none
+      is_hauling = cave.ledger.load_index(id) is not none
       if is_hauling and flame.reach > hauling_flame.reach { return :hands_full }
       if not lantern.set(flame) { return :no_oil }
     }

@@ -2,7 +2,7 @@
 import ./grid { Cell, entrance }
 import ./lantern
 import ./ledger { Explorer, Id, Name }
-import ./terrain { Terrain, has_walk }
+import ./terrain { Terrain, has_walk, steps_from }
 
 // The explorers who stand as beacons. `deaths.living_beacons` finds them.
 pub type Beacons = Map<Id, Explorer>
@@ -16,44 +16,44 @@ pub fn lights(terrain: Terrain, beacon: Explorer, cell: Cell) -> Bool {
 }
 
 // Whose step it is, when a hauler's ends on this cell.
-pub fn credited(ground: Terrain, beacons: Beacons, cell: Cell) -> Name? {
-  require ground.is_open(cell)
+pub fn credited(terrain: Terrain, beacons: Beacons, cell: Cell) -> Name? {
+  require terrain.is_open(cell)
   claim if result is some(name) {
     any id, beacon in beacons {
-      beacon.name == name and can_earn(ground, beacon, cell) and every rival_id, rival in beacons {
-        if can_earn(ground, rival, cell) {
-          is_nearer(ground, beacon.at, rival.at, cell, id <= rival_id)
+      beacon.name == name and can_earn(terrain, beacon, cell) and every rival_id, rival in beacons {
+        if can_earn(terrain, rival, cell) {
+          is_nearer(terrain, beacon.at, rival.at, cell, id <= rival_id)
         }
       }
     }
   } else {
-    every _, beacon in beacons { not can_earn(ground, beacon, cell) }
+    every _, beacon in beacons { not can_earn(terrain, beacon, cell) }
   }
 
   earners = beacons.entry_list().filter(entry => {
-    entry.value.at != entrance and lights(ground, entry.value, cell)
+    entry.value.at != entrance and lights(terrain, entry.value, cell)
   })
 
   if earners.is_empty() { return none }
 
   // Ids are given out in the order of entering, which a Map's order loses when someone leaves.
-  steps = terrain.steps_from(ground.cells, cell)
+  steps = steps_from(terrain.cells, cell)
   earners.min_by(entry => {
     (steps[entry.value.at] else panic("every open cell is connected"), entry.key)
   })?.value.name
 }
 
 // Oil is free on the entrance, so a beacon there earns nothing.
-spec fn can_earn(ground: Terrain, beacon: Explorer, cell: Cell) -> Bool {
-  beacon.at != entrance and lantern.reaches(ground, beacon.at, :beacon, cell)
+spec fn can_earn(terrain: Terrain, beacon: Explorer, cell: Cell) -> Bool {
+  beacon.at != entrance and lantern.reaches(terrain, beacon.at, :beacon, cell)
 }
 
 // For any walk to the goal from `far`, there's a shorter one from `near`, or a tie that it wins.
-spec fn is_nearer(ground: Terrain, near: Cell, far: Cell, goal: Cell, wins_ties: Bool) -> Bool {
+spec fn is_nearer(terrain: Terrain, near: Cell, far: Cell, goal: Cell, wins_ties: Bool) -> Bool {
   every steps: Size {
-    if has_walk(ground.cells, far, goal, steps) {
+    if has_walk(terrain.cells, far, goal, steps) {
       any own in 0..=steps {
-        has_walk(ground.cells, near, goal, own) and (own < steps or wins_ties)
+        has_walk(terrain.cells, near, goal, own) and (own < steps or wins_ties)
       }
     }
   }

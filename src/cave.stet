@@ -37,7 +37,7 @@ pub spec fn fits(cells: Cells, ledger: Ledger) -> Bool {
 // So a call ends when the treasure leaves the caller's hands, however that happens.
 spec fn only_haulers_call(ledger: Ledger) -> Bool {
   every id, explorer in ledger.explorers {
-    if explorer.signal is some(:call) { ledger.load_of(id) is not none }
+    if explorer.signal is some(:call) { ledger.load_index(id) is not none }
   }
 }
 
@@ -123,13 +123,15 @@ pub fn Cave.of(terrain: Terrain, take ledger: Ledger) -> Cave? {
 
   for id, explorer in ledger.explorers {
     if id >= ledger.next_id or not terrain.is_open(explorer.at) { return none }
-    if explorer.is_calling() and ledger.load_of(id) is none { return none }
+    if explorer.is_calling() and ledger.load_index(id) is none { return none }
   }
 
   for index, treasure in ledger.treasures {
     match treasure.whereabouts {
       :lying(cell) => if not terrain.is_open(cell) { return none }
-      :carried(id) => if not ledger.explorers.has(id) or ledger.load_of(id) != index { return none }
+      :carried(id) => if not ledger.explorers.has(id) or ledger.load_index(id) != index {
+        return none
+      }
       :home => {}
     }
   }
@@ -145,7 +147,7 @@ pub fn Cave.explorer(self, id: Id) -> Explorer {
   @ledger.explorers[id]
 }
 
-pub fn Cave.load(self, id: Id) -> Treasure? { @ledger.treasures[try @ledger.load_of(id)] }
+pub fn Cave.load(self, id: Id) -> Treasure? { @ledger.treasures[try @ledger.load_index(id)] }
 
 // Where this name's last light went out. That place is dark, so it may be under rubble by now, and
 // then there's nowhere to go back to.
@@ -178,8 +180,8 @@ pub fn Cave.enter(edit self, name: Name, resume: Bool = false) -> Id {
 }
 
 // Only someone who asks to resume, and whose name has a place that's open, starts there.
-pub spec fn start_of(ground: Terrain, place: Cell?, resume: Bool) -> Cell {
-  if resume and place is some(cell) and ground.is_open(cell) { cell } else { entrance }
+pub spec fn start_of(terrain: Terrain, place: Cell?, resume: Bool) -> Cell {
+  if resume and place is some(cell) and terrain.is_open(cell) { cell } else { entrance }
 }
 
 // Every explorer but this one is as they were.
@@ -238,7 +240,7 @@ pub fn Cave.step(edit self, id: Id, direction: Direction, standing: Beacons = Ma
 
   next = @destination(id, direction) else return false
   @ledger.explorers[id].at = next
-  if @ledger.load_of(id) is some(index) {
+  if @ledger.load_index(id) is some(index) {
     @ledger.treasures[index].tally.count_step(beacons.credited(@terrain, standing, next))
   }
 
@@ -252,14 +254,14 @@ fn Cave.bring_home(edit self, id: Id) {
 
   claim @ledger.explorers.get(id) == without_call(was.explorers[id])
   claim others_stay(was, @ledger, id)
-  claim if was.load_of(id) is some(index) {
+  claim if was.load_index(id) is some(index) {
     is_moved(was, @ledger, index, :carried(id), :home)
       and is_paid(was, @ledger, was.explorers[id].name, was.treasures[index])
   } else {
     identical(@ledger, was)
   }
 
-  index = @ledger.load_of(id) else return
+  index = @ledger.load_index(id) else return
   name = @explorer(id).name
   kind = @ledger.treasures[index].kind
   @ledger.treasures[index].whereabouts = :home
@@ -323,11 +325,11 @@ pub fn Cave.lift_or_put_down(edit self, id: Id) -> Bool {
   }
 
   here = @explorer(id).at
-  if @ledger.load_of(id) is some(index) {
+  if @ledger.load_index(id) is some(index) {
     @ledger.treasures[index].whereabouts = :lying(here)
     @ledger.explorers[id].end_call()
   } else {
-    index = @ledger.treasure_at(here) else return false
+    index = @ledger.treasure_index_at(here) else return false
     @ledger.treasures[index].whereabouts = :carried(id)
   }
 
@@ -344,7 +346,7 @@ pub fn Cave.start_or_end_call(edit self, id: Id) -> Bool {
   spec was = (old self).ledger
   spec caller = was.explorers[id]
 
-  claim result == (was.load_of(id) is not none)
+  claim result == (was.load_index(id) is not none)
   claim identical(@ledger, Ledger { ..was, explorers: @ledger.explorers })
   claim others_stay(was, @ledger, id)
   claim @ledger.explorers.get(id)
@@ -354,7 +356,7 @@ pub fn Cave.start_or_end_call(edit self, id: Id) -> Bool {
       without_call(caller)
     }
 
-  if @ledger.load_of(id) is none { return false }
+  if @ledger.load_index(id) is none { return false }
   edit hauler = @ledger.explorers[id]
   hauler.signal = if hauler.is_calling() { none } else { :call }
   true

@@ -17,14 +17,19 @@ const known_titles: List<Text> = [
   title,
 ]
 
-pub type BadCave = not_a_cave | damaged | swapped
+pub type BadCave =
+  | not_a_cave
+  | damaged
+  | not_at_path  // the player's path no longer leads to the file that they opened
+  | copied_over  // it's the same file, but it no longer holds the cave that the player was in
 
 pub BadCave is Shown {
   fn text(self) -> LogLine {
     match self {
       :not_a_cave => "that file isn't a cave"
       :damaged => "the cave file is damaged"
-      :swapped => "the cave has been moved, removed or replaced"
+      :not_at_path => "the cave has been moved, removed or replaced"
+      :copied_over => "the cave file was replaced or altered"
     }
   }
 }
@@ -57,7 +62,7 @@ pub fn create(path: Path, cave: Cave) {
   io.save_new(path, contents + journal.first_bytes(json.encode(cave.ledger)))
 }
 
-pub fn load(file: io.File) -> Stored {
+pub fn read_stored(file: io.File) -> Stored {
   claim never uses files except [files.read]
   claim every contents: List<u8> {
     if succeeds and io.holds(file.name, contents) { is_read_from(contents, result) }
@@ -143,7 +148,7 @@ pub fn save(path: Path, file: io.File, before: Stored, shift: Shift?, after: Cav
 
   has_new_ledger = after.ledger != before.cave.ledger
   if shift is none and not has_new_ledger { return }
-  if not leads_to(path, file) { fail BadCave.swapped }
+  if not leads_to(path, file) { fail BadCave.not_at_path }
 
   body = json.encode(after.ledger)
   file.write_at(0, title)
@@ -152,7 +157,7 @@ pub fn save(path: Path, file: io.File, before: Stored, shift: Shift?, after: Cav
   if shift is some(made) { write_cell(file, made.opens, :passage) }
 
   // A sync fails in this way if the file has been removed since the turn began.
-  file.sync() catch io.Error { reason: :missing, .. } { fail BadCave.swapped }
+  file.sync() catch io.Error { reason: :missing, .. } { fail BadCave.not_at_path }
   if shift is some(made) { write_cell(file, made.closes, :rubble) }
   if has_new_ledger { before.journal.write_next(file, body) }
 }

@@ -11,7 +11,7 @@ fn create_ring() -> io.File {
 
 // Opens the north way and closes the south one, and has someone walk into the new way.
 fn take_a_turn(file: io.File) -> Cave {
-  before = load(file)
+  before = read_stored(file)
   var cave = before.cave
   shift = cave.shift([at(2, 0), at(2, 2)])
   ann = cave.enter("ann")
@@ -23,7 +23,7 @@ fn take_a_turn(file: io.File) -> Cave {
 test "a turn reads back, with each cell in its own byte" {
   file = create_ring()
   cave = take_a_turn(file)
-  expect load(file).cave == cave
+  expect read_stored(file).cave == cave
   expect io.read("cave")[offset_of(at(2, 0))] == ','
 }
 
@@ -32,16 +32,16 @@ test "a power cut at any point of a turn leaves a whole cave" {
   Disk.power_loss_after = each(0..7)
   _ = take_a_turn(file) catch _ {}
   Disk.restart(each(0..10))
-  expect cave_on_disk().ledger.treasure_at(at(3, 1)) is not none
+  expect cave_on_disk().ledger.treasure_index_at(at(3, 1)) is not none
 }
 
 test "other files and damaged caves are refused" {
   io.save("list", each("", "eggs\n".repeat(100)))
-  expect load(io.open("list")) fails BadCave.not_a_cave
+  expect read_stored(io.open("list")) fails BadCave.not_a_cave
 
   file = create_ring()
   if each(true, false) { file.resize(file.size() - 1) } else { write_cell(file, at(2, 2), :rubble) }
-  expect load(file) fails BadCave.damaged
+  expect read_stored(file) fails BadCave.damaged
 }
 
 test "a treasure that credits more steps than it has counted is refused" {
@@ -49,25 +49,25 @@ test "a treasure that credits more steps than it has counted is refused" {
   credits = each(2, 3)
   tally = `"tally":{"steps":3,"credits":{"ann":1,"bob":N}}`.replace("N", "{credits}")
   ledger = `{"treasures":[{"kind":"cup","place":"home",T}]}`.replace("T", tally)
-  load(file).journal.write_next(file, ledger)
-  if credits == 2 { _ = load(file) } else { expect load(file) fails BadCave.damaged }
+  read_stored(file).journal.write_next(file, ledger)
+  if credits == 2 { _ = read_stored(file) } else { expect read_stored(file) fails BadCave.damaged }
 }
 
 test "a cave of version 1 or 2 opens, and is version 3 once it's saved" {
   file = create_ring()
   file.write_at(0, "Lanterns in a Shifting Cave (version {each(1, 2)})\n")
   cave = take_a_turn(file)
-  expect load(file).cave == cave
+  expect read_stored(file).cave == cave
   expect io.read("cave").starts_with("Lanterns in a Shifting Cave (version 3)\n")
 
   file.write_at(0, "Lanterns in a Shifting Cave (version 4)\n")
-  expect load(file) fails BadCave.not_a_cave
+  expect read_stored(file) fails BadCave.not_a_cave
 }
 
 // Makes the one shift that the ring allows, and lets in someone whose name makes the ledger grow.
 fn shift_and_enter(name_size: Size) -> Cave {
   file = io.open_to_write("cave", create: false)
-  before = load(file)
+  before = read_stored(file)
   var cave = before.cave
   shift = cave.shift([at(2, 0), at(2, 2)])
   _ = cave.enter("x".repeat(name_size))

@@ -4,7 +4,7 @@ part of player
 // There's no way to leave but to drop the Player, so quitting is the same as being killed.
 pub fn enter(path: Path, name: Name, take rng: Rng, resume: Bool = false) -> Player {
   // The cave is read and saved within one exclusive turn, and no cell is written.
-  claim before cave_file.load(_) { has_begun_turn() }
+  claim before cave_file.read_stored(_) { has_begun_turn() }
   claim before io.File.write_at(_, at, data) { may_write_on_entering(at, data.size) }
   claim never uses io.File.write_at except [cave_file.save]
 
@@ -29,12 +29,12 @@ pub fn enter(path: Path, name: Name, take rng: Rng, resume: Bool = false) -> Pla
 
   file = io.open_to_write(path, create: false)
   second_file = io.open_to_write(path, create: false)
-  if not file.stat().is_same_file(second_file.stat()) { fail cave_file.BadCave.swapped }
+  if not file.stat().is_same_file(second_file.stat()) { fail BadCave.not_at_path }
 
   hands = Hands.new(file)
   var light = Light.new(second_file)
   (sight, had_place) = hands.in_turn(:exclusive, locks.patience_to_start, () => {
-    before = cave_file.load(hands.file)
+    before = cave_file.read_stored(hands.file)
     var cave = copy before.cave
     deaths.snuff_out_the_dead(hands, edit cave)
     has_place = cave.place_to_resume(name) is not none

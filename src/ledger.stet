@@ -66,12 +66,12 @@ pub data Ledger {
 pub Ledger is Json { is_saved = true }
 
 // The position in `treasures` of what this explorer is hauling.
-pub fn Ledger.load_of(self, id: Id) -> Int? {
+pub fn Ledger.load_index(self, id: Id) -> Int? {
   @treasures.find_where(treasure => treasure.whereabouts == :carried(id))
 }
 
 // The position in `treasures` of something that lies on this cell.
-pub fn Ledger.treasure_at(self, cell: Cell) -> Int? {
+pub fn Ledger.treasure_index_at(self, cell: Cell) -> Int? {
   @treasures.find_where(treasure => treasure.whereabouts == :lying(cell))
 }
 
@@ -92,7 +92,7 @@ pub fn Ledger.home_count(self) -> Int {
 
 // Whether an explorer or a treasure is on this cell.
 pub fn Ledger.occupies(self, cell: Cell) -> Bool {
-  @explorers.any((_, explorer) => explorer.at == cell) or @treasure_at(cell) is not none
+  @explorers.any((_, explorer) => explorer.at == cell) or @treasure_index_at(cell) is not none
 }
 
 const news_kept = 5

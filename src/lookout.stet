@@ -9,12 +9,14 @@ import ./locks { Hands }
 import ./wording
 
 pub fn look(path: Path) -> Text {
-  claim before cave_file.load(_) { Hands.begin_turn returned _ and Hands.end_turn never called }
+  claim before cave_file.read_stored(_) {
+    Hands.begin_turn returned _ and Hands.end_turn never called
+  }
 
   hands = Hands.new(io.open(path))
   hands.in_turn(:shared, locks.patience_to_start, () => {
     // The dead are left out of this copy. The next player's turn will save the same.
-    var cave = copy cave_file.load(hands.file).cave
+    var cave = copy cave_file.read_stored(hands.file).cave
     deaths.snuff_out_the_dead(hands, edit cave)
     standing = deaths.living_beacons(hands, cave)
     lit_map(cave, hands.lit_cells()) + roll_call(cave, standing) + scoreboard(cave)
@@ -38,7 +40,7 @@ fn lit_map(cave: Cave, lit: Set<Cell>) -> Text {
 
 fn tile(cave: Cave, cell: Cell) -> Str {
   if cave.ledger.explorers.any((_, explorer) => explorer.at == cell) { return "@ " }
-  if cave.ledger.treasure_at(cell) is not none { return "$ " }
+  if cave.ledger.treasure_index_at(cell) is not none { return "$ " }
   match cave.terrain.cells[cell] {
     :rock => "##"
     :rubble => "%%"
@@ -51,7 +53,7 @@ fn roll_call(cave: Cave, standing: Beacons) -> Text {
   var text = "\n{wording.progress(ledger)}\n"
   for id, explorer in ledger.explorers {
     text.add(
-      if ledger.load_of(id) is some(index) {
+      if ledger.load_index(id) is some(index) {
         call = if explorer.is_calling() { ", and calls for a beacon" } else { "" }
         "{explorer.name} is hauling the {ledger.treasures[index].kind.title}{call}.\n"
       } else if standing.has(id) {

@@ -22,7 +22,7 @@ import ./view
 claim never uses io.File.write_at except [create, player.enter, player.Player.take_turn]
 
 // So a cave that's in use only changes by its methods, and the claims in cave.stet cover that.
-claim never uses Cave.of except [cave_file.load]
+claim never uses Cave.of except [cave_file.read_stored]
 claim never uses Cave.new except [create]
 
 // So only a death leaves a place.

@@ -30,7 +30,7 @@ pub fn choose(is_stalled: Bool, notice: Notice?, sight: Sight, way_home: Trail?)
     return :on_the_trail(load.kind, way)
   }
 
-  if ledger.treasure_at(sight.at()) is some(index) {
+  if ledger.treasure_index_at(sight.at()) is some(index) {
     return :treasure_at_feet(ledger.treasures[index].kind)
   }
 
@@ -83,7 +83,7 @@ fn is_still_true(refusal: Refusal, sight: Sight) -> Bool {
   match refusal {
     :blocked(:rock | :way_out) => true
     :blocked(:rubble(cell)) => sight.cave.terrain.cells[cell] is :rubble
-    :nothing_to_lift => sight.cave.ledger.treasure_at(sight.at()) is none
+    :nothing_to_lift => sight.cave.ledger.treasure_index_at(sight.at()) is none
     :no_oil => sight.lantern.oil == 0s
     :hands_full => sight.load() is not none
     :not_hauling => sight.load() is none

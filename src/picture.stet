@@ -58,7 +58,7 @@ fn tile_for(cell: Cell, sight: Sight, known: Ground?, is_on_trail: Bool) -> Tile
   }
 
   // Treasure glints even in the dark, so players know where to go, but not how to get there.
-  if ledger.treasure_at(cell) is not none {
+  if ledger.treasure_index_at(cell) is not none {
     if lighting is :remembered {
       return Tile { text: "* ", style: Style { color: :numbered(136) } }
     }
@@ -94,7 +94,7 @@ table Role | sign: Str | rank: Int {
 fn role_of(id: Id, sight: Sight) -> Role {
   if sight.cave.explorer(id).is_calling() { return :caller }
   if sight.beacons.has(id) { return :beacon }
-  if sight.cave.ledger.load_of(id) is not none { :hauler } else { :explorer }
+  if sight.cave.ledger.load_index(id) is not none { :hauler } else { :explorer }
 }
 
 fn friend_to_draw(cell: Cell, sight: Sight) -> Id? {

@@ -6,7 +6,7 @@ import io
 import random { Rng }
 import ./actions { Action, Refusal, act, shaken_by }
 import ./cave { Cave }
-import ./cave_file { Stored }
+import ./cave_file { BadCave, Stored }
 import ./deaths
 import ./grid { Cell, entrance }
 import ./lantern { Lantern }
@@ -17,13 +17,6 @@ import ./terrain { Shift }
 
 // What came of a turn.
 pub data Outcome { refusal: Refusal?, shift: Shift? }
-
-// The file no longer holds the cave that the player was in, as when a backup is copied over it.
-pub type Replaced {}
-
-pub Replaced is Shown {
-  fn text(self) -> LogLine { "the cave file was replaced or altered" }
-}
 
 pub type Player {
   path: Path,
@@ -44,7 +37,7 @@ pub fn Player.take_turn(edit self, action: Action, patience: Duration) -> Outcom
   claim if succeeds { is_same_explorer((old self).sight, @sight, action) }
 
   // The cave is read and saved within one exclusive turn, and the player sees what was saved.
-  claim before cave_file.load(_) { has_begun_turn() }
+  claim before cave_file.read_stored(_) { has_begun_turn() }
   claim before cave_file.save(path, file, stored, _, _) { may_save(old self, path, file, stored) }
   claim cave_file.save.calls.size <= 1
   claim if succeeds { has_saved(@sight.cave) }
@@ -76,9 +69,9 @@ pub fn Player.take_turn(edit self, action: Action, patience: Duration) -> Outcom
 
   @hands.in_turn(:exclusive, patience, () => {
     id = @sight.id
-    before = cave_file.load(@hands.file)
+    before = cave_file.read_stored(@hands.file)
     var cave = copy before.cave, lantern = copy @sight.lantern
-    if not @sight.still_holds_in(cave) { fail Replaced {} }
+    if not @sight.still_holds_in(cave) { fail BadCave.copied_over }
 
     now = Clock.monotonic()
     lantern.burn(now - @last_turn)
@@ -130,7 +123,9 @@ spec fn may_save(player: Player, path: Path, file: io.File, stored: Stored) -> B
 
 // This is the cave that was last read, and the turn hasn't been given up since.
 spec fn is_fresh(stored: Stored) -> Bool {
-  last cave_file.load returned loaded and identical(loaded, stored) and locks.has_only_left_ranks()
+  last cave_file.read_stored returned loaded
+    and identical(loaded, stored)
+    and locks.has_only_left_ranks()
 }
 
 spec fn has_saved(cave: Cave) -> Bool {

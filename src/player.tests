@@ -85,7 +85,7 @@ test "the living drop a dead hauler's treasure once between them" {
   var ann = enter_as("ann"), bob = enter_as("bob"), cy = enter_as("cy")
   play(edit cy, [:step(:east), :step(:south), :lift_or_put_down, :step(:north)])
   play(edit ann, [:watch])
-  expect ann.sight.cave.ledger.treasure_at(at(1, 0)) is none
+  expect ann.sight.cave.ledger.treasure_index_at(at(1, 0)) is none
 
   kill(cy)
   play(edit ann, [:step(:east), :lift_or_put_down])
@@ -133,7 +133,7 @@ test "a player stops if another cave is copied over theirs" {
   backup = io.read("cave")
   var ann = enter_as("ann")
   copy_over(backup)
-  expect ann.take_turn(:rest, 1s) fails Replaced {}
+  expect ann.take_turn(:rest, 1s) fails BadCave.copied_over
 }
 
 test "a backup that only lacks a player's flame doesn't stop them" {
@@ -156,7 +156,7 @@ test "a player doesn't become the last visitor of a cave that's copied over thei
 
   var ann = enter_as("ann")
   copy_over(io.read("other"))
-  expect ann.take_turn(:step(:west), 1s) fails Replaced {}
+  expect ann.take_turn(:step(:west), 1s) fails BadCave.copied_over
 }
 
 type Visit { is_ann: Bool, is_north_open: Bool, seed: u8, actions: List<Action> }
@@ -186,7 +186,7 @@ test "whatever is copied over the cave, a player stops or finds things as they l
   for backup in backups + other_backups {
     copy_over(backup)
     copied = io.read("cave")
-    _ = player.take_turn(:watch, 1s) catch Replaced(_) {
+    _ = player.take_turn(:watch, 1s) catch BadCave.copied_over {
       expect backup != current and io.read("cave") == copied
       continue
     }
@@ -244,7 +244,7 @@ test "among players who come and go, what's locked is the light of the living, a
       play(edit players[seat], [:set_flame(:ember)])
       ledger = cave_on_disk().ledger
       expect ledger.explorers.size == players.size and not ledger.explorers.has(dead)
-      if before.ledger.load_of(dead) is some(index) {
+      if before.ledger.load_index(dead) is some(index) {
         expect ledger.treasures[index].whereabouts == :lying(fell_at)
       }
     } else {

@@ -29,8 +29,8 @@ fn Model.find_out_the_dead(edit self) {
 fn Model.enter(edit self, name: Name, resume: Bool, seed: Int) {
   @find_out_the_dead()
   place = @places.swap_remove(name)
-  ground = io.read("cave")[40..800]
-  is_back = resume and place is some(cell) and ground[cell + cell / 39] is '.' | ','
+  drawing = io.read("cave")[40..800]
+  is_back = resume and place is some(cell) and drawing[cell + cell / 39] is '.' | ','
   start = if is_back and place is some(back) { back } else { entrance }
 
   was = cave_on_disk().ledger
@@ -39,7 +39,7 @@ fn Model.enter(edit self, name: Name, resume: Bool, seed: Int) {
   expect joined.sight.at() == start and joined.sight.load() is none
   expect joined.had_no_place == (resume and not is_back)
   expect now.news.last() == if is_back { News.came_back(name) } else { News.entered(name) }
-  expect now.scores == was.scores and io.read("cave")[40..800] == ground
+  expect now.scores == was.scores and io.read("cave")[40..800] == drawing
   expect now.treasures.map(treasure => treasure.tally) == was.treasures.map(before => before.tally)
 
   // In the dark, places are soon buried.

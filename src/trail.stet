@@ -3,7 +3,7 @@ import ./beacons
 import ./grid { Cell, Direction, entrance }
 import ./lantern
 import ./sight { Sight }
-import ./terrain { Cells, Terrain, has_walk }
+import ./terrain { Cells, Terrain, has_walk, steps_from }
 
 // `cells` is the lit part of the walk, from the first step on.
 pub data Trail { steps_home: Size, cells: List<Cell> }
@@ -19,10 +19,10 @@ pub fn seen_in(sight: Sight) -> Trail? {
       and ends_at_home_or_dark(trail, sight.cave.terrain.cells, sight.at(), sight.all_light)
   }
 
-  (ground, here) = (sight.cave.terrain, sight.at())
+  (terrain, here) = (sight.cave.terrain, sight.at())
   if sight.load() is none { return none }
-  if not sight.beacons.any((_, beacon) => beacons.lights(ground, beacon, here)) { return none }
-  way_home(ground, here, sight.all_light)
+  if not sight.beacons.any((_, beacon) => beacons.lights(terrain, beacon, here)) { return none }
+  way_home(terrain, here, sight.all_light)
 }
 
 // The trail only crosses open, lit cells, and each is one step nearer home.
@@ -50,17 +50,17 @@ spec fn is_from_home(cells: Cells, cell: Cell, steps: Int) -> Bool {
     and every fewer in 0..steps { not has_walk(cells, cell, entrance, fewer) }
 }
 
-fn way_home(ground: Terrain, start: Cell, lit: Set<Cell>) -> Trail {
-  require ground.is_open(start)
-  claim leads_home(result, ground.cells, start, lit)
-  claim ends_at_home_or_dark(result, ground.cells, start, lit)
+fn way_home(terrain: Terrain, start: Cell, lit: Set<Cell>) -> Trail {
+  require terrain.is_open(start)
+  claim leads_home(result, terrain.cells, start, lit)
+  claim ends_at_home_or_dark(result, terrain.cells, start, lit)
 
-  steps = terrain.steps_from(ground.cells, entrance)
+  steps = steps_from(terrain.cells, entrance)
   steps_home = steps[start] else panic("every open cell is connected")
   var cells = List<Cell>(), here = start
   while cells.size < steps_home {
     invariant here == (cells.last() else start) and cells.size <= steps_home
-    invariant leads_home(Trail { steps_home, cells }, ground.cells, start, lit)
+    invariant leads_home(Trail { steps_home, cells }, terrain.cells, start, lit)
 
     // Direction.all is in the order that settles ties.
     beside = Direction.all.filter_map(direction => grid.neighbor(here, direction))

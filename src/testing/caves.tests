@@ -16,6 +16,6 @@ pub fn create_sketch(rows: [Str], cups: [Cell], path: Path = "cave") {
   cave_file.create(path, cave_with_cups(rows, cups))
 }
 
-pub fn cave_on_disk(path: Path = "cave") -> Cave { cave_file.load(io.open(path)).cave }
+pub fn cave_on_disk(path: Path = "cave") -> Cave { cave_file.read_stored(io.open(path)).cave }
 
 pub fn all_cells() -> List<Cell> { List.filled_by(grid.cell_count, index => Cell(index)) }
