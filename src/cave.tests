@@ -24,13 +24,13 @@ test "a ledger with someone inside the rock is refused" {
   expect Cave.of(sketch(["."]), cave.ledger) is none
 }
 
-test "so is one with a treasure in the rock, or in the arms of nobody" {
+test "a ledger with a treasure in the rock, or in the arms of nobody, is refused" {
   whereabouts = each(Whereabouts.lying(at(1, 0)), Whereabouts.carried(0))
   expect Cave.of(sketch(["."]), Ledger { treasures: [Treasure { kind: :cup, whereabouts }] })
     is none
 }
 
-test "so is one in which somebody hauls two treasures" {
+test "a ledger in which somebody hauls two treasures is refused" {
   var cave = cave_with_cups([".."], [at(1, 0), at(1, 0)])
   (ann, bob) = (cave.enter("ann"), cave.enter("bob"))
   var ledger = cave.ledger
@@ -41,7 +41,7 @@ test "so is one in which somebody hauls two treasures" {
   expect Cave.of(cave.terrain, ledger) is none
 }
 
-test "so is one in which somebody calls with empty hands" {
+test "a ledger in which somebody calls with empty hands is refused" {
   var cave = cave_with_cups([".."], [])
   ann = cave.enter("ann")
   var ledger = cave.ledger

@@ -4,7 +4,7 @@ import ./testing/sketches { at, ring }
 
 with Fs, Disk, FileInfo, FileControl = FakeDisk.new()
 
-fn create_ring() -> io.File {
+fn open_new_ring() -> io.File {
   create_sketch(ring, [at(3, 1)])
   io.open_to_write("cave")
 }
@@ -21,14 +21,14 @@ fn take_a_turn(file: io.File) -> Cave {
 }
 
 test "a turn reads back, with each cell in its own byte" {
-  file = create_ring()
+  file = open_new_ring()
   cave = take_a_turn(file)
   expect read_stored(file).cave == cave
   expect io.read("cave")[offset_of(at(2, 0))] == ','
 }
 
 test "a power cut at any point of a turn leaves a whole cave" {
-  file = create_ring()
+  file = open_new_ring()
   Disk.power_loss_after = each(0..7)
   _ = take_a_turn(file) catch _ {}
   Disk.restart(each(0..10))
@@ -39,13 +39,13 @@ test "other files and damaged caves are refused" {
   io.save("list", each("", "eggs\n".repeat(100)))
   expect read_stored(io.open("list")) fails BadCave.not_a_cave
 
-  file = create_ring()
+  file = open_new_ring()
   if each(true, false) { file.resize(file.size() - 1) } else { write_cell(file, at(2, 2), :rubble) }
   expect read_stored(file) fails BadCave.damaged
 }
 
 test "a treasure that credits more steps than it has counted is refused" {
-  file = create_ring()
+  file = open_new_ring()
   credits = each(2, 3)
   tally = `"tally":{"steps":3,"credits":{"ann":1,"bob":N}}`.replace("N", "{credits}")
   ledger = `{"treasures":[{"kind":"cup","place":"home",T}]}`.replace("T", tally)
@@ -54,7 +54,7 @@ test "a treasure that credits more steps than it has counted is refused" {
 }
 
 test "a cave of version 1 or 2 opens, and is version 3 once it's saved" {
-  file = create_ring()
+  file = open_new_ring()
   file.write_at(0, "Lanterns in a Shifting Cave (version {each(1, 2)})\n")
   cave = take_a_turn(file)
   expect read_stored(file).cave == cave
@@ -79,7 +79,7 @@ fn shift_and_enter(name_size: Size) -> Cave {
 // The longer names take the ledger into blocks that the file has never had.
 test "a power cut in the turns after a failed sync leaves a whole cave, and loses at most a move" {
   set_time_limit(120s)
-  _ = create_ring()
+  _ = open_new_ring()
   name_size = each(1, 700, 3000)
   var saved = cave_on_disk().ledger.next_id
   for _ in 0..each(0..3) { saved = shift_and_enter(name_size).ledger.next_id }
@@ -110,7 +110,7 @@ type Mishap =
 type Turns = List<(NameSize, Mishap)> where it.size <= 12
 
 test "no run of disk errors and power cuts spoils the cave" (turns: Turns) {
-  _ = create_ring()
+  _ = open_new_ring()
   var synced = 0
   for (name_size, mishap) in turns {
     match mishap {

@@ -5,7 +5,6 @@ import tasks
 import ./app { App }
 import ./cave_file
 import ./grid { Cell, entrance }
-import ./journal
 import ./locks { Light }
 import ./lookout
 import ./tally { Tally }
@@ -59,21 +58,6 @@ test "a call lasts until it's ended, or the treasure is put down, brought home o
   expect not screen(edit bob).contains("!") and not lookout.look("cave").contains("calls")
 }
 
-test "a notice, a load, a treasure underfoot and a dry lantern each come before a call" {
-  create_still_cave()
-  var ann = hauler_at("ann", crown), bob = join("bob")
-  _ = screen_after(edit ann, "c")
-  expect screen_after(edit bob, "g").contains("There's nothing here to lift.")
-  walk(edit bob, cup)
-  expect message(edit bob).starts_with("The tin cup lies here")
-  expect screen_after(edit bob, "g").contains("You're hauling the tin cup. Take it")
-  _ = screen_after(edit bob, "g")
-  walk(edit bob, on_map(1, 9))
-  expect message(edit bob) == "ann calls for a beacon, at the !"
-  _ = tasks.sleep(10m)
-  expect message(edit bob).starts_with("You're out of oil.")
-}
-
 test "where friends share a cell, a caller is drawn first, and then a beacon" {
   create_still_cave()
   var ann = join("ann"), bob = join("bob")
@@ -102,13 +86,6 @@ test "a beacon is seen until their flame comes down, however that happens" {
   }
 
   expect not lookout.look("cave").contains("beacon") and not screen(edit ann).contains("^")
-}
-
-test "the line of keys has the call, and fits in 80 columns" {
-  create_still_cave()
-  var ann = join("ann")
-  keys = screen(edit ann).lines().first_where(line => line.starts_with("arrows walk")) else ""
-  expect keys.trim_end().ends_with("b beacon  c call  q quit")
 }
 
 const no_trail = "You're hauling the moon crown. Take it to the entrance, <<."
@@ -257,25 +234,6 @@ test "a hauler who stood as the treasure's beacon gets the wage too" {
   _ = screen_after(edit bob, "g")
   walk(edit bob, entrance)
   expect scores(bob) == [("bob", 70 + 70 * 20 / 58)]
-}
-
-// As the last version wrote it, after ann had brought the cup home and left the crown on the way.
-const older_ledger = """
-  \{"explorers":[[0,\{"name":"ann","at":449}]],"next_id":1,"treasures":[
-  \{"kind":"cup","place":"home"},\{"kind":"crown","place":\{"lying":449}}],
-  "hoards_cleared":0,"scores":\{"ann":5},"news":[\{"brought_home":["ann","cup"]}]}
-  """
-
-test "an older cave keeps its scores, and its counts start from nothing" {
-  create_still_cave()
-  var contents = copy io.read("cave")[..journal.start]
-  contents[contents.find('3') else panic("the title has no version")] = '1'
-  io.save("cave", contents + journal.first_bytes(older_ledger))
-
-  var ann = hauler_at("ann", on_map(20, 11))
-  _bob = beacon_at("bob", on_map(27, 11))
-  walk(edit ann, entrance)
-  expect scores(ann) == [("ann", 75), ("bob", 18)]
 }
 
 // Such a lock covers every explorer's own byte, so nobody's death is noticed.

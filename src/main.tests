@@ -108,6 +108,18 @@ test "a player is told when the cave is damaged under them" with scenarios {
   })
 }
 
+test "play stops with one line, and needs no key, once a backup is copied over its cave"
+    with scenarios {
+  scenarios.run(main, autostart: false, () => {
+    expect run_command("new cave --seed 7").exit_code == 0
+    backup = io.read("cave")
+    ann = start_player("ann")
+    while_held_still(() => copy_over(backup))
+    expect ann.wait_for_exit(1s) == 1
+    expect terminal_text(ann).trim() == "lanterns: the cave file was replaced or altered"
+  })
+}
+
 test "a name may have 32 characters, and no more" with scenarios {
   scenarios.run(main, autostart: false, () => {
     expect run_command("new cave").exit_code == 0
@@ -196,17 +208,5 @@ test "look gives up on a cave that's held still after five seconds, with one lin
     began = Clock.monotonic()
     expect run_command("look cave") == stopped_with("another process is holding the cave still")
     expect 5s <= Clock.monotonic() - began < 5200ms
-  })
-}
-
-test "play stops with one line, and needs no key, once a backup is copied over its cave"
-    with scenarios {
-  scenarios.run(main, autostart: false, () => {
-    expect run_command("new cave --seed 7").exit_code == 0
-    backup = io.read("cave")
-    ann = start_player("ann")
-    while_held_still(() => copy_over(backup))
-    expect ann.wait_for_exit(1s) == 1
-    expect terminal_text(ann).trim() == "lanterns: the cave file was replaced or altered"
   })
 }

@@ -1,14 +1,11 @@
 import system { FakeDisk }
 import tasks
 import ./grid { Direction }
-import ./testing/caves { all_cells, cave_on_disk, create_sketch }
-import ./testing/outsiders { copy_over }
+import ./testing/caves { all_cells, cave_on_disk, create_ring, create_sketch }
 import ./testing/players { enter_as, kill, play }
-import ./testing/sketches { at, ring, shifted_ring }
+import ./testing/sketches { at }
 
 with Fs, Disk, FileInfo, FileControl = FakeDisk.new()
-
-fn create_ring() { create_sketch(ring, [at(1, 1), at(3, 0)]) }
 
 fn Player.can_shift(edit self) -> Bool {
   for _ in 0..50 {
@@ -29,7 +26,7 @@ test "my own light holds the way as it is, until I dim it" {
   expect ann.sight.at() == at(2, 0)
 }
 
-test "a friend's light holds it too, until the friend is gone" {
+test "a friend's light holds the way as it is, until the friend is gone" {
   create_ring()
   var ann = enter_as("ann")
   play(edit ann, [:set_flame(:ember)])
@@ -92,111 +89,6 @@ test "the living drop a dead hauler's treasure once between them" {
   play(edit bob, [:watch])
   expect bob.sight.cave.ledger.treasures[0].whereabouts == :carried(ann.sight.id)
   expect bob.sight.cave.ledger.news.count(item => item is :dropped(_, _)) == 1
-}
-
-test "a name's place is where its last light went out, until that name enters again" {
-  create_ring()
-  var bob = enter_as("bob"), first = enter_as("ann"), second = enter_as("ann")
-  play(edit first, [:step(:east)])
-  play(edit second, [:step(:east), :step(:south)])
-  expect cave_on_disk().ledger.last_places.is_empty()
-
-  kill(second)
-  play(edit bob, [:watch])
-  expect cave_on_disk().ledger.last_places == Map.of_pairs([("ann", at(1, 1))])
-  kill(first)
-  _cy = enter_as("cy")
-  expect cave_on_disk().ledger.last_places == Map.of_pairs([("ann", at(1, 0))])
-  _third = enter_as("ann")
-  expect cave_on_disk().ledger.last_places.is_empty()
-}
-
-test "of two lights that are found out together, the place is that of the later to enter" {
-  create_ring()
-  var bob = enter_as("bob")
-  var early = enter_as("early")
-  var first = enter_as("ann")
-  var second = enter_as("ann")
-
-  // When someone leaves, the last to enter moves ahead in the ledger.
-  if each(false, true) { kill(early) }
-  play(edit second, [:step(:east), :step(:south)])
-  play(edit first, [:step(:east)])
-  kill(first)
-  kill(second)
-  play(edit bob, [:watch])
-  expect cave_on_disk().ledger.last_places.get("ann") == at(1, 1)
-}
-
-test "a player stops if another cave is copied over theirs" {
-  create_ring()
-  backup = io.read("cave")
-  var ann = enter_as("ann")
-  copy_over(backup)
-  expect ann.take_turn(:rest, 1s) fails BadCave.copied_over
-}
-
-test "a backup that only lacks a player's flame doesn't stop them" {
-  create_ring()
-  var ann = enter_as("ann")
-  backup = io.read("cave")
-  play(edit ann, [:set_flame(:beacon)])
-  copy_over(backup)
-  play(edit ann, [:watch])
-  expect cave_on_disk().explorer(ann.sight.id).signal == :beacon
-}
-
-// Whoever leaves a cave last stays in its ledger, and the first visit to any cave has the same id.
-test "a player doesn't become the last visitor of a cave that's copied over theirs" {
-  create_ring()
-  create_sketch(["..."], [at(1, 0), at(2, 0)], "other")
-  var bob = enter_as("bob", path: "other")
-  play(edit bob, [:step(:east), :lift_or_put_down])
-  kill(bob)
-
-  var ann = enter_as("ann")
-  copy_over(io.read("other"))
-  expect ann.take_turn(:step(:west), 1s) fails BadCave.copied_over
-}
-
-type Visit { is_ann: Bool, is_north_open: Bool, seed: u8, actions: List<Action> }
-
-// Plays in a new ring. Returns the player, and a backup of the file from after each of their turns.
-fn visit_ring(path: Path, visit: Visit) -> (Player, List<List<u8>>) {
-  rows = if visit.is_north_open { shifted_ring } else { ring }
-  create_sketch(rows, [at(1, 0), at(1, 1), at(3, 0)], path)
-  var visitor = enter_as(if visit.is_ann { "ann" } else { "bob" }, path: path, seed: visit.seed)
-  var backups: List<List<u8>> = [io.read(path)]
-  for action in [Action.step(:east)] + visit.actions {
-    _ = visitor.take_turn(action, 1s)
-    backups.push(io.read(path))
-  }
-
-  (visitor, backups)
-}
-
-test "whatever is copied over the cave, a player stops or finds things as they left them" (
-  own: Visit,
-  other: Visit,
-) {
-  var (player, backups) = visit_ring("cave", own)
-  (_, other_backups) = visit_ring("other", other)
-  current = io.read("cave")
-  was = copy player.sight
-  for backup in backups + other_backups {
-    copy_over(backup)
-    copied = io.read("cave")
-    _ = player.take_turn(:watch, 1s) catch BadCave.copied_over {
-      expect backup != current and io.read("cave") == copied
-      continue
-    }
-
-    now = player.sight
-    expect now.cave.explorer(now.id) == was.cave.explorer(was.id) and now.load() == was.load()
-    for cell in was.own_light {
-      expect now.cave.terrain.cells[cell] == was.cave.terrain.cells[cell]
-    }
-  }
 }
 
 test "a cell that another program has locked exclusively stays dark until it lets go" {

@@ -1,15 +1,13 @@
-// Players who come back to seed 7's cave, played by the keys and read from the screen.
-import io
+// A name's place, and the players who come back to it.
 import system { FakeDisk }
 import tasks
 import ./app { App }
 import ./cave_file
 import ./grid { Cell, entrance }
-import ./journal
-import ./testing/caves { create_sketch }
+import ./testing/caves { cave_on_disk, create_ring, create_sketch }
 import ./testing/games { beacon_at, explorer_at, hauler_at, join, scores, walk }
 import ./testing/outsiders { let_go, lock_to_the_end, while_held_still }
-import ./testing/players { kill }
+import ./testing/players { enter_as, kill, play }
 import ./testing/screens { message, news, screen, screen_after, tile }
 import ./testing/seed_seven { create_still_cave, crown, on_map }
 import ./testing/sketches { at, ring }
@@ -18,6 +16,40 @@ import ./wording
 with Fs, Disk, FileInfo, FileControl = FakeDisk.new()
 
 const no_place = "You start at the entrance."
+
+test "a name's place is where its last light went out, until that name enters again" {
+  create_ring()
+  var bob = enter_as("bob"), first = enter_as("ann"), second = enter_as("ann")
+  play(edit first, [:step(:east)])
+  play(edit second, [:step(:east), :step(:south)])
+  expect cave_on_disk().ledger.last_places.is_empty()
+
+  kill(second)
+  play(edit bob, [:watch])
+  expect cave_on_disk().ledger.last_places == Map.of_pairs([("ann", at(1, 1))])
+  kill(first)
+  _cy = enter_as("cy")
+  expect cave_on_disk().ledger.last_places == Map.of_pairs([("ann", at(1, 0))])
+  _third = enter_as("ann")
+  expect cave_on_disk().ledger.last_places.is_empty()
+}
+
+test "of two lights that are found out together, the place is that of the later to enter" {
+  create_ring()
+  var bob = enter_as("bob")
+  var early = enter_as("early")
+  var first = enter_as("ann")
+  var second = enter_as("ann")
+
+  // When someone leaves, the last to enter moves ahead in the ledger.
+  if each(false, true) { kill(early) }
+  play(edit second, [:step(:east), :step(:south)])
+  play(edit first, [:step(:east)])
+  kill(first)
+  kill(second)
+  play(edit bob, [:watch])
+  expect cave_on_disk().ledger.last_places.get("ann") == at(1, 1)
+}
 
 test "a player comes back where they left, as a newcomer in every other way" {
   create_still_cave()
@@ -86,7 +118,7 @@ test "someone who has never played starts at the entrance" {
   expect message(edit cy) == no_place
 }
 
-test "that message lasts until the first key, whichever it is" {
+test "the message that I start at the entrance lasts until my first key, whichever it is" {
   create_still_cave()
   var cy = join("cy", resume: true), ann = hauler_at("ann", crown)
   _ = screen_after(edit ann, "c")
@@ -123,25 +155,6 @@ test "of two who are killed together, a third comes back where the later one was
   kill(explorer_at("ann", on_map(7, 5)))
   kill(first)
   expect join("ann", resume: true).sight().at() == on_map(7, 5)
-}
-
-// As the last version wrote it, after bob had quit at (13, 5) and ann was killed at (7, 5).
-const older_ledger = """
-  \{"explorers":[[1,\{"name":"ann","at":202}]],"next_id":2,"treasures":[
-  \{"kind":"crown","place":\{"lying":543},"tally":\{"steps":0,"credits":\{}}}],"hoards_cleared":0,
-  "scores":\{},"news":[\{"entered":"bob"},\{"went_out":"bob"},\{"entered":"ann"}]}
-  """
-
-test "an older cave only has places for the lights that nobody had noticed" {
-  create_still_cave()
-  var contents = copy io.read("cave")[..journal.start]
-  contents[contents.find('3') else panic("the title has no version")] = '2'
-  io.save("cave", contents + journal.first_bytes(older_ledger))
-
-  ann = join("ann", resume: true)
-  var bob = join("bob", resume: true)
-  expect ann.sight().at() == on_map(7, 5) and bob.sight().at() == entrance
-  expect message(edit bob) == no_place
 }
 
 test "a place lasts through a year and a new hoard" {

@@ -1,16 +1,20 @@
-// Caves that are moved, removed or replaced while someone plays in them.
+// Caves that are moved, removed, replaced or copied over while someone plays in them.
 import file_details { make_hard_link, make_symlink }
 import io
 import system { FakeDisk }
+import ./actions { Action }
 import ./app { App }
+import ./cave_file { BadCave }
 import ./grid
 import ./locks { Hands }
-import ./testing/caves { cave_on_disk, create_sketch }
+import ./player { Player }
+import ./testing/caves { cave_on_disk, create_ring, create_sketch }
 import ./testing/games { hauler_at, join, walk }
-import ./testing/players { kill }
+import ./testing/outsiders { copy_over }
+import ./testing/players { enter_as, kill, play }
 import ./testing/screens { message }
 import ./testing/seed_seven { create_still_cave, crown, on_map }
-import ./testing/sketches { at }
+import ./testing/sketches { at, ring, shifted_ring }
 
 with Fs, Disk, FileInfo, FileControl = FakeDisk.new()
 
@@ -150,4 +154,75 @@ test "a cave that's removed during a turn stops the player in the same words" {
   Disk.sync_yielding.answer_next(:failed(:missing))
   ann.perform(:step(:east))
   expect is_stopped(ann)
+}
+
+test "a player stops if another cave is copied over theirs" {
+  create_ring()
+  backup = io.read("cave")
+  var ann = enter_as("ann")
+  copy_over(backup)
+  expect ann.take_turn(:rest, 1s) fails BadCave.copied_over
+}
+
+test "a backup that only lacks a player's flame doesn't stop them" {
+  create_ring()
+  var ann = enter_as("ann")
+  backup = io.read("cave")
+  play(edit ann, [:set_flame(:beacon)])
+  copy_over(backup)
+  play(edit ann, [:watch])
+  expect cave_on_disk().explorer(ann.sight.id).signal == :beacon
+}
+
+// Whoever leaves a cave last stays in its ledger, and the first visit to any cave has the same id.
+test "a player doesn't become the last visitor of a cave that's copied over theirs" {
+  create_ring()
+  create_sketch(["..."], [at(1, 0), at(2, 0)], "other")
+  var bob = enter_as("bob", path: "other")
+  play(edit bob, [:step(:east), :lift_or_put_down])
+  kill(bob)
+
+  var ann = enter_as("ann")
+  copy_over(io.read("other"))
+  expect ann.take_turn(:step(:west), 1s) fails BadCave.copied_over
+}
+
+type Visit { is_ann: Bool, is_north_open: Bool, seed: u8, actions: List<Action> }
+
+// Plays in a new ring. Returns the player, and a backup of the file from after each of their turns.
+fn visit_ring(path: Path, visit: Visit) -> (Player, List<List<u8>>) {
+  rows = if visit.is_north_open { shifted_ring } else { ring }
+  create_sketch(rows, [at(1, 0), at(1, 1), at(3, 0)], path)
+  var visitor = enter_as(if visit.is_ann { "ann" } else { "bob" }, path: path, seed: visit.seed)
+  var backups: List<List<u8>> = [io.read(path)]
+  for action in [Action.step(:east)] + visit.actions {
+    _ = visitor.take_turn(action, 1s)
+    backups.push(io.read(path))
+  }
+
+  (visitor, backups)
+}
+
+test "whatever is copied over the cave, a player stops or finds things as they left them" (
+  own: Visit,
+  other: Visit,
+) {
+  var (player, backups) = visit_ring("cave", own)
+  (_, other_backups) = visit_ring("other", other)
+  current = io.read("cave")
+  was = copy player.sight
+  for backup in backups + other_backups {
+    copy_over(backup)
+    copied = io.read("cave")
+    _ = player.take_turn(:watch, 1s) catch BadCave.copied_over {
+      expect backup != current and io.read("cave") == copied
+      continue
+    }
+
+    now = player.sight
+    expect now.cave.explorer(now.id) == was.cave.explorer(was.id) and now.load() == was.load()
+    for cell in was.own_light {
+      expect now.cave.terrain.cells[cell] == was.cave.terrain.cells[cell]
+    }
+  }
 }

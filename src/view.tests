@@ -4,7 +4,7 @@ import system { FakeDisk }
 import ./cave_file
 import ./testing/caves { create_carved, create_sketch }
 import ./testing/games { join }
-import ./testing/screens { screen_after, tile, tiles }
+import ./testing/screens { screen, screen_after, tile, tiles }
 import ./testing/seed_seven { create_still_cave, on_map }
 import ./testing/sketches { at }
 
@@ -69,39 +69,6 @@ test "the screen draws just the locked cells as lit, each where and as it is" (s
   }
 }
 
-const rock_message = "Solid rock. It will never shift."
-const way_out_message = "That's the way out. Press q to leave."
-const rubble_message = "The way is blocked. Rubble can shift, if you rest with no light on it."
-
-test "the way out, rock and rubble each have their own message" {
-  var rng = random.new(7)
-  create_carved(edit rng)
-  var ann = join("ann")
-  expect screen_after(edit ann, "h").contains(way_out_message)
-  expect screen_after(edit ann, "j").contains(rock_message)
-  expect screen_after(edit ann, "ll").contains(rubble_message) and ann.sight().at() == at(1, 0)
-}
-
-test "a refused step says what the file has in the way, and isn't a move" (
-  seed: Int,
-  walk: List<Direction>,
-) {
-  var rng = random.new(seed)
-  create_carved(edit rng)
-  var ann = join("ann")
-  for direction in walk {
-    before = io.read("cave")
-    ahead =
-      grid.neighbor(ann.sight().at(), direction).map(cell => before[cave_file.offset_of(cell)])
-    ann.perform(:step(direction))
-    screen = screen_after(edit ann, "")
-    expect screen.contains(way_out_message) == (ahead is none)
-    expect screen.contains(rock_message) == (ahead is some('#'))
-    expect screen.contains(rubble_message) == (ahead is some('%'))
-    expect (io.read("cave") != before) == (ahead is some('.' | ','))
-  }
-}
-
 test "a friend is drawn as their initial, or as & if it isn't from A to Z" {
   create_tunnel()
   (name, mark) = each(("Émile", "&"), ("Zoë", "Z"), ("~ann", "A"), ("42", "&"))
@@ -127,4 +94,11 @@ test "+ and = brighten the flame, - dims it, and b raises or lowers a beacon" {
   for index, key in "+ - - - = = = b + - b b".words().list() {
     expect screen_after(edit ann, key).starts_with("Oil [==========] {flames[index]} ")
   }
+}
+
+test "the line of keys has the call, and fits in 80 columns" {
+  create_still_cave()
+  var ann = join("ann")
+  keys = screen(edit ann).lines().first_where(line => line.starts_with("arrows walk")) else ""
+  expect keys.trim_end().ends_with("b beacon  c call  q quit")
 }

@@ -1,16 +1,18 @@
-// A notice that says why a key did nothing, and what ends it.
+// Which message comes first, the notices that say why a key did nothing, and what ends those.
+import io
 import random
 import system { FakeDisk }
 import tasks
 import ./actions { Action }
 import ./app { App }
+import ./cave_file
 import ./grid { Direction }
-import ./testing/caves { cave_on_disk, create_sketch }
+import ./testing/caves { cave_on_disk, create_carved, create_sketch }
 import ./testing/games { hauler_at, join, walk }
 import ./testing/outsiders { while_held_still }
 import ./testing/players { kill }
 import ./testing/screens { message, screen_after }
-import ./testing/seed_seven { create_still_cave, crown, on_map }
+import ./testing/seed_seven { create_still_cave, crown, cup, on_map }
 import ./testing/sketches { at }
 
 with Fs, Disk, FileInfo, FileControl = FakeDisk.new()
@@ -18,8 +20,55 @@ with Fs, Disk, FileInfo, FileControl = FakeDisk.new()
 // Its rubble is right beside the entrance.
 const small_ring: [Str] = [".%.", ".#.", ".,."]
 
+const rock_message = "Solid rock. It will never shift."
+const way_out_message = "That's the way out. Press q to leave."
+const rubble_message = "The way is blocked. Rubble can shift, if you rest with no light on it."
 const nothing_to_lift = "There's nothing here to lift."
 const crown_at_feet = "The moon crown lies here, worth 70 gold. Press g to lift it."
+
+test "a notice, a load, a treasure underfoot and a dry lantern each come before a call" {
+  create_still_cave()
+  var ann = hauler_at("ann", crown), bob = join("bob")
+  _ = screen_after(edit ann, "c")
+  expect screen_after(edit bob, "g").contains("There's nothing here to lift.")
+  walk(edit bob, cup)
+  expect message(edit bob).starts_with("The tin cup lies here")
+  expect screen_after(edit bob, "g").contains("You're hauling the tin cup. Take it")
+  _ = screen_after(edit bob, "g")
+  walk(edit bob, on_map(1, 9))
+  expect message(edit bob) == "ann calls for a beacon, at the !"
+  _ = tasks.sleep(10m)
+  expect message(edit bob).starts_with("You're out of oil.")
+}
+
+test "the way out, rock and rubble each have their own message" {
+  var rng = random.new(7)
+  create_carved(edit rng)
+  var ann = join("ann")
+  expect screen_after(edit ann, "h").contains(way_out_message)
+  expect screen_after(edit ann, "j").contains(rock_message)
+  expect screen_after(edit ann, "ll").contains(rubble_message) and ann.sight().at() == at(1, 0)
+}
+
+test "a refused step says what the file has in the way, and isn't a move" (
+  seed: Int,
+  walk: List<Direction>,
+) {
+  var rng = random.new(seed)
+  create_carved(edit rng)
+  var ann = join("ann")
+  for direction in walk {
+    before = io.read("cave")
+    ahead =
+      grid.neighbor(ann.sight().at(), direction).map(cell => before[cave_file.offset_of(cell)])
+    ann.perform(:step(direction))
+    screen = screen_after(edit ann, "")
+    expect screen.contains(way_out_message) == (ahead is none)
+    expect screen.contains(rock_message) == (ahead is some('#'))
+    expect screen.contains(rubble_message) == (ahead is some('%'))
+    expect (io.read("cave") != before) == (ahead is some('.' | ','))
+  }
+}
 
 test "a treasure at my feet ends the notice that there's nothing to lift, for good" {
   create_still_cave()
@@ -34,7 +83,7 @@ test "a treasure at my feet ends the notice that there's nothing to lift, for go
   expect message(edit bob) == "Treasure glints in the dark, at each *."
 }
 
-test "so does one that falls there, even in the turn of my own key" {
+test "a treasure that falls at my feet is offered, even in the turn that found nothing to lift" {
   create_still_cave()
   var ann = hauler_at("ann", crown), bob = join("bob")
   walk(edit bob, crown)
