@@ -1,108 +1,123 @@
 # Lanterns in a Shifting Cave
-A terminal game for people who share a Linux machine. There's no server, just one cave file. Your lantern holds shared locks on the bytes of the cells that it lights, and each move that you make tries to shift an unlit passage, under exclusive locks.
+This is a terminal game for friends who share a Linux machine. You explore a dark cave together and haul its treasure home. Passages shift in the dark but never in the light, so you need each other to hold the way open.
+
+There's no server, just one cave file. Your lantern is a set of real locks on that file, and each move that you make may shift a passage that nobody has locked.
+
+## Getting started
+Build the game, carve a cave, and let other people write to it. Leave out `--seed` to get a different cave each time.
 
     stet release -o out/lanterns
+    out/lanterns new cave --seed 7
+    chmod a+w cave
 
-    out/lanterns new cave            # carve a cave. --seed N carves the same one again
-    chmod a+w cave                   # let others in, or use a group
-    out/lanterns play cave           # everyone runs this. --name NAME, if not $USER, up to 32 characters
-    out/lanterns play cave --resume  # start where your light went out
-    out/lanterns look cave           # what's lit, who's there, and the scores
+Keep the cave in a folder that your friend can enter, but not directly in one that everyone can write, such as /tmp. There the game refuses to write to another user's file.
 
-Keep the cave in a folder that the others can enter, but not directly in one that everyone can write, such as /tmp. There the program refuses to write to another user's file. If the cave is moved, removed or replaced while you play, your game stops at its next save, and you can `--resume` in the old file if it's still there. The game wants a UTF-8 terminal, and shows the whole cave at 80 by 24.
+Now each of you runs one of these lines in that folder, in a UTF-8 terminal. The whole cave fits in 80 columns by 24 rows. A name can have up to 32 characters, and is $USER if you don't give one.
+
+    out/lanterns play cave --name ann
+    out/lanterns play cave --name bob
+
+Ann goes in first, presses `d` to step east, and presses `-` to dim her lantern. Bob follows, and dims his too. From a third terminal, anyone can see what's lit, who's there and any scores:
+
+    $ out/lanterns look cave
+    ##. %%
+    ##. ##
+    @ @ %%
+    ######
+
+    Hoard 1: 0 of 7 home
+    ann is exploring.
+    bob is exploring.
+
+On that map, `@` is a player, `##` is rock, `%%` is rubble and `.` is open ground.
 
 ## Playing
-Haul all seven treasures to the entrance, and a new hoard appears. The deeper ones are worth more gold.
+Haul all seven treasures to the entrance, and a new hoard appears. The deeper ones are worth more gold. You can haul one at a time, and you can share a cell with a friend.
 
            ██████            *        @  you, or @$ while hauling     << the entrance
            · · ·                      B  a friend                     $  treasure
        ██▒▒██· ██░░::░░               ██ rock, which never moves      *  its glint in the dark
        <<B · @ ▒▒    ░░               ▒▒ rubble, which may            ░░ :: as you remember them
 
-| Key | |
+| Key | What it does |
 |-|-|
-| arrows, `hjkl` or `wasd` | walk |
-| `g` | lift a treasure, or put it down for a friend |
-| `-` `+` | dim or brighten the lantern |
-| `b` | stand as a beacon, until your next step |
-| `c` | call for a beacon while you haul, or stop calling |
-| space | rest, which gives the cave a chance to shift |
-| `q` | leave, dropping what you haul |
+| arrows, `hjkl` or `wasd` | You walk. |
+| `g` | You lift a treasure, or put it down for a friend. |
+| `-` and `+` (or `=`) | You dim or brighten your lantern. |
+| `b` | You stand as a beacon, until your next step. |
+| `c` | You call for a beacon while you haul, or stop calling. |
+| space | You rest, which gives the cave a chance to shift. |
+| `q` | You leave, and drop what you haul. |
 
-| Flame | Reach | A tank lasts | |
-|-|-|-|-|
-| beacon | 16 steps | 3 minutes | holds a long route open |
-| bright | 6 steps | 3 minutes | |
-| low | 2 steps | 9 minutes | the most that a hauler can manage |
-| ember | your own cell | for ever | rubble beside you gives after about ten rests |
+Everyone sees by everyone's light. A brighter flame burns more oil, and you can fill up at the entrance. If rubble is in your way, dim your lantern to an ember and rest beside it. It gives after about ten rests.
 
-There's oil at the entrance. Everyone sees by everyone's light.
-
-### Coming back
-With `--resume`, you start on the cell where the last light of your name went out, whether you quit or were killed, and even if nobody has noticed yet. In every other way you're a newcomer, with empty hands, a full tank, a bright flame and no memory of the map. What you dropped stays wherever it is by then, and coming back isn't a move.
-
-Each name has one such place, which lasts however long you're away, and through new hoards. Entering under that name uses it up, with or without `--resume`. If two lights of one name are found out together, the place is that of the one who entered later. A living player of that name is left alone, and gives no place. So if a dropped connection has left your old game running, end that first.
-
-If there's no place to go back to, you read "You start at the entrance." until your first key. That also happens if your place is under rubble just then, since a passage can shift once your light has left it.
+| Flame | Its reach | A tank lasts |
+|-|-|-|
+| beacon | 16 steps | 3 minutes |
+| bright | 6 steps | 3 minutes |
+| low | 2 steps | 9 minutes |
+| ember | your own cell | for ever |
 
 ### Beacons
-A beacon is a living player whose flame is a beacon, drawn as `B^`. One who is suspended still counts, and one who has been killed doesn't. Another program's lock is light, but never a beacon.
+A hauler's flame can be no more than low, so the way home may shift ahead of them. A friend who stands as a beacon, drawn as `B^`, holds it open for as long as they live.
 
-**Calling.** A hauler who presses `c` is drawn as `A!`, and the others read "ann calls for a beacon, at the !", unless they have a notice, a load, a treasure at their feet or no oil. Of several callers, the one with the richest treasure is named. A call isn't a move. It ends at the next `c`, or when the treasure leaves the hauler's hands. Where friends share a cell, a caller is drawn first, and then a beacon.
+**Calling.** A hauler who presses `c` is drawn as `A!`, and the others read "ann calls for a beacon, at the !". The call ends at the next `c`, or when the treasure leaves their hands.
 
-**The trail.** While you haul in a beacon's light, called or not, your screen alone marks the shortest walk home with `o`, as the cave is now. Where steps tie, it goes north, then south, west and east. It stops before the first cell that nobody lights, and you read "Steps home: 58, of which 30 lit."
+**The trail.** While you haul in a beacon's light, called or not, your own screen marks the shortest walk home with `o`, up to the first cell that nobody lights. You read "Steps home: 58, of which 30 lit."
 
-**Wages.** Each treasure counts the steps that it's hauled, by anyone, up to and including the one onto the entrance. A step that ends in a beacon's light is credited to that beacon's name. If several light it, it goes to the one with the shortest walk to that cell, and then to the one who entered first. A beacon on the entrance, where oil is free, gives a trail but is passed over for credit.
+**Wages.** Each step that a treasure is hauled is counted, and one that ends in a beacon's light is credited to that beacon's name. When the treasure comes home, its hauler gets its whole worth. On top of that, each beacon gets the worth times their share of the steps, rounded down. So 30 of the crown's 58 steps earn 36 gold. A beacon on the entrance, where oil is free, gives a trail but earns nothing.
 
-When the treasure comes home, its hauler gets its whole worth. On top of that, each credited name gets the worth times its steps, divided by all the steps, rounded down. So 30 of the crown's 58 steps earn 36 gold. The counts stay with a treasure that's put down, dropped or changes hands, and a name keeps its credit after its player leaves. A new hoard starts from nothing.
-
-### Older caves
-Older caves open with their scores. They have no places for lights that were already noticed, and in those from before wages, the treasures' counts start from nothing. Once this version has played in a cave, older ones say that it isn't a cave, and anyone who's still playing one there is stopped. So upgrade together.
-
-### The locks
-The locks are real. `grep OFDLCK /proc/locks` lists them, and `head -20 cave` shows the bytes that they're on, which spoils the map. Those on the title are the turn, and the line for it. Any program that takes a shared `fcntl` lock on a cell is a lantern too. Give that lock a length: one of 0 runs on past the file's end, and while it's held, nobody's death is noticed. A killed beacon then goes on counting if all of their light is still locked.
+### Coming back
+If you quit or are cut off, add `--resume` to start where your light went out. That cell is your name's *place*. You come back with empty hands, a full tank, a bright flame and no memory of the map. If you have no place, or it's under rubble just then, you read "You start at the entrance."
 
 ## What's proved
-The proofs take the kernel's locks on trust. Each is about a single turn that succeeds, or a part of one. A turn is one reading and saving of the cave, as when you enter, press a key, or your screen refreshes.
+The proofs take the kernel's locks on trust. Each is about one turn that succeeds, or a part of one. A turn is one reading and saving of the cave, as when you enter, press a key, or your screen refreshes.
 
-These gaps are shared by the rules below, and are only tested:
-- That a turn succeeds, and does what your key or option asked for.
-- The figures: how far each flame reaches, and what each treasure is worth.
-- That the beacons who count, for wages and the trail, are all the living ones and no others.
-
-The rules:
-- **Lit cells hold still.** A player only changes a cell while holding an exclusive lock on it, which the kernel refuses if the cell is lit. That your own light stops your own shifts is only tested.
-- **Your lantern locks what it lights.** After each turn, it has a shared lock on just the cells that your flame reaches, apart from any that another program has locked exclusively. A cell that stays lit is never unlocked on the way.
-- **The screen doesn't invent light.** A cell is only drawn as lit if it was locked during your last turn, and you then remember its ground as it really is. That all light is shown, in the right shapes and places, is only tested.
+- **Lit cells hold still.** A player only changes a cell while holding an exclusive lock on it, which the kernel refuses if the cell is lit.
+- **Your lantern locks what it lights.** After each turn it has locked just the cells that your flame reaches, apart from any that another program has locked exclusively. A cell that stays lit is never unlocked on the way.
+- **The screen doesn't invent light.** A cell is only drawn as lit if it was locked during your last turn, and you then remember its ground as it is.
 - **Nobody is cut off.** Every player, and every treasure on the ground, has a walk to the entrance. That's checked on every shift and every read, by a search that's proved to be right.
-- **Shifts never overlap.** A player reads the cave and saves it without giving up the turn.
-- **Shifts and steps.** A shift clears one cell of rubble and blocks one passage, and nothing else changes the ground. A step takes you one cell that way, onto open ground, and moves nobody else.
-- **You stay yourself.** Even if the file has been replaced, a turn never changes your name, and only your own step moves you.
-- **You only save in the cave that you named.** Before a turn changes the file, it has seen that the path you gave still leads to that very file. That the game then stops if it doesn't, and goes on if it does, is only tested.
-- **Saving.** The cave that's read is the one in the file. A shift's new way is synced before the old one closes, so nobody is cut off or buried halfway through. The ledger, which has the players, treasures and scores, is never written over its last copy. That the file survives a kill or a power cut is only tested.
-- **Death.** Every turn removes the players who have died, and leaves the others as they were. What the dead hauled drops where they stood, once. A player counts as dead when nobody holds their lock, so another program's lock can hide a death. A newcomer has their lock before anyone can see them.
-- **Coming back.** If you ask to resume, you start on your name's place if it's open, even if your death is only noticed as you enter. Otherwise you start at the entrance. Entering uses the place up, changes no ground, score or treasure's counts, and moves nobody else. Only a death gives a name a place: where its last light went out, or of two found together, the one who entered later. That other players' turns keep your place when they notice your death is only tested, as are the fresh lantern and map.
-- **Treasure.** You haul one at a time, lift it or leave it only where you stand, and can't call with empty hands. It comes home as you step onto the entrance, and stays there. That pays you its worth and its beacons their wages, and nothing else changes a score. A new hoard only comes when the last is all home.
-- **Wages.** Each step that a treasure is hauled is counted once, and credited as under "Beacons", never to someone who counts as dead. Nothing else changes the counts, and a new hoard has none. Each name gets exactly its share, and the shares add up to no more than the worth.
-- **The trail.** You have one just when you haul in a beacon's light. It follows a shortest walk home over open, lit cells, and only stops at the entrance or before a dark cell. Its count of steps home is right. Its ties, and how it's drawn, are only tested.
-- **Names.** Nobody enters with a name of more than 32 characters. A friend is drawn as a letter just when their name has one from A to Z with only ASCII before it. Which letter it is is only tested.
+- **Shifts never overlap.** A player reads the cave and saves it without giving up the turn. A shift clears one cell of rubble and blocks one passage, and nothing else changes the ground.
+- **Only your own step moves you.** It takes you one cell that way, onto open ground. A turn never changes your name, even if the file has been replaced.
+- **Saves are made in order.** The cave that's read is the one in the file, and nothing is saved until your path has been seen to lead to that file. A shift's new way is synced before the old one closes, so nobody is cut off or buried halfway. The last record of the players, treasures and scores is never written over by the next.
+- **The dead drop their treasure once,** where they stood. Every turn removes those whose lock has gone, and leaves the others as they were. A newcomer has their lock before anyone can see them.
+- **You come back to your place** if you ask to and it's open, and otherwise you start at the entrance. Entering uses the place up, changes no ground, score or treasure's counts, and moves nobody else. Only a death gives a name a place, which is where its last light went out.
+- **Treasure is neither lost nor copied.** You haul one at a time, lift or leave it only where you stand, and can't call with empty hands. It comes home as you step onto the entrance, and stays there. That pays you and its beacons, and nothing else changes a score. A new hoard only comes when the last is all home.
+- **Wages are exact.** Each hauled step is counted once, and credited to the right one of the beacons that were found, who were all seen to be alive. Nothing else changes the counts. Each name gets exactly its share, and the shares add up to no more than the worth.
+- **The trail leads home.** You have one just when you haul in the light of a beacon that was found. It follows a shortest walk over open, lit cells, stops only at the entrance or before a dark cell, and counts the steps home rightly.
+- **Names fit.** Nobody enters with a name of more than 32 characters. A friend is drawn as a letter just when their name has one from A to Z with only ASCII before it.
 
 ## What's only tested
-- That players share the turns, lose no key to a busy cave, and pass someone who's stopped in line, and that a cave that's held still says so. This is tried on a simulated disk, with syncs of 10 to 300 ms.
-- That `look`s share the turns too, cost nobody a key, and neither hide a backup's lock nor wait for it. This is tried on drawn crowds, and with 24 real loops of `look`.
-- That Ctrl-Z suspends `play` and `look`, and never while they have a turn or a place in line. test/onlookers.py presses it at drawn moments.
-- That the journal reads back what it was given, and that the file holds a whole cave after a kill, a power cut or a disk error at any point of a turn, or after a run of them. A power cut may lose the last move that was made. This is tried on a simulated disk, which saves blocks of 4,096 bytes and never garbles a sector.
-- That the locks and the file stay right over many turns of several players, who come, go and race each other.
-- That a kill, a disk error or a power cut pays a treasure's hauler and all of its beacons, or none of them, and nobody twice. They're paid in one ledger, so this rests on the journal.
-- That a kill, a disk error or a power cut on the way back in doesn't lose your place, and that of several who race for one, just one gets it. Places are also compared with a plain model, in a cave that shifts.
-- That a flame is saved as a beacon for just as long as it is one, and that a suspended beacon counts. Trails and wages are also compared with a plain model, in caves that shift.
-- That the game stops if a replaced file has changed your load, or the ground in your light, and that it prints one line if the cave has been moved, removed or replaced.
-- That a notice of why a key did nothing ends once it's untrue.
-- That shifts and new hoards do happen, and their odds and places. Carving, oil, the keys, the news, what `look` prints, and the rest of the screen.
-- The kernel's side of it. test/real_locks.py plays the built program on real terminals, kills players, and watches the file and its locks from outside.
+- A turn succeeds, and does what your key or option asked for. Each flame's reach and each treasure's worth are as the game gives them.
+- Your own light stops your own shifts, and the locks and the file stay right over many turns of players who come, go and race each other.
+- Every living beacon is found, and no other. Trails, wages and places agree with plain models in caves that shift, which covers the trail's ties, and places that other players' turns record.
+- The file reads back as it was saved, and holds a whole cave after any run of kills, disk errors and power cuts. Those pay everyone for a treasure or nobody, and lose no place, though a power cut may lose the last move. The simulated disk for this saves blocks of 4,096 bytes, and never garbles a sector.
+- Of several players who race to come back to one place, just one gets it.
+- Players and `look`s share the turns, and cost nobody a key. A cave that's held still says so, and Ctrl-Z never holds it still.
+- The game stops with one line if its cave is moved, removed, replaced or copied over, and goes on otherwise.
+- Carving, oil, the odds of a shift, new hoards, a returning player's fresh start, the keys, the messages, the news, the rest of the screen and what `look` prints are all only tested.
+- The kernel does its part. The scripts in test/ play the built game on real terminals, kill players, and watch the locks from outside.
 
+## Rare cases
+NOTES.md has the rarer ones still.
+
+**Several callers.** The one with the richest treasure is named. You don't read of a call while you have a notice, a load, a treasure at your feet or no oil. Where friends share a cell, a caller is drawn first, and then a beacon.
+
+**Ties.** Where the trail's steps tie, it goes north, then south, west and east. If several beacons light a step, it's credited to the one with the shortest walk to that cell, and then to the one who entered first. One on the entrance is passed over.
+
+**A treasure's counts** include the step onto the entrance. They stay with it when it's put down, dropped or changes hands, and a name keeps its credit after its player leaves. A new hoard starts from nothing.
+
+**Places.** Each name has one, which lasts however long you're away, and through new hoards. It's there even if nobody has noticed your death yet, and entering uses it up, with or without `--resume`. If two lights of one name are found out together, the place is that of the one who entered later. A living player gives no place, so if a dropped connection has left your old game running, end that first.
+
+**A swapped cave.** If the cave is moved, removed or replaced while you play, your game stops at its next save. You can `--resume` in the old file if it's still there.
+
+**Older caves** open with their scores. They have no places for lights that were already noticed, and in those from before wages, the counts start from nothing. Once you've played in one, a game from before `--resume` says that it isn't a cave, and stops. So upgrade together.
+
+**Other programs' locks.** `grep OFDLCK /proc/locks` lists the locks, and `head -20 cave` shows the bytes that they're on, which spoils the map. Any program that takes a shared `fcntl` lock on a cell is a lantern too, though never a beacon. Give that lock a length, since one of 0 runs on past the file's end, and hides every death while it's held.
+
+## Timings
 Each move syncs the file, so the disk sets the pace. With syncs of 1 to 2 ms, 40 players who each pressed five keys a second had a key answered in about 5 ms.
 
-When keys come faster than the disk can take them, players share the turns, and whoever has waited longest goes next, give or take a few places. Your share is about one move for each round of syncs: with eight players moving and syncs of 30 ms, that's four a second. Press faster than that, and your own keys run late, in order, `q` among them. None is lost, and everyone else still gets their share. A single sync of over a second can't be told from a frozen player, and counts as holding the cave still.
+When keys come faster than the disk can take them, whoever has waited longest goes next, give or take a few. Eight players with syncs of 30 ms each get about four moves a second. If you press faster than that, your own keys run late, in order, `q` among them.
 
-Each `look` waits in the same line, for a short turn of its own. On four cores, with ten players of whom nine were beacons, a step took about 30 ms beside 24 tight loops of `look`, and up to 7 seconds beside 400 or 1,000. None was lost. But a `look` that gets no processor time for a whole second of its turn can't be told from a frozen one either.
+Each `look` waits in the same line. With ten players on four cores, a step took about 30 ms beside 24 tight loops of `look`, and up to 7 seconds beside 1,000. A sync that takes over a second, or a `look` that gets no processor time for a second of its turn, can't be told from a frozen player, and holds the cave still.

@@ -166,6 +166,29 @@ test "a new cave is dark, and has no treasure home" with scenarios {
   })
 }
 
+test "the README's example prints what it shows" with scenarios {
+  scenarios.run(main, autostart: false, () => {
+    expect run_command("new cave --seed 7").exit_code == 0
+    for (name, keys) in [("ann", "d-"), ("bob", "-")] {
+      process = start_player(name)
+      process.type_text(keys)
+      wait_for(process, "] low")
+    }
+
+    expect run_command("look cave").stdout == """
+      ##. %%
+      ##. ##
+      @ @ %%
+      ######
+
+      Hoard 1: 0 of 7 home
+      ann is exploring.
+      bob is exploring.
+
+      """
+  })
+}
+
 test "Ctrl-C ends play with 130, and prints no error" with scenarios {
   scenarios.run(main, autostart: false, () => {
     expect run_command("new cave --seed 7").exit_code == 0
