@@ -44,10 +44,8 @@ test "a stalled cave refuses moves without ending the game" {
   })
 
   game.perform(:watch)
-  expect game.stall is none
-    and game.notice is none
-    and game.failure is none
-    and game.sight().at() == at(1, 0)
+  expect game.stall is none and game.notice is none
+  expect game.failure is none and game.sight().at() == at(1, 0)
 }
 
 // Presses the rest key after each of these gaps, while a friend takes one long turn after another.

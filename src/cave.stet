@@ -59,10 +59,8 @@ spec fn pays_what_came_home(was: Ledger, now: Ledger) -> Bool {
 }
 
 spec fn gold_still_out(ledger: Ledger) -> Int {
-  ledger.treasures.sum(treasure => if treasure.whereabouts is :home {
-    0
-  } else {
-    treasure.kind.gold
+  ledger.treasures.sum(treasure => {
+    if treasure.whereabouts is :home { 0 } else { treasure.kind.gold }
   })
 }
 
